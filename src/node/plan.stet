@@ -1,0 +1,103 @@
+// A server's plan for dividing its tables among its heirs, the survivors that will take them over.
+import ./rows { TabletId }
+
+// `bytes` counts all of the tablet's log entries, even overwritten ones. So no order of replay can
+// need more room than that.
+pub data Tablet { id: TabletId, bytes: Size }
+
+// What one heir is to take.
+pub data Share { tablets: List<Tablet> = [] }
+
+pub fn Share.bytes(self) -> Size { @tablets.sum(tablet => tablet.bytes) }
+
+pub data Plan { shares: List<Share> }
+
+spec fn bytes_in(tablets: [Tablet]) -> Int { tablets.sum(tablet => tablet.bytes) }
+
+spec fn times_listed(tablets: [Tablet], id: TabletId) -> Int {
+  tablets.count(tablet => tablet.id == id)
+}
+
+spec fn times_dealt(shares: [Share], id: TabletId) -> Int {
+  shares.sum(share => times_listed(share.tablets, id))
+}
+
+// Adds each tablet, largest first, to the share that's smallest so far.
+fn deal(edit shares: List<Share>, tablets: [Tablet]) {
+  require tablets.is_empty() or not shares.is_empty()
+  claim every id: TabletId {
+    times_dealt(shares, id) == times_dealt(old shares, id) + times_listed(tablets, id)
+  }
+
+  var loads = Heap.of(List.filled_by(shares.size, at => (Int(shares[at].bytes()), at)), is_lighter)
+  largest_first = tablets.sorted_by(tablet => -tablet.bytes)
+  for done, tablet in largest_first {
+    invariant every id: TabletId {
+      times_dealt(shares, id)
+        == times_dealt(old shares, id) + times_listed(largest_first[..done], id)
+    }
+
+    (load, at) = loads.pop(is_lighter) else panic("there's a load for each share")
+    shares[at].tablets.push(tablet)
+    loads.push((load + tablet.bytes, at), is_lighter)
+  }
+}
+
+fn is_lighter(a: (Int, Int), b: (Int, Int)) -> Bool { a < b }
+
+pub fn Plan.new(tablets: [Tablet], heirs: Size) -> Plan {
+  require heirs >= 1
+  claim every id: TabletId { times_dealt(result.shares, id) == times_listed(tablets, id) }
+
+  var shares = List.filled(min(heirs, tablets.size), Share {})
+  deal(edit shares, tablets)
+  Plan { shares }
+}
+
+// Brings a dead server's plan up to date. It may have more shares than there are survivors, it
+// omits tablets that were never written, and it may list some from a recovery that never opened.
+pub fn Plan.amended(self, owned: Set<TabletId>, survivors: Size) -> List<Share> {
+  var shares =
+    @shares.map(share => Share { tablets: share.tablets.filter(tablet => owned.has(tablet.id)) })
+
+  listed = Set.of(shares.flat_map(share => share.tablets.map(tablet => tablet.id)))
+  var leftovers = owned.difference(listed).map(id => Tablet { id, bytes: 0 })
+  if shares.size > survivors {
+    leftovers += shares.split_off(survivors).flat_map(share => share.tablets)
+  }
+
+  if shares.is_empty() { shares.push(Share {}) }
+  deal(edit shares, leftovers)
+  shares.filter(share => not share.tablets.is_empty())
+}
+
+pub data Split { fitting: Share, rest: Share }
+
+// Takes the tablets that fit in `free` bytes, largest first.
+pub fn Share.split(self, free: Size) -> Split {
+  claim bytes_in(result.fitting.tablets) <= free
+  claim every left in result.rest.tablets { bytes_in(result.fitting.tablets) + left.bytes > free }
+  claim every id: TabletId {
+    times_listed(result.fitting.tablets, id) + times_listed(result.rest.tablets, id)
+      == times_listed(@tablets, id)
+  }
+
+  var fitting = List<Tablet>(), rest = List<Tablet>(), taken = 0
+  largest_first = @tablets.sorted_by(tablet => -tablet.bytes)
+  for done, tablet in largest_first {
+    invariant taken == bytes_in(fitting) and taken <= free
+    invariant every left in rest { taken + left.bytes > free }
+    invariant every id: TabletId {
+      times_listed(fitting, id) + times_listed(rest, id) == times_listed(largest_first[..done], id)
+    }
+
+    if tablet.bytes <= free - taken {
+      fitting.push(tablet)
+      taken += tablet.bytes
+    } else {
+      rest.push(tablet)
+    }
+  }
+
+  Split { fitting: Share { tablets: fitting }, rest: Share { tablets: rest } }
+}
