@@ -1,0 +1,122 @@
+// Works out which segments a dead server's log has, from nothing but what its peers hold.
+//
+// Segments are numbered from 0, so a gap shows by itself. A lost tail wouldn't. So a log always
+// ends in a head: an empty segment, stored before the one ahead of it is sealed, that carries the
+// plan.
+import ./plan { Plan }
+import ./roster { NodeId }
+
+// The plan covers exactly the segments below `number`.
+pub data Head { number: Size, plan: Frozen<Plan> }
+
+// What one peer holds of one log.
+pub data Inventory { holder: NodeId, sealed: List<Size> = [], heads: List<Head> = [] }
+
+pub data Census {
+  // Without a head, nobody knows how many segments follow the last that was found.
+  head: Head?,
+  // The peers that hold each segment, by its number.
+  holders: List<List<NodeId>>,
+}
+
+spec fn is_held(inventories: [Inventory], segment: Int) -> Bool {
+  any inventory in inventories { inventory.sealed.any(number => number == segment) }
+}
+
+pub fn Census.new(inventories: [Inventory]) -> Census {
+  claim if result.head is some(head) {
+    result.holders.size == head.number and inventories.any(each => each.heads.has(head))
+  }
+
+  claim every segment in 0..result.holders.size {
+    result.holders[segment].is_empty() == not is_held(inventories, segment)
+  }
+
+  highest = inventories.flat_map(inventory => inventory.sealed).max()
+  head = find_head(inventories, highest else 0)
+  found = if highest is some(number) { number + 1 } else { 0 }
+  Census { head, holders: find_holders(inventories, head?.number else found) }
+}
+
+// A server that died while sealing a segment leaves two heads: that segment, at peers that never
+// got its entries, and the next. Its writes were never acknowledged, so the lower head is enough. A
+// head that's further behind than that would cut acknowledged writes off, and isn't believed.
+fn find_head(inventories: [Inventory], highest_sealed: Size) -> Head? {
+  claim if result is some(head) {
+    head.number >= highest_sealed and inventories.any(each => each.heads.has(head))
+  }
+
+  heads = inventories.flat_map(inventory => inventory.heads)
+  heads.filter(head => head.number >= highest_sealed).min_by(head => head.number)
+}
+
+fn find_holders(inventories: [Inventory], segments: Size) -> List<List<NodeId>> {
+  claim result.size == segments
+  claim every segment in 0..segments {
+    result[segment].is_empty() == not is_held(inventories, segment)
+  }
+
+  var holders = List.filled(segments, List<NodeId>())
+  for done, inventory in inventories {
+    invariant holders.size == segments
+    invariant every segment in 0..segments {
+      holders[segment].is_empty() == not is_held(inventories[..done], segment)
+    }
+
+    add_holder(edit holders, inventory)
+  }
+
+  holders
+}
+
+fn add_holder(edit holders: List<List<NodeId>>, inventory: Inventory) {
+  claim holders.size == old holders.size
+  claim every segment in 0..holders.size {
+    holders[segment].size
+      == (old holders)[segment].size + inventory.sealed.count(number => number == segment)
+  }
+
+  for done, held in inventory.sealed {
+    invariant holders.size == old holders.size
+    invariant every segment in 0..holders.size {
+      holders[segment].size
+        == (old holders)[segment].size + inventory.sealed[..done].count(number => number == segment)
+    }
+
+    if held < holders.size { holders[held].push(inventory.holder) }
+  }
+}
+
+pub fn Census.missing(self) -> List<Size> {
+  var missing = List<Size>()
+  for segment, holders in @holders {
+    if holders.is_empty() { missing.push(segment) }
+  }
+
+  missing
+}
+
+// Gives out the dead server's plan only if the whole log was found.
+pub fn Census.plan(self) -> Frozen<Plan>? {
+  if @holders.any(holders => holders.is_empty()) { return none }
+  @head?.plan
+}
+
+pub proof fn no_plan_without_every_segment(inventories: [Inventory]) {
+  claim if Census(inventories) returns census {
+    (census.plan() is not none)
+      == (census.head is some(head)
+        and every segment in 0..head.number { is_held(inventories, segment) })
+  }
+}
+
+// Returns each segment's holders in the order to ask them, so that the disks share the reading.
+pub fn Census.sources(self) -> List<List<NodeId>> {
+  var reads = Map<NodeId, Int>(), sources = @holders
+  for edit holders in sources {
+    holders.sort_by(holder => reads.get(holder) else 0)
+    if holders.first() is some(reader) { reads.increment(reader) }
+  }
+
+  sources
+}

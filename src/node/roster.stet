@@ -1,0 +1,52 @@
+// Who is alive, and who owns each tablet. The coordinator decides, and every server gets a copy.
+import ./rows { TabletId }
+
+// Servers are numbered from 1.
+pub type NodeId = distinct Int
+
+pub const coordinator_id: NodeId = 0
+
+pub type Roster {
+  // This rises with each change, so that a roster that arrives late can be ignored.
+  pub readonly epoch: Int = 0,
+  pub readonly living: List<NodeId>,
+  // The dead never return, even if they were only out of reach.
+  pub readonly dead: Set<NodeId> = Set(),
+  owners: List<NodeId>,
+}
+
+// `owners` has the first owner of each tablet.
+pub fn Roster.new(servers: Size, take owners: List<NodeId>) -> Roster {
+  Roster { living: List.filled_by(servers, index => NodeId(index + 1)), owners }
+}
+
+pub fn Roster.owner(self, tablet: TabletId) -> NodeId { @owners[tablet] }
+
+pub fn Roster.tablets_of(self, server: NodeId) -> Set<TabletId> {
+  var tablets = Set<TabletId>()
+  for tablet, owner in @owners {
+    if owner == server { tablets.add(tablet) }
+  }
+
+  tablets
+}
+
+pub fn Roster.declare_dead(edit self, server: NodeId) {
+  @living.retain(other => other != server)
+  @dead.add(server)
+  @epoch += 1
+}
+
+pub fn Roster.hand_over(edit self, tablet: TabletId, heir: NodeId) {
+  @owners[tablet] = heir
+  @epoch += 1
+}
+
+test "a dead server owns its tablets until they're handed over" {
+  var roster = Roster(3, [1, 2, 1])
+  roster.declare_dead(1)
+  expect roster.living == [2, 3]
+  expect roster.tablets_of(1).keys() == [0, 2]
+  roster.hand_over(0, 3)
+  expect roster.owner(0) == 3 and roster.epoch == 2
+}
