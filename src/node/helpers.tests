@@ -1,0 +1,16 @@
+import ./protocol { Message, Outbox }
+import ./roster { NodeId }
+import ./rows { Entry, RowId, TabletId }
+
+pub data Sent { to: NodeId, message: Message }
+
+// Empties the outbox, and returns the messages that were in it.
+pub fn sent(edit out: Outbox) -> List<Sent> {
+  replace(edit out.effects, []).filter_map(effect => {
+    if effect is :send(to, message) { Sent { to, message } } else { none }
+  })
+}
+
+pub fn entry(tablet: TabletId, version: Int, bytes: Size) -> Entry {
+  Entry { row: RowId { tablet, key: 0 }, version, value: :sized(bytes) }
+}
