@@ -2,19 +2,36 @@
 //
 // A message between two running nodes arrives in the end, but it may arrive twice, and in any
 // order.
-import ./plan { Plan }
+import ./plan { Plan, Share }
 import ./roster { NodeId }
 import ./rows { Entry }
 
 // A peer's copy of one segment.
 pub type Replica = head(Frozen<Plan>) | sealed(Frozen<List<Entry>>)
 
+pub data SegmentId { owner: NodeId, number: Size }
+
+// Names one attempt to recover one share. Later attempts have higher ids.
+pub type JobId = distinct Int
+
+pub data Fetch { job: JobId, segment: SegmentId, share: Frozen<Share> }
+
+// The entries of one segment that belong to one share.
+pub data Piece { job: JobId, segment: Size, entries: List<Entry> }
+
 pub type Message =
   // From a server to the peers that hold its log, and their answer.
   | store(segment: Size, replica: Replica)
   | stored(segment: Size, is_sealed: Bool)
+  // From an heir to the peers that hold the dead server's log, and their answers.
+  | fetch(Fetch)
+  | piece(Piece)
+  | unreadable(job: JobId, segment: Size)
 
-pub type Effect = | send(to: NodeId, message: Message)
+// Work that takes a server's disk or processor some time. The server gets it back when it's done.
+pub type Task = load(SegmentId) | sort(SegmentId)
+
+pub type Effect = send(to: NodeId, message: Message) | work(task: Task, bytes: Size)
 
 // Nodes use no ports. They leave their effects here, for the simulator to carry out.
 pub data Outbox { effects: List<Effect> = [] }
@@ -22,3 +39,5 @@ pub data Outbox { effects: List<Effect> = [] }
 pub fn Outbox.send(edit self, to: NodeId, take message: Message) {
   @effects.push(:send(to, message))
 }
+
+pub fn Outbox.work(edit self, take task: Task, bytes: Size) { @effects.push(:work(task, bytes)) }

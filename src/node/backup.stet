@@ -1,0 +1,115 @@
+// What a server does for its peers: it holds their segments, and after a crash it loads each from
+// disk once, sorts its entries by tablet, and sends every heir just the entries of its share.
+import ./census { Head, Inventory }
+import ./protocol { Fetch, Outbox, Piece, Replica, SegmentId }
+import ./roster { NodeId }
+import ./rows { Entry, TabletId, total_bytes }
+
+// A lost copy is left out of the inventory. A corrupt one is noticed only when it's loaded.
+pub type Damage = lost | corrupt
+
+data Request { heir: NodeId, fetch: Fetch }
+
+type Loading =
+  | not_started
+  | started(waiting: List<Request>)
+  | sorted(Map<TabletId, List<Entry>>)
+  | failed
+
+type Held { replica: Replica, damage: Damage? = none, loading: Loading = :not_started }
+
+pub type Backup { held: Map<SegmentId, Held> = Map() }
+
+pub fn Backup.new() -> Backup { Backup {} }
+
+// Only a sealed segment replaces anything, and only a head. Even the record of a lost copy stays,
+// since a repeated message could otherwise bring an old head back and make the log look shorter.
+pub fn Backup.store(edit self, segment: SegmentId, replica: Replica, edit out: Outbox) {
+  is_sealed = replica is :sealed(_)
+  is_news = if @held.get(segment) is some(held) {
+    is_sealed and held.replica is :head(_)
+  } else {
+    true
+  }
+
+  if is_news { @held[segment] = Held { replica } }
+  out.send(segment.owner, :stored(segment.number, is_sealed))
+}
+
+pub fn Backup.inventory(self, holder: NodeId, owner: NodeId) -> Inventory {
+  var inventory = Inventory { holder }
+  for segment, held in @held {
+    if segment.owner != owner or held.damage == :lost { continue }
+    match held.replica {
+      :sealed(_) => inventory.sealed.push(segment.number)
+      :head(plan) => if held.damage is none {
+        inventory.heads.push(Head { number: segment.number, plan })
+      }
+    }
+  }
+
+  inventory
+}
+
+pub fn Backup.fetch(edit self, heir: NodeId, fetch: Fetch, edit out: Outbox) {
+  segment = fetch.segment
+  edit held = @held.get(segment) else return out.send(heir, :unreadable(fetch.job, segment.number))
+  match edit held.loading {
+    :not_started => {
+      held.loading = :started([Request { heir, fetch }])
+      out.work(:load(segment), total_bytes(held.entries()))
+    }
+    :started(waiting) => waiting.push(Request { heir, fetch })
+    :sorted(by_tablet) => out.send(heir, :piece(gather(by_tablet, fetch)))
+    :failed => out.send(heir, :unreadable(fetch.job, segment.number))
+  }
+}
+
+pub fn Backup.finish_loading(edit self, segment: SegmentId, edit out: Outbox) {
+  held = @held.get(segment) else return  // The recovery ended without this copy.
+  if held.damage is none {
+    out.work(:sort(segment), total_bytes(held.entries()))
+  } else {
+    @answer_waiting(segment, :failed, edit out)
+  }
+}
+
+pub fn Backup.finish_sorting(edit self, segment: SegmentId, edit out: Outbox) {
+  held = @held.get(segment) else return  // The recovery ended without this copy.
+  by_tablet = held.entries().group_by(entry => entry.row.tablet)
+  @answer_waiting(segment, :sorted(by_tablet), edit out)
+}
+
+pub fn Backup.discard(edit self, is_recovered: fn(NodeId) -> Bool) {
+  @held.retain((segment, _) => not is_recovered(segment.owner))
+}
+
+// For scripted faults. Returns false if this server has no good copy to damage.
+pub fn Backup.damage(edit self, segment: SegmentId, damage: Damage) -> Bool {
+  edit held = @held.get(segment) else return false
+  if held.damage is not none { return false }
+  held.damage = damage
+  true
+}
+
+fn Backup.answer_waiting(edit self, segment: SegmentId, take outcome: Loading, edit out: Outbox) {
+  :started(waiting) = replace(edit @held[segment].loading, outcome) else {
+    panic("a segment is loaded once")
+  }
+
+  for request in waiting { @fetch(request.heir, request.fetch, edit out) }
+}
+
+fn Held.entries(self) -> [Entry] {
+  :sealed(entries) = @replica else panic("heirs only ask for what an inventory lists as sealed")
+  entries.value
+}
+
+fn gather(by_tablet: Map<TabletId, List<Entry>>, fetch: Fetch) -> Piece {
+  var entries = List<Entry>()
+  for tablet in fetch.share.tablets {
+    if by_tablet.get(tablet.id) is some(found) { entries.extend(found) }
+  }
+
+  Piece { job: fetch.job, segment: fetch.segment.number, entries }
+}
