@@ -14,6 +14,9 @@ pub data SegmentId { owner: NodeId, number: Size }
 // Names one attempt to recover one share. Later attempts have higher ids.
 pub type JobId = distinct Int
 
+// `sources` has the holders of each of the dead server's segments, in the order to ask them.
+pub data Job { id: JobId, dead: NodeId, share: Frozen<Share>, sources: Frozen<List<List<NodeId>>> }
+
 pub data Fetch { job: JobId, segment: SegmentId, share: Frozen<Share> }
 
 // The entries of one segment that belong to one share.
@@ -29,7 +32,7 @@ pub type Message =
   | unreadable(job: JobId, segment: Size)
 
 // Work that takes a server's disk or processor some time. The server gets it back when it's done.
-pub type Task = load(SegmentId) | sort(SegmentId)
+pub type Task = load(SegmentId) | sort(SegmentId) | replay(Piece)
 
 pub type Effect = send(to: NodeId, message: Message) | work(task: Task, bytes: Size)
 
