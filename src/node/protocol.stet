@@ -2,8 +2,9 @@
 //
 // A message between two running nodes arrives in the end, but it may arrive twice, and in any
 // order.
+import ./census { Inventory }
 import ./plan { Plan, Share }
-import ./roster { NodeId }
+import ./roster { NodeId, Roster }
 import ./rows { Entry }
 
 // A peer's copy of one segment.
@@ -22,7 +23,18 @@ pub data Fetch { job: JobId, segment: SegmentId, share: Frozen<Share> }
 // The entries of one segment that belong to one share.
 pub data Piece { job: JobId, segment: Size, entries: List<Entry> }
 
+// How a job ended. `ready` means that its rows are durable in the heir's own log.
+pub type Outcome = declined | ready(replayed_at: Duration) | lacking(segments: List<Size>)
+
 pub type Message =
+  // From the coordinator to a server.
+  | roster(Frozen<Roster>)
+  | offer(Job)
+  // From a server to the coordinator. `free` doesn't count a replay's reservation, so it never
+  // rises.
+  | heartbeat
+  | inventory(dead: NodeId, inventory: Inventory, free: Size)
+  | outcome(job: JobId, outcome: Outcome, free: Size)
   // From a server to the peers that hold its log, and their answer.
   | store(segment: Size, replica: Replica)
   | stored(segment: Size, is_sealed: Bool)
@@ -34,7 +46,10 @@ pub type Message =
 // Work that takes a server's disk or processor some time. The server gets it back when it's done.
 pub type Task = load(SegmentId) | sort(SegmentId) | replay(Piece)
 
-pub type Effect = send(to: NodeId, message: Message) | work(task: Task, bytes: Size)
+pub type Effect =
+  | send(to: NodeId, message: Message)
+  | work(task: Task, bytes: Size)
+  | acknowledge(writes: List<Entry>)
 
 // Nodes use no ports. They leave their effects here, for the simulator to carry out.
 pub data Outbox { effects: List<Effect> = [] }
@@ -44,3 +59,7 @@ pub fn Outbox.send(edit self, to: NodeId, take message: Message) {
 }
 
 pub fn Outbox.work(edit self, take task: Task, bytes: Size) { @effects.push(:work(task, bytes)) }
+
+pub fn Outbox.acknowledge(edit self, take writes: List<Entry>) {
+  if not writes.is_empty() { @effects.push(:acknowledge(writes)) }
+}

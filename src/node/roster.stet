@@ -31,6 +31,9 @@ pub fn Roster.tablets_of(self, server: NodeId) -> Set<TabletId> {
   tablets
 }
 
+// The dead whose tablets haven't been handed over.
+pub fn Roster.dead_owners(self) -> Set<NodeId> { Set.of(@owners.filter(owner => @dead.has(owner))) }
+
 pub fn Roster.declare_dead(edit self, server: NodeId) {
   @living.retain(other => other != server)
   @dead.add(server)
@@ -47,6 +50,7 @@ test "a dead server owns its tablets until they're handed over" {
   roster.declare_dead(1)
   expect roster.living == [2, 3]
   expect roster.tablets_of(1).keys() == [0, 2]
+  expect roster.dead_owners().keys() == [1]
   roster.hand_over(0, 3)
   expect roster.owner(0) == 3 and roster.epoch == 2
 }
