@@ -122,6 +122,7 @@ fn Server.adopt(edit self, roster: Frozen<Roster>, edit out: Outbox) {
 
   @backup.discard(owner => roster.dead.has(owner) and not unrecovered.has(owner))
   @log.replace_dead_holders(roster.value, edit out)
+  if edit @inheritance is :replaying(replay) { replay.retry_dead_holders(roster.value, edit out) }
 }
 
 // The coordinator's idea of what's free here may be out of date, so the heir has the last word.

@@ -67,3 +67,11 @@ test "an inherited row takes writes only after the hand-over, and with higher ve
   server.advance(0s, edit out)
   expect out.effects == [:acknowledge([Entry { row: inherited.row, version: 71, value: :deleted }])]
 }
+
+test "an heir stops waiting for a holder that has died" {
+  var server = Server(3, 100, Policy {}, Frozen.of(Roster(3, [1])), random.new(1))
+  _ = server.hear_roster(roster => roster.declare_dead(1))
+  _ = server.hear(coordinator_id, offer(1, 30))
+  expect server.hear_roster(roster => roster.declare_dead(2)) == [:outcome(1, :lacking([0]), 100)]
+  expect server.memory.free() == 100
+}
