@@ -12,63 +12,55 @@ pub fn Share.bytes(self) -> Size { @tablets.sum(tablet => tablet.bytes) }
 
 pub data Plan { shares: List<Share> }
 
-spec fn bytes_in(tablets: [Tablet]) -> Int { tablets.sum(tablet => tablet.bytes) }
+pub spec fn bytes_in(tablets: [Tablet]) -> Int { tablets.sum(tablet => tablet.bytes) }
 
-spec fn times_listed(tablets: [Tablet], id: TabletId) -> Int {
+pub spec fn times_listed(tablets: [Tablet], id: TabletId) -> Int {
   tablets.count(tablet => tablet.id == id)
 }
 
-spec fn times_dealt(shares: [Share], id: TabletId) -> Int {
+pub spec fn times_dealt(shares: [Share], id: TabletId) -> Int {
   shares.sum(share => times_listed(share.tablets, id))
 }
 
 // Adds each tablet, largest first, to the share that's smallest so far.
-fn deal(edit shares: List<Share>, tablets: [Tablet]) {
-  require tablets.is_empty() or not shares.is_empty()
-  claim every id: TabletId {
-    times_dealt(shares, id) == times_dealt(old shares, id) + times_listed(tablets, id)
-  }
+pub fn Plan.new(tablets: [Tablet], heirs: Size) -> Plan {
+  require heirs >= 1
+  claim every id: TabletId { times_dealt(result.shares, id) == times_listed(tablets, id) }
 
-  var loads = Heap.of(List.filled_by(shares.size, at => (Int(shares[at].bytes()), at)), is_lighter)
+  var shares = List.filled(min(heirs, tablets.size), Share {})
+  var loads = Heap.of(List.filled_by(shares.size, at => (0, at)), is_lighter)
   largest_first = tablets.sorted_by(tablet => -tablet.bytes)
   for done, tablet in largest_first {
     invariant every id: TabletId {
-      times_dealt(shares, id)
-        == times_dealt(old shares, id) + times_listed(largest_first[..done], id)
+      times_dealt(shares, id) == times_listed(largest_first[..done], id)
     }
 
     (load, at) = loads.pop(is_lighter) else panic("there's a load for each share")
     shares[at].tablets.push(tablet)
     loads.push((load + tablet.bytes, at), is_lighter)
   }
+
+  Plan { shares }
 }
 
 fn is_lighter(a: (Int, Int), b: (Int, Int)) -> Bool { a < b }
 
-pub fn Plan.new(tablets: [Tablet], heirs: Size) -> Plan {
-  require heirs >= 1
-  claim every id: TabletId { times_dealt(result.shares, id) == times_listed(tablets, id) }
-
-  var shares = List.filled(min(heirs, tablets.size), Share {})
-  deal(edit shares, tablets)
-  Plan { shares }
-}
-
-// Brings a dead server's plan up to date. It may have more shares than there are survivors, it
-// omits tablets that were never written, and it may list some from a recovery that never opened.
-pub fn Plan.amended(self, owned: Set<TabletId>, survivors: Size) -> List<Share> {
-  var shares =
-    @shares.map(share => Share { tablets: share.tablets.filter(tablet => owned.has(tablet.id)) })
-
-  listed = Set.of(shares.flat_map(share => share.tablets.map(tablet => tablet.id)))
-  var leftovers = owned.difference(listed).map(id => Tablet { id, bytes: 0 })
-  if shares.size > survivors {
-    leftovers += shares.split_off(survivors).flat_map(share => share.tablets)
+// Fits a dead server's plan to what it owned. A plan omits tablets that were never written, and may
+// list some from a recovery that never opened.
+pub fn Plan.amended(self, owned: Set<TabletId>) -> List<Share> {
+  var shares = List<Share>(), unwritten = copy owned
+  for share in @shares {
+    tablets = share.tablets.filter(tablet => owned.has(tablet.id))
+    for tablet in tablets { unwritten.swap_remove(tablet.id) }
+    if not tablets.is_empty() { shares.push(Share { tablets }) }
   }
 
-  if shares.is_empty() { shares.push(Share {}) }
-  deal(edit shares, leftovers)
-  shares.filter(share => not share.tablets.is_empty())
+  for id in unwritten {
+    if shares.is_empty() { shares.push(Share {}) }
+    shares[id % shares.size].tablets.push(Tablet { id, bytes: 0 })
+  }
+
+  shares
 }
 
 pub data Split { fitting: Share, rest: Share }
@@ -77,6 +69,7 @@ pub data Split { fitting: Share, rest: Share }
 pub fn Share.split(self, free: Size) -> Split {
   claim bytes_in(result.fitting.tablets) <= free
   claim every left in result.rest.tablets { bytes_in(result.fitting.tablets) + left.bytes > free }
+  claim every left in result.rest.tablets { @tablets.has(left) }
   claim every id: TabletId {
     times_listed(result.fitting.tablets, id) + times_listed(result.rest.tablets, id)
       == times_listed(@tablets, id)

@@ -23,12 +23,11 @@ test "an amended plan has each owned tablet once, with its size" (
   sizes: List<u16>,
   extra_heirs: Few,
   owned: List<Few>,
-  survivors: Few,
 ) {
   owned_ids = Set<TabletId>.of(owned.map(id => TabletId(id)))
-  shares = Plan(numbered(sizes), 1 + extra_heirs).amended(owned_ids, survivors)
+  shares = Plan(numbered(sizes), 1 + extra_heirs).amended(owned_ids)
   expect ids_of(shares) == owned_ids.keys().sorted()
-  expect shares.size <= max(survivors, 1)
+  expect shares.size <= 1 + extra_heirs
   for share in shares {
     expect share.tablets.all(tablet => tablet.bytes == (sizes.get(tablet.id) else 0))
   }
@@ -36,7 +35,7 @@ test "an amended plan has each owned tablet once, with its size" (
 
 test "a plan that's up to date is followed as it is" {
   plan = Plan(numbered([5, 9, 2, 7]), 3)
-  expect plan.amended(Set.of([0, 1, 2, 3]), 8) == plan.shares
+  expect plan.amended(Set.of([0, 1, 2, 3])) == plan.shares
 }
 
 test "a share is split at what's free" {
