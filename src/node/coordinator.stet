@@ -1,0 +1,118 @@
+// The coordinator's rules. It declares silent servers dead, and leads their recoveries.
+import ./protocol { JobId, Message, Outbox }
+import ./recovery { Recovery, Survivor }
+import ./roster { NodeId, Roster }
+
+data Running { job: JobId, dead: NodeId }
+
+pub type Coordinator {
+  pub readonly roster: Roster,
+  pub readonly declared_at: Map<NodeId, Duration> = Map(),
+  // A server that owned nothing has no recovery.
+  pub readonly recoveries: Map<NodeId, Recovery> = Map(),
+  timeout: Duration,
+  last_heard: Map<NodeId, Duration>,
+  reported_free: Map<NodeId, Size> = Map(),
+  running: Map<NodeId, Running> = Map(),
+  last_job: JobId = 0,
+  announced_epoch: Int,
+}
+
+pub fn Coordinator.new(roster: Roster, timeout: Duration) -> Coordinator {
+  last_heard = Map.of(roster.living, server => (server, 0s))
+  Coordinator { roster, timeout, last_heard, announced_epoch: roster.epoch }
+}
+
+pub fn Coordinator.tick(edit self, now: Duration, edit out: Outbox) {
+  silent = @roster.living.filter(server => now - @last_heard[server] >= @timeout)
+  if silent.is_empty() { return }
+  for server in silent { @declare_dead(server, now) }
+  @advance(now, edit out)
+}
+
+pub fn Coordinator.receive(
+  edit self,
+  from: NodeId,
+  message: Message,
+  now: Duration,
+  edit out: Outbox,
+) {
+  if @roster.dead.has(from) { return }
+  match message {
+    :heartbeat => @last_heard[from] = now
+    :inventory(dead, inventory, free) => {
+      @note_free(from, free)
+      @recoveries[dead].add_inventory(inventory)
+      @advance(now, edit out)
+    }
+    :outcome(job, outcome, free) => if copy @running.get(from) is some(running)
+        and running.job == job {
+      @note_free(from, free)
+      @running.swap_remove(from)
+      @recoveries[running.dead].end_job(from, outcome, now)
+      @advance(now, edit out)
+    }
+    else => panic("only servers get the other messages")
+  }
+}
+
+// Reports can arrive out of order, but the figure never rises, so the lowest is the latest.
+fn Coordinator.note_free(edit self, server: NodeId, free: Size) {
+  edit reported = @reported_free.get_or_insert(server, free)
+  reported = min(reported, free)
+}
+
+fn Coordinator.declare_dead(edit self, server: NodeId, now: Duration) {
+  @roster.declare_dead(server)
+  @declared_at[server] = now
+  @running.swap_remove(server)
+  for _, edit recovery in @recoveries { recovery.forget(server, now) }
+  if not @roster.tablets_of(server).is_empty() { @recoveries[server] = Recovery(server, now) }
+}
+
+fn Coordinator.advance(edit self, now: Duration, edit out: Outbox) {
+  for dead in @recoveries.keys() {
+    if @recoveries[dead].is_open { continue }
+    @recoveries[dead].try_census(@roster, now)
+    if @recoveries[dead].needs_heirs() { @recoveries[dead].try_placing(@survivors()) }
+    if @recoveries[dead].missing.is_empty() { @offer_jobs(dead, edit out) }
+    @recoveries[dead].try_opening(edit @roster, now)
+  }
+
+  if @announced_epoch < @roster.epoch {
+    @announced_epoch = @roster.epoch
+    roster = Frozen.of(@roster)
+
+    // The dead are told too, in case they were only out of reach.
+    for server in roster.living + roster.dead.keys() { out.send(server, :roster(roster)) }
+  }
+}
+
+// Each survivor's free bytes, less what it has been promised. Those with the least to do come
+// first, and among them those with the most room.
+fn Coordinator.survivors(self) -> List<Survivor> {
+  var promised = Map.of(@roster.living, server => (server, 0))
+  for _, recovery in @recoveries {
+    for each in recovery.assignments {
+      is_due =
+        each.progress is :running or (each.progress is :queued and recovery.missing.is_empty())
+      if is_due { promised[each.heir] += each.share.bytes() }
+    }
+  }
+
+  // A survivor can have less than it was promised, if clients have written to it since.
+  survivors =
+    @roster.living.map(id => Survivor { id, free: max(@reported_free[id] - promised[id], 0) })
+  survivors.sorted_by(survivor => (promised[survivor.id], -survivor.free))
+}
+
+fn Coordinator.offer_jobs(edit self, dead: NodeId, edit out: Outbox) {
+  edit recovery = @recoveries[dead]
+  for at in 0..recovery.assignments.size {
+    heir = recovery.assignments[at].heir
+    if recovery.assignments[at].progress is not :queued or @running.has(heir) { continue }
+    @last_job += 1
+    @running[heir] = Running { job: @last_job, dead }
+    out.send(heir, :offer(recovery.start_job(at, @last_job)))
+  }
+}

@@ -1,0 +1,91 @@
+import ./census { Head, Inventory }
+import ./helpers { sent }
+import ./plan { Plan, Tablet }
+
+// Returns the heir and the size of each offer that follows.
+fn Coordinator.hear(edit self, from: NodeId, message: Message) -> List<(NodeId, Size)> {
+  var out = Outbox {}
+  @receive(from, message, 1s, edit out)
+  offers(edit out)
+}
+
+fn offers(edit out: Outbox) -> List<(NodeId, Size)> {
+  sent(edit out).filter_map(each => {
+    if each.message is :offer(job) { (each.to, job.share.bytes()) } else { none }
+  })
+}
+
+fn Coordinator.miss(edit self, silent: NodeId, now: Duration) -> List<(NodeId, Size)> {
+  var out = Outbox {}
+  for server in copy @roster.living {
+    if server != silent { @receive(server, :heartbeat, now, edit out) }
+  }
+
+  @tick(now, edit out)
+  offers(edit out)
+}
+
+// Server 1 has died, with tablets of 60 and 40 bytes in two segments. Server 2 has listed the head
+// and segment 0, and has 100 bytes free. Server 3 has yet to answer.
+fn during_census() -> Coordinator {
+  var coordinator = Coordinator(Roster(3, [1, 1]), 100ms)
+  _ = coordinator.miss(1, 1s)
+  plan = Frozen.of(Plan([Tablet { id: 0, bytes: 60 }, Tablet { id: 1, bytes: 40 }], 2))
+  inventory = Inventory { holder: 2, sealed: [0], heads: [Head { number: 2, plan }] }
+  for _ in 0..2 {
+    expect coordinator.hear(2, :inventory(1, inventory, 100)).is_empty()
+  }
+
+  coordinator
+}
+
+fn last_inventory(sealed: [Size], free: Size) -> Message {
+  :inventory(1, Inventory { holder: 3, sealed }, free)
+}
+
+test "tablets change owners only when every heir is ready" {
+  var coordinator = during_census()
+  expect coordinator.hear(3, last_inventory([1], 50)) == [(2, 60), (3, 40)]
+  for _ in 0..2 { _ = coordinator.hear(2, :outcome(1, :ready(1s), 40)) }
+  expect coordinator.roster.tablets_of(1).size == 2
+  _ = coordinator.hear(3, :outcome(2, :ready(1s), 10))
+  expect coordinator.roster.owner(0) == 2 and coordinator.roster.owner(1) == 3
+}
+
+test "nothing is offered if a segment is missing" {
+  var coordinator = during_census()
+  expect coordinator.hear(3, last_inventory([0], 50)).is_empty()
+  expect coordinator.recoveries[1].missing.keys() == [1]
+}
+
+test "nothing opens if one heir lacks a segment" {
+  var coordinator = during_census()
+  _ = coordinator.hear(3, last_inventory([1], 50))
+  _ = coordinator.hear(3, :outcome(2, :lacking([0]), 50))
+  _ = coordinator.hear(2, :outcome(1, :ready(1s), 40))
+  expect coordinator.roster.tablets_of(1).size == 2
+}
+
+test "a share whose heir declines or dies waits its turn at another" {
+  var coordinator = during_census()
+  _ = coordinator.hear(3, last_inventory([1], 50))
+  if each(true, false) {
+    expect coordinator.hear(3, :outcome(2, :declined, 39)).is_empty()
+  } else {
+    _ = coordinator.hear(3, :outcome(2, :ready(1s), 10))
+    expect coordinator.miss(3, 2s).is_empty()
+  }
+
+  expect coordinator.hear(2, :outcome(1, :ready(1s), 40)) == [(2, 40)]
+}
+
+test "room that's promised to one share isn't promised to another" {
+  var coordinator = during_census()
+  _ = coordinator.hear(3, last_inventory([1], 50))
+  _ = coordinator.hear(2, :inventory(1, Inventory { holder: 2 }, 99))
+  _ = coordinator.hear(3, :outcome(2, :declined, 39))
+  expect coordinator.recoveries[1].leftover.bytes() == 40
+
+  // Overwritten versions are dropped after a replay, which makes room.
+  expect coordinator.hear(2, :outcome(1, :ready(1s), 70)) == [(2, 40)]
+}

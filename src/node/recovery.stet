@@ -1,0 +1,129 @@
+// The coordinator's record of one dead server: from the census, through the heirs' jobs, to
+// opening.
+import ./census { Census, Inventory }
+import ./placement { place }
+import ./plan { Share }
+import ./protocol { Job, JobId, Outcome }
+import ./roster { NodeId, Roster }
+
+pub type Progress = queued | running | ready(replayed_at: Duration, ready_at: Duration)
+
+// `free` is what the heir had free when it was given the share.
+pub data Assignment { heir: NodeId, share: Frozen<Share>, free: Size, progress: Progress = :queued }
+
+// Why a share had to be placed again.
+pub type Setback = declined(heir: NodeId) | heir_died(heir: NodeId)
+
+pub data Findings { census: Census, sources: Frozen<List<List<NodeId>>>, at: Duration }
+
+pub data Survivor { id: NodeId, free: Size }
+
+pub type Recovery {
+  pub readonly dead: NodeId,
+  pub readonly findings: Findings? = none,
+  pub readonly assignments: List<Assignment> = [],
+  pub readonly setbacks: List<Setback> = [],
+  // The segments that no peer listed, or that no holder could deliver.
+  pub readonly missing: Set<Size> = Set(),
+  // What fit on no survivor at the last try.
+  pub readonly leftover: Share = Share {},
+  pub readonly is_open: Bool = false,
+  pub readonly changed_at: Duration,
+  inventories: Map<NodeId, Inventory> = Map(),
+  unplaced: List<Share> = [],
+}
+
+pub fn Recovery.new(dead: NodeId, now: Duration) -> Recovery { Recovery { dead, changed_at: now } }
+
+pub fn Recovery.add_inventory(edit self, inventory: Inventory) {
+  if @findings is none { @inventories[inventory.holder] = inventory }
+}
+
+// Waits for every living peer. One that hasn't answered may not know of the death, and so may still
+// be confirming the dead server's writes.
+pub fn Recovery.try_census(edit self, roster: Roster, now: Duration) {
+  if @findings is not none or @inventories.size < roster.living.size { return }
+
+  census = Census(replace(edit @inventories, Map()).values())
+  @missing.extend(census.missing())
+  if census.plan() is some(plan) { @unplaced = plan.amended(roster.tablets_of(@dead)) }
+  @findings = Findings { census, sources: Frozen.of(census.sources()), at: now }
+  @changed_at = now
+}
+
+pub fn Recovery.needs_heirs(self) -> Bool { not @unplaced.is_empty() and @missing.is_empty() }
+
+// Places all of the waiting shares or none, so that tables that can't open don't use memory up.
+pub fn Recovery.try_placing(edit self, survivors: [Survivor]) {
+  placement = place(@unplaced, survivors.map(survivor => survivor.free))
+  @leftover = placement.leftover
+  if not @leftover.tablets.is_empty() { return }
+
+  @unplaced = []
+  for at, share in placement.given {
+    if share.tablets.is_empty() { continue }
+    heir = survivors[at]
+    @assignments.push(Assignment { heir: heir.id, share: Frozen.of(share), free: heir.free })
+  }
+}
+
+pub fn Recovery.start_job(edit self, assignment: Int, id: JobId) -> Job {
+  findings = @findings else panic("shares are placed after the census")
+  @assignments[assignment].progress = :running
+  Job { id, dead: @dead, share: @assignments[assignment].share, sources: findings.sources }
+}
+
+pub fn Recovery.end_job(edit self, heir: NodeId, outcome: Outcome, now: Duration) {
+  at = @assignments.find_where(each => each.heir == heir and each.progress is :running) else {
+    panic("the coordinator only ends a job that's running")
+  }
+
+  @changed_at = now
+  match outcome {
+    :ready(replayed_at) => @assignments[at].progress = :ready(replayed_at, now)
+    :declined => @take_back(at, :declined(heir))
+    :lacking(segments) => {
+      @missing.extend(segments)
+      @unplaced.push(@assignments.remove(at).share.value)
+    }
+  }
+}
+
+// Until the tables open, even a finished share is recovered again from the first server's log.
+pub fn Recovery.forget(edit self, server: NodeId, now: Duration) {
+  if @is_open { return }
+  @inventories.swap_remove(server)
+  while @assignments.find_where(each => each.heir == server) is some(at) {
+    @take_back(at, :heir_died(server))
+    @changed_at = now
+  }
+}
+
+// Hands every tablet to its heir, if the whole recovery is done.
+pub fn Recovery.try_opening(edit self, edit roster: Roster, now: Duration) {
+  claim @is_open
+    == (old @is_open
+      or (@findings is some(findings)
+        and findings.census.plan() is not none
+        and @missing.is_empty()
+        and @unplaced.is_empty()
+        and every each in @assignments { each.progress is :ready(_, _) }))
+  claim @is_open or identical(roster, old roster)
+
+  if @is_open or not @missing.is_empty() or not @unplaced.is_empty() { return }
+  if not @assignments.all(each => each.progress is :ready(_, _)) { return }
+  findings = @findings else return
+  if findings.census.plan() is none { return }
+
+  for each in @assignments {
+    for tablet in each.share.tablets { roster.hand_over(tablet.id, each.heir) }
+  }
+
+  @is_open = true
+  @changed_at = now
+}
+
+fn Recovery.take_back(edit self, assignment: Int, setback: Setback) {
+  @unplaced.push(@assignments.remove(assignment).share.value)
+  @setbacks.push(setback)
+}
