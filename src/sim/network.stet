@@ -1,0 +1,48 @@
+// What happens to a packet on its way: it can be delayed, lost, doubled or cut off.
+import random
+import /src/node/roster { NodeId }
+
+// Never 100, so that a packet that's sent again and again gets through in the end.
+pub type Percent = Int where 0 <= it <= 99
+
+pub data Conditions {
+  latency: Duration = 50us,
+  // Each packet takes up to this much longer, so packets overtake each other.
+  jitter: Duration = 20us,
+  loss: Percent = 0,
+  duplicates: Percent = 0,
+}
+
+pub type Fate = arrives(times: List<Duration>) | lost(resend_at: Duration)
+
+pub type Network {
+  conditions: Conditions,
+  rng: random.Rng,
+  isolated_until: Map<NodeId, Duration> = Map(),
+}
+
+pub fn Network.new(conditions: Conditions, take rng: random.Rng) -> Network {
+  Network { conditions, rng }
+}
+
+pub fn Network.isolate(edit self, node: NodeId, until: Duration) {
+  @isolated_until[node] = max(until, @reachable_from(node))
+}
+
+pub fn Network.reachable_from(self, node: NodeId) -> Duration { @isolated_until.get(node) else 0s }
+
+pub fn Network.carry(edit self, from: NodeId, to: NodeId, now: Duration) -> Fate {
+  healed_at = max(@reachable_from(from), @reachable_from(to))
+  if now < healed_at { return :lost(healed_at) }
+  if @rng.below(100) < @conditions.loss {
+    slowest_round_trip = (@conditions.latency + @conditions.jitter) * 2
+    return :lost(now + slowest_round_trip + 1ms)
+  }
+
+  copies = if @rng.below(100) < @conditions.duplicates { 2 } else { 1 }
+  :arrives(List.filled_by(copies, _ => now + @delay()))
+}
+
+fn Network.delay(edit self) -> Duration {
+  @conditions.latency + 1us * @rng.between(0, @conditions.jitter.micros())
+}
