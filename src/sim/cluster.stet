@@ -1,0 +1,278 @@
+// Runs the nodes' rules on simulated hardware and a simulated network, one event at a time. The
+// same configuration and the same calls always give the same run.
+import random
+import /src/node/backup { Damage }
+import /src/node/coordinator { Coordinator }
+import /src/node/protocol { Message, Outbox, SegmentId, Task }
+import /src/node/roster { NodeId, Roster, coordinator_id }
+import /src/node/rows { Entry, RowId, Value, total_bytes }
+import /src/node/scatter { Policy }
+import /src/node/server { Event, Server, WriteResult }
+import ./hardware { Device, Hardware, Part }
+import ./network { Conditions, Network }
+
+const heartbeats_per_timeout = 10
+
+pub data Config {
+  // One for each server.
+  hardware: List<Hardware>,
+  // The first owner of each tablet.
+  owners: List<NodeId>,
+  policy: Policy = Policy {},
+  conditions: Conditions = Conditions {},
+  timeout: Duration = 100ms,
+  seed: Int = 1,
+}
+
+pub type Machine {
+  pub readonly server: Server,
+  pub readonly crashed_at: Duration? = none,
+  devices: List<Device>,
+}
+
+pub fn Machine.device(self, part: Part) -> edit Device { @devices[Int(part)] }
+
+data Packet { from: NodeId, to: NodeId, message: Message }
+
+type Happening =
+  | resend(Packet)
+  | left_uplink(Packet)
+  | reached_downlink(Packet)
+  | delivery(Packet)
+  | task_done(server: NodeId, task: Task)
+  | end_of_isolation
+
+// `order` breaks ties, in the order of scheduling.
+data Scheduled { at: Duration, order: Int, happening: Happening }
+
+pub type Cluster {
+  pub readonly now: Duration = 0s,
+  pub readonly coordinator: Coordinator,
+  pub readonly machines: List<Machine>,
+  // What clients were told of their writes.
+  pub readonly results: Map<WriteResult, Int> = Map(),
+  pub readonly acknowledged: List<Entry> = [],
+  network: Network,
+  agenda: Heap<Scheduled> = Heap(),
+  scheduled: Int = 0,
+  // How much of the agenda isn't heartbeats.
+  unfinished: Int = 0,
+  tick_interval: Duration,
+  next_tick: Duration = 0s,
+}
+
+// Returns a cluster in which every server has started its log.
+pub fn Cluster.new(config: Config) -> Cluster {
+  require config.timeout >= 1ms
+
+  roster = Frozen.of(Roster(config.hardware.size, config.owners))
+  machines = roster.living.map(id => {
+    hardware = config.hardware[Int(id) - 1]
+    Machine {
+      server: Server(
+        id,
+        hardware.memory,
+        config.policy,
+        roster,
+        random.stream(config.seed, Int(id)),
+      ),
+      devices: Part.all.map(part => Device(hardware.rate(part))),
+    }
+  })
+
+  var cluster = Cluster {
+    coordinator: Coordinator(roster.value, config.timeout),
+    machines,
+    network: Network(config.conditions, random.stream(config.seed, 0)),
+    tick_interval: config.timeout / heartbeats_per_timeout,
+  }
+
+  cluster.step()
+  cluster.settle()
+  cluster
+}
+
+pub fn Cluster.machine(self, id: NodeId) -> edit Machine { @machines[Int(id) - 1] }
+
+// Starts these writes, without waiting for them to be acknowledged.
+pub fn Cluster.write(edit self, rows: [RowId], value: Value) {
+  var written = Set<NodeId>()
+  for row in rows {
+    if @reachable_owner(row) is some(owner) {
+      @results.increment(@machine(owner).server.write(row, value))
+      written.add(owner)
+    } else {
+      @results.increment(:unavailable)
+    }
+  }
+
+  for owner in written {
+    var out = Outbox {}
+    @machine(owner).server.advance(@now, edit out)
+    @carry_out(owner, out)
+  }
+}
+
+pub type Reading = unavailable | answered(owner: NodeId, entry: Entry?)
+
+pub fn Cluster.read(self, row: RowId) -> Reading {
+  owner = @reachable_owner(row) else return :unavailable
+  :answered(owner, @machine(owner).server.rows.winners.get(row))
+}
+
+pub fn Cluster.crash(edit self, server: NodeId) {
+  if not @is_running(server) { return }
+  now = @now
+  edit machine = @machine(server)
+  machine.crashed_at = now
+  for edit device in machine.devices { device.stop(now) }
+}
+
+pub fn Cluster.isolate(edit self, server: NodeId, length: Duration) {
+  @network.isolate(server, @now + length)
+  @schedule(@now + length, :end_of_isolation)
+}
+
+// Damages up to `copies` of a segment's good copies on running peers, and returns how many.
+pub fn Cluster.damage(edit self, segment: SegmentId, damage: Damage, copies: Size) -> Int {
+  var damaged = 0
+  for peer in copy @coordinator.roster.living {
+    if damaged == copies { break }
+    if @is_running(peer) and @machine(peer).server.damage(segment, damage) { damaged += 1 }
+  }
+
+  damaged
+}
+
+pub fn Cluster.run_for(edit self, length: Duration) {
+  end = @now + length
+  while @next_time() <= end { @step() }
+  @now = end
+}
+
+// Runs until every crash has been noticed, and nothing but heartbeats is left to happen.
+pub fn Cluster.settle(edit self) {
+  while @unfinished > 0 or not @coordinator.roster.living.all(server => @is_running(server)) {
+    @run_for(@next_tick - @now)
+  }
+}
+
+fn Cluster.is_running(self, node: NodeId) -> Bool {
+  node == coordinator_id or @machine(node).crashed_at is none
+}
+
+// Clients go by the coordinator's roster.
+fn Cluster.reachable_owner(self, row: RowId) -> NodeId? {
+  owner = @coordinator.roster.owner(row.tablet)
+  if @coordinator.roster.dead.has(owner) or not @is_running(owner) { return none }
+  if @now < @network.reachable_from(owner) { none } else { owner }
+}
+
+fn is_earlier(a: Scheduled, b: Scheduled) -> Bool { (a.at, a.order) < (b.at, b.order) }
+
+fn Happening.is_heartbeat(self) -> Bool {
+  self is :delivery(packet) and packet.message is :heartbeat
+}
+
+fn Cluster.schedule(edit self, at: Duration, take happening: Happening) {
+  if not happening.is_heartbeat() { @unfinished += 1 }
+  @scheduled += 1
+  @agenda.push(Scheduled { at, order: @scheduled, happening }, is_earlier)
+}
+
+fn Cluster.next_time(self) -> Duration { min(@agenda.peek()?.at else @next_tick, @next_tick) }
+
+fn Cluster.step(edit self) {
+  @now = @next_time()
+  if @now == @next_tick { return @tick() }
+
+  next = @agenda.pop(is_earlier) else panic("something comes before the next tick")
+  if not next.happening.is_heartbeat() { @unfinished -= 1 }
+  match take next.happening {
+    :resend(packet) => @send(packet)
+    :left_uplink(packet) => @cross_network(packet)
+    :reached_downlink(packet) => if @is_running(packet.to) {
+      @schedule(@occupy(packet.to, :downlink, packet.payload()), :delivery(packet))
+    }
+    :delivery(packet) => @deliver(packet)
+    :task_done(server, task) => @notify(server, :done(task))
+    :end_of_isolation => {}
+  }
+}
+
+fn Cluster.tick(edit self) {
+  @next_tick += @tick_interval
+  for id in 1..=@machines.size { @notify(NodeId(id), :tick) }
+
+  var out = Outbox {}
+  @coordinator.tick(@now, edit out)
+  @carry_out(coordinator_id, out)
+}
+
+fn Cluster.deliver(edit self, take packet: Packet) {
+  if packet.to != coordinator_id {
+    return @notify(packet.to, :message(packet.from, packet.message))
+  }
+
+  var out = Outbox {}
+  @coordinator.receive(packet.from, packet.message, @now, edit out)
+  @carry_out(coordinator_id, out)
+}
+
+fn Cluster.notify(edit self, server: NodeId, take event: Event) {
+  if not @is_running(server) { return }
+
+  var out = Outbox {}
+  @machine(server).server.handle(event, @now, edit out)
+  @carry_out(server, out)
+}
+
+fn Cluster.carry_out(edit self, node: NodeId, take out: Outbox) {
+  for effect in take out.effects {
+    match take effect {
+      :send(to, message) => @send(Packet { from: node, to, message })
+      :work(task, bytes) => {
+        part: Part = if task is :load(_) { :disk } else { :processor }
+        @schedule(@occupy(node, part, bytes), :task_done(node, task))
+      }
+      :acknowledge(writes) => @acknowledged.append(writes)
+    }
+  }
+}
+
+// Returns when the work will be done.
+fn Cluster.occupy(edit self, server: NodeId, part: Part, bytes: Size) -> Duration {
+  @machine(server).device(part).enqueue(bytes, @now)
+}
+
+// Only log entries take up a link. Other messages pass them, so a busy server doesn't look dead.
+fn Packet.payload(self) -> Size {
+  match @message {
+    :store(_, :sealed(entries)) => total_bytes(entries.value)
+    :piece(piece) => total_bytes(piece.entries)
+    else => 0
+  }
+}
+
+fn Cluster.send(edit self, take packet: Packet) {
+  if not @is_running(packet.from) { return }
+  bytes = packet.payload()
+  if bytes == 0 { return @cross_network(packet) }
+  @schedule(@occupy(packet.from, :uplink, bytes), :left_uplink(packet))
+}
+
+// A lost packet is sent again for as long as its sender runs, unless it's a heartbeat.
+fn Cluster.cross_network(edit self, take packet: Packet) {
+  if not @is_running(packet.from) { return }
+  match @network.carry(packet.from, packet.to, @now) {
+    :lost(resend_at) => if packet.message is not :heartbeat {
+      @schedule(resend_at, :resend(packet))
+    }
+    :arrives(times) => for at in times {
+      @schedule(
+        at,
+        if packet.payload() == 0 { :delivery(packet) } else { :reached_downlink(packet) },
+      )
+    }
+  }
+}
