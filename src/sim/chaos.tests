@@ -1,0 +1,142 @@
+// Random runs of the whole cluster, judged by what a client can see.
+import random
+import /src/node/backup { Damage }
+import /src/node/protocol { SegmentId }
+import /src/node/roster { NodeId }
+import /src/node/rows { Entry, RowId, Value }
+import /src/node/scatter { Policy }
+import ./cluster { Cluster, Config }
+import ./hardware { Hardware }
+import ./network { Conditions }
+
+const all_rows: List<RowId> = List.filled_by(12, key => RowId { tablet: key % 6, key })
+
+fn pick<T: Copy>(edit rng: random.Rng, choices: [T]) -> T { choices[rng.below(choices.size)] }
+
+fn random_config(edit rng: random.Rng, memories: [Size], conditions: Conditions) -> Config {
+  servers = rng.between(3, 8)
+  hardware = List.filled_by(servers, _ => Hardware {
+    memory: pick(edit rng, memories),
+    disk: pick(edit rng, [5000, 1_000_000]),
+    processor: pick(edit rng, [20_000, 1_000_000]),
+    link: pick(edit rng, [20_000, 1_000_000]),
+  })
+
+  heirs: Size? = if rng.chance(0.3) { rng.between(1, 2) } else { none }
+  policy = Policy { copies: rng.between(1, 3), segment_bytes: 300, heirs }
+  owners = List.filled_by(6, _ => NodeId(rng.between(1, 2)))
+  Config { hardware, owners, policy, conditions, seed: rng.below(1000) }
+}
+
+// Mostly picks a server that owns something.
+fn pick_victim(edit rng: random.Rng, cluster: Cluster) -> NodeId {
+  if rng.chance(0.3) { return NodeId(rng.between(1, cluster.machines.size)) }
+  cluster.coordinator.roster.owner(rng.below(6))
+}
+
+// Later writes are larger, so a row's size says which write it holds.
+fn value_at(edit rng: random.Rng, step: Size) -> Value {
+  if rng.chance(0.3) { :deleted } else { :sized(50 + step) }
+}
+
+test "while a copy of each segment survives, the cluster agrees with a plain map" (seed: u32) {
+  var rng = random.new(seed), model = Map<RowId, Value>()
+  conditions = Conditions { jitter: 8ms, loss: 5, duplicates: 30 }
+  config = random_config(edit rng, [1_000_000], conditions)
+  var cluster = Cluster(config)
+  for round in 0..4 {
+    for step in 0..4 {
+      rows = rng.sample(all_rows, 5)
+      value = value_at(edit rng, round * 4 + step)
+      cluster.write(rows, value)
+      for row in rows { model[row] = value }
+    }
+
+    cluster.settle()
+    for _ in 0..min(config.policy.copies, cluster.coordinator.roster.living.size - 1) {
+      cluster.crash(pick_victim(edit rng, cluster))
+      cluster.run_for(1ms * rng.below(300))
+    }
+
+    cluster.settle()
+    for row in all_rows {
+      expect cluster.read(row) is :answered(_, entry) and entry?.value == model.get(row)
+    }
+  }
+}
+
+// `seen` has what earlier reads returned, which mustn't be undone either.
+fn check_reads(cluster: Cluster, attempted: [(RowId, Value)], edit seen: List<Entry>) {
+  for row in all_rows {
+    :answered(_, found) = cluster.read(row) else continue
+    promised = (cluster.acknowledged + seen).filter(entry => entry.row == row)
+    entry = found else {
+      expect promised.is_empty()
+      continue
+    }
+
+    expect attempted.has((row, entry.value))
+    for earlier in promised {
+      expect entry == earlier or entry.version > earlier.version
+      if (entry.value, earlier.value) is (:sized(now), :sized(before)) { expect now >= before }
+    }
+
+    seen.push_unique(entry)
+  }
+}
+
+fn check_ending(cluster: Cluster, config: Config) {
+  for at, machine in cluster.machines {
+    expect machine.server.rows.winners.values().sum(entry => entry.value.bytes())
+      <= config.hardware[at].memory
+  }
+
+  roster = cluster.coordinator.roster
+  for server in roster.living { expect cluster.machine(server).server.memory.reserved == 0 }
+  for dead, recovery in cluster.coordinator.recoveries {
+    findings = recovery.findings else panic("the census never ended")
+    has_reason = findings.census.head is none
+      or not recovery.missing.is_empty()
+      or not recovery.leftover.tablets.is_empty()
+    expect recovery.is_open == not has_reason
+    expect recovery.is_open == roster.tablets_of(dead).is_empty()
+    expect recovery.assignments.all(each => each.progress is not :running)
+  }
+}
+
+test "whatever fails, an open table has every acknowledged write, and recoveries end" (seed: u32) {
+  var rng = random.new(seed), attempted = List<(RowId, Value)>(), seen = List<Entry>()
+  conditions = Conditions {
+    jitter: pick(edit rng, [100us, 10ms, 60ms]),
+    loss: pick(edit rng, [0, 10, 40]),
+    duplicates: 40,
+  }
+
+  config = random_config(edit rng, [600, 2000, 100_000], conditions)
+  var cluster = Cluster(config)
+  for step in 0..30 {
+    victim = pick_victim(edit rng, cluster)
+    match rng.below(20) {
+      0 => cluster.crash(victim)
+      1..=2 => cluster.isolate(victim, 1ms * rng.between(60, 130))
+      3 => {
+        segment = SegmentId { owner: victim, number: rng.below(6) }
+        _ = cluster.damage(segment, pick(edit rng, Damage.all), rng.between(1, 3))
+      }
+      4 => cluster.settle()
+      else => {
+        rows = rng.sample(all_rows, 4)
+        value = value_at(edit rng, step)
+        cluster.write(rows, value)
+        for row in rows { attempted.push((row, value)) }
+      }
+    }
+
+    cluster.run_for(pick(edit rng, [0ms, 1ms, 20ms, 120ms]))
+    check_reads(cluster, attempted, edit seen)
+  }
+
+  cluster.settle()
+  check_reads(cluster, attempted, edit seen)
+  check_ending(cluster, config)
+}
