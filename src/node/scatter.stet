@@ -38,6 +38,8 @@ pub fn ScatteredLog.new(owner: NodeId, policy: Policy, take rng: random.Rng) -> 
   ScatteredLog { owner, policy, rng }
 }
 
+pub fn ScatteredLog.head(self) -> Size { @segments.size - 1 }
+
 pub fn ScatteredLog.append(edit self, entry: Entry) {
   @waiting.push_back(entry)
   @appended += 1
@@ -49,7 +51,7 @@ pub fn ScatteredLog.advance(edit self, roster: Roster, edit out: Outbox) -> List
 
   var durable = List<Entry>()
   loop {
-    head = @segments.size - 1
+    head = @head()
     match copy @stage {
       :idle if not @waiting.is_empty() => {
         @stage = :opening(Frozen.of(@cut_segment()))
@@ -105,7 +107,7 @@ fn ScatteredLog.open_head(edit self, roster: Roster, edit out: Outbox) {
   heirs = max(min(@policy.heirs else peers, peers), 1)
   plan = Plan(@tablet_bytes.map((id, bytes) => Tablet { id, bytes }), heirs)
   @segments.push(Segment { replica: :head(Frozen.of(plan)) })
-  @scatter(@segments.size - 1, roster, edit out)
+  @scatter(@head(), roster, edit out)
 }
 
 fn ScatteredLog.seal(edit self, number: Size, entries: Frozen<List<Entry>>, edit out: Outbox) {

@@ -81,6 +81,8 @@ pub fn Server.advance(edit self, now: Duration, edit out: Outbox) {
   }
 }
 
+pub fn Server.log_head(self) -> Size { @log.head() }
+
 // For scripted faults. Returns false if this server has no good copy to damage.
 pub fn Server.damage(edit self, segment: SegmentId, damage: Damage) -> Bool {
   @backup.damage(segment, damage)

@@ -1,0 +1,81 @@
+// The report that's printed after a script has run.
+import /src/node/server { WriteResult }
+import /src/playback { Playback, Read }
+import /src/script { Table }
+import /src/sim/cluster { Cluster }
+import ./layout { grid, numbered, size_text, time_text }
+
+pub fn render(playback: Playback, tables: [Table]) -> Text {
+  cluster = playback.cluster
+  var sections = List<Text>()
+  if not playback.reads.is_empty() {
+    sections.push("Reads\n" + grid(playback.reads.map(read_row), 3))
+  }
+
+  if not tables.is_empty() {
+    sections.push("Tables\n" + grid(tables.map(each => table_row(cluster, each)), 3))
+  }
+
+  sections.push(writes_line(cluster))
+  sections.join("\n")
+}
+
+fn read_row(done: Read) -> List<Text> {
+  answer: Text = match done.reading {
+    :unavailable => "unavailable"
+    :answered(owner, none) => "no such row, on server {owner}"
+    :answered(owner, some(entry)) => {
+      value: Text = if entry.value is :sized(bytes) { size_text(bytes) } else { "deleted" }
+      "{value}, version {entry.version}, on server {owner}"
+    }
+  }
+
+  ["at {time_text(done.at)}", "{done.table_name} {done.key}", answer]
+}
+
+fn table_row(cluster: Cluster, shown: Table) -> List<Text> {
+  roster = cluster.coordinator.roster
+  owners =
+    Set.of(List.filled_by(shown.tablets, offset => roster.owner(shown.first_tablet + offset)))
+  dead = owners.intersection(roster.dead).map(owner => Int(owner))
+  state: Text = if dead.is_empty() {
+    "open"
+  } else if dead.size < owners.size {
+    "partly closed"
+  } else {
+    "closed"
+  }
+
+  var facts = List<Text>()
+  living = owners.difference(roster.dead)
+  if not living.is_empty() {
+    rows = living.keys()
+      .sum(owner => cluster.machine(owner).server.rows.winners.count((row, entry) => {
+        shown.has(row) and roster.owner(row.tablet) == owner and entry.value is :sized(_)
+      }))
+
+    facts.push(
+      "{rows.with_noun("row", "rows")} on {numbered("server", living.map(owner => Int(owner)))}"
+    )
+  }
+
+  if not dead.is_empty() { facts.push("not recovered from {numbered("server", dead)}") }
+  [shown.name, state, facts.join("; the rest ")]
+}
+
+fn writes_line(cluster: Cluster) -> Text {
+  acknowledged = cluster.acknowledged.size
+  var line = "Writes: {acknowledged.with_commas()} acknowledged"
+  for kind in WriteResult.all {
+    total = cluster.results.get(kind) else 0
+    (count, label) = match kind {
+      :accepted => (total - acknowledged, "never answered")
+      :unavailable => (total, "refused as unavailable")
+      :out_of_memory => (total, "refused for lack of memory")
+    }
+
+    if count > 0 { line += ", {count.with_commas()} {label}" }
+  }
+
+  line + "\n"
+}
