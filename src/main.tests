@@ -80,3 +80,67 @@ test "mistakes exit with 2" with scenarios {
     expect play_script("", arguments: "--heirs 0").exit_code == 2
   })
 }
+
+test "missing segments are named, whether they were lost or turn out corrupt" with scenarios {
+  fault = each("lose", "corrupt")
+  with_tool(() => {
+    faults = [0, 1, 5].map(segment => "{fault} segment {segment} of 1\n").join("")
+    expected = """
+      Server 1: NOT RECOVERED, because its log is incomplete
+        It crashed at 60.0 ms.
+        Its log has 6 segments.
+        Missing: segments 0..1, 5.
+
+      Tables
+        users  closed  not recovered from server 1
+
+      Writes: 60 acknowledged
+
+      """
+    expect play_script("{faults}crash 1") == CommandResult { exit_code: 1, stdout: expected }
+  })
+}
+
+test "a log whose tail is lost doesn't pass for a shorter one" with scenarios {
+  with_tool(() => {
+    played = play_script("lose head of 1\nlose segment 5 of 1\ncrash 1")
+    expect played.exit_code == 1
+    expect played.stdout.contains("Its log has at least 5 segments.\n  Missing: the head")
+    expect play_script("crash 1..4").exit_code == 1
+  })
+}
+
+test "survivors take what they have room for, and one byte less keeps the table closed"
+    with scenarios {
+  with_tool(() => {
+    tight = play_script("crash 1", setup: "memory 10kB on 2..3\nmemory 40kB on 4")
+    expect tight.exit_code == 0
+    expect tight.stdout.contains("server 3        1  10.0 kB   10.0 kB")
+    expect tight.stdout.contains("server 4        4  40.0 kB   40.0 kB")
+
+    short = play_script("crash 1", setup: "memory 10kB on 2..3\nmemory 39999B on 4")
+    expect short.exit_code == 1
+    expect short.stdout.contains("No room was found for 10.0 kB, in 1 tablet.")
+  })
+}
+
+test "the report tells of an heir that died, and of a server that only seemed dead" with scenarios {
+  with_tool(() => {
+    played = play_script("isolate 1 for 1s\nwait 150ms\ncrash 2")
+    expect played.exit_code == 0
+    expect played.stdout.contains("It was taken for dead at 170.0 ms, while it was still running.")
+    expect played.stdout.contains("Server 2 died before its share could open.")
+    expect played.stdout.contains("Server 2: nothing to recover")
+  })
+}
+
+test "options override the script, and a run repeats exactly" with scenarios {
+  with_tool(() => {
+    expect play_script("crash 1", "heirs 2").stdout.contains("by 2 heirs\n")
+    expect play_script("crash 1", "heirs 2", "--heirs 1").stdout.contains("by 1 heir\n")
+
+    seeded = play_script("crash 1", "jitter 5ms\nseed 7")
+    expect play_script("crash 1", "jitter 5ms\nseed 8", "--seed 7") == seeded
+    expect play_script("crash 1", "jitter 5ms\nseed 8") != seeded
+  })
+}

@@ -3,11 +3,13 @@ import /src/node/server { WriteResult }
 import /src/playback { Playback, Read }
 import /src/script { Table }
 import /src/sim/cluster { Cluster }
+import ./deaths { describe_death }
 import ./layout { grid, numbered, size_text, time_text }
 
 pub fn render(playback: Playback, tables: [Table]) -> Text {
   cluster = playback.cluster
-  var sections = List<Text>()
+  var sections = cluster.coordinator.roster.dead.map(dead => describe_death(cluster, dead))
+  if sections.is_empty() { sections.push("No server died.\n") }
   if not playback.reads.is_empty() {
     sections.push("Reads\n" + grid(playback.reads.map(read_row), 3))
   }

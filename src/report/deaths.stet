@@ -1,0 +1,104 @@
+// The report's section on one dead server.
+import /src/node/census { Census }
+import /src/node/recovery { Findings, Recovery, Setback }
+import /src/node/roster { NodeId }
+import /src/sim/cluster { Cluster }
+import ./layout { grid, numbered, size_text, time_text }
+
+pub fn describe_death(cluster: Cluster, dead: NodeId) -> Text {
+  declared_at = cluster.coordinator.declared_at[dead]
+  crashed_at = cluster.machine(dead).crashed_at
+  start = min(crashed_at else declared_at, declared_at)
+  cause: Text = if crashed_at == start {
+    "  It crashed at {time_text(start)}.\n"
+  } else {
+    "  It was taken for dead at {time_text(start)}, while it was still running.\n"
+  }
+
+  recovery = cluster.coordinator.recoveries.get(dead)
+    else return "Server {dead}: nothing to recover\n{cause}"
+
+  findings = recovery.findings else panic("every census has ended in a settled cluster")
+  setbacks = recovery.setbacks.map(describe_setback).join("")
+  story = "{cause}{describe_log(findings.census, recovery.missing)}{setbacks}"
+  if findings.census.head is none or not recovery.missing.is_empty() {
+    return "Server {dead}: NOT RECOVERED, because its log is incomplete\n{story}"
+  }
+
+  if not recovery.is_open {
+    return "Server {dead}: NOT RECOVERED, for lack of memory\n{story}"
+      + "  No room was found for {size_text(recovery.leftover.bytes())}, "
+      + "in {recovery.leftover.tablets.size.with_noun("tablet", "tablets")}.\n"
+  }
+
+  heirs = Set.of(recovery.assignments.map(each => each.heir)).size.with_noun("heir", "heirs")
+  parts: List<Text> = [
+    "Server {dead}: recovered in {time_text(recovery.changed_at - start)} by {heirs}\n{story}",
+    describe_phases(recovery, findings, start, declared_at),
+    describe_heirs(recovery, start),
+  ]
+
+  parts.join("\n")
+}
+
+fn describe_log(census: Census, missing: Set<Size>) -> Text {
+  segments = census.holders.size.with_noun("segment", "segments")
+  gaps: Text = if missing.is_empty() {
+    ""
+  } else {
+    "  Missing: {numbered("segment", missing.map(each => Int(each)))}.\n"
+  }
+
+  if census.head is none {
+    return "  Its log has at least {segments}.\n{gaps}"
+      + "  Missing: the head, so nobody can tell where the log ends.\n"
+  }
+
+  "  Its log has {segments}{if missing.is_empty() { ", and none is missing" } else { "" }}.\n{gaps}"
+}
+
+fn describe_setback(setback: Setback) -> Text {
+  match setback {
+    :declined(heir) => "  Server {heir} declined its share, since it no longer had the room.\n"
+    :heir_died(heir) => "  Server {heir} died before its share could open.\n"
+  }
+}
+
+// A phase ends when the last heir is through it, so the phases add up to the whole.
+fn describe_phases(
+  recovery: Recovery,
+  findings: Findings,
+  start: Duration,
+  declared_at: Duration,
+) -> Text {
+  var replayed_at = findings.at
+  for each in recovery.assignments {
+    if each.progress is :ready(at, _) { replayed_at = max(replayed_at, at) }
+  }
+
+  rows: List<List<Text>> = [
+    ["Phase", "Time"],
+    ["noticing the crash", time_text(declared_at - start)],
+    ["finding the segments", time_text(findings.at - declared_at)],
+    ["loading, sorting and replaying", time_text(replayed_at - findings.at)],
+    ["scattering new copies", time_text(recovery.changed_at - replayed_at)],
+  ]
+
+  grid(rows, 1)
+}
+
+fn describe_heirs(recovery: Recovery, start: Duration) -> Text {
+  var rows: List<List<Text>> = [["Heir", "Tablets", "Given", "Had free", "Ready after"]]
+  for each in recovery.assignments.sorted_by(assignment => assignment.heir) {
+    :ready(_, ready_at) = each.progress else panic("tables open only when every heir is ready")
+    rows.push([
+      "server {each.heir}",
+      "{each.share.tablets.size}",
+      size_text(each.share.bytes()),
+      size_text(each.free),
+      time_text(ready_at - start),
+    ])
+  }
+
+  grid(rows, 1)
+}
