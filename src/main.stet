@@ -3,9 +3,9 @@ import io
 import system
 import ./playback { play }
 import ./report/report { render }
-import ./script { ScriptError, parse }
+import ./script { ScriptError, max_servers, parse }
 
-type Heirs = Size where it >= 1, "must be at least 1"
+type Heirs = Int where 1 <= it <= max_servers
 
 // Plays a script of writes and crashes on a simulated cluster, and reports on each recovery. With
 // no SCRIPT, it reads standard input. It exits with 1 if any table stays closed.

@@ -144,3 +144,54 @@ test "options override the script, and a run repeats exactly" with scenarios {
     expect play_script("crash 1", "jitter 5ms\nseed 8") != seeded
   })
 }
+
+// Each of three disks loads two segments. Each processor sorts 20 kB and replays 20 kB, and each
+// link carries 20 kB of pieces and two new copies of 20 kB.
+test "the whole report on a recovery" with scenarios {
+  expected = """
+    Server 1: recovered in 351.6 ms by 3 heirs
+      It crashed at 60.0 ms.
+      Its log has 6 segments, and none is missing.
+
+      Phase                               Time
+      noticing the crash              110.0 ms
+      finding the segments              2.0 ms
+      loading, sorting and replaying  224.3 ms
+      scattering new copies            15.3 ms
+
+      Bottleneck: disk on server 2
+      Device       Busiest   Busy for   Average
+      disk         server 2  200.0 ms  200.0 ms
+      processor    server 2   40.0 ms   40.0 ms
+      network out  server 2    6.0 ms    6.0 ms
+      network in   server 2    6.0 ms    6.0 ms
+
+      Heir      Tablets    Given  Had free  Ready after
+      server 2        2  20.0 kB   16.0 GB     350.6 ms
+      server 3        2  20.0 kB   16.0 GB     351.6 ms
+      server 4        2  20.0 kB   16.0 GB     351.6 ms
+
+    Tables
+      users  open  60 rows on servers 2..4
+
+    Writes: 60 acknowledged
+
+    """
+
+  with_tool(() => {
+    expect play_script("crash 1") == CommandResult { stdout: expected }
+  })
+}
+
+test "a device that the script slows down is named as the bottleneck" with scenarios {
+  with_tool(() => {
+    for (setting, label) in [
+      ("disk", "disk"),
+      ("processor", "processor"),
+      ("link", "network out"),
+    ] {
+      played = play_script("crash 1", setup: "{setting} 10kB/s on 3")
+      expect played.stdout.contains("Bottleneck: {label} on server 3\n")
+    }
+  })
+}

@@ -9,7 +9,7 @@ import ./sim/hardware { Hardware, Rate }
 import ./sim/network { Percent }
 
 // These keep a slip of the finger from exhausting the real machine, or overflowing the clock.
-const max_servers = 1000
+pub const max_servers = 1000
 const max_tablets = 10_000
 const max_rows_per_line = 10_000_000
 const max_transfer_bytes = 1_000_000_000_000

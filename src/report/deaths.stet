@@ -3,6 +3,7 @@ import /src/node/census { Census }
 import /src/node/recovery { Findings, Recovery, Setback }
 import /src/node/roster { NodeId }
 import /src/sim/cluster { Cluster }
+import ./bottlenecks { describe_bottlenecks }
 import ./layout { grid, numbered, size_text, time_text }
 
 pub fn describe_death(cluster: Cluster, dead: NodeId) -> Text {
@@ -35,6 +36,7 @@ pub fn describe_death(cluster: Cluster, dead: NodeId) -> Text {
   parts: List<Text> = [
     "Server {dead}: recovered in {time_text(recovery.changed_at - start)} by {heirs}\n{story}",
     describe_phases(recovery, findings, start, declared_at),
+    describe_bottlenecks(cluster, declared_at - start, declared_at, recovery.changed_at),
     describe_heirs(recovery, start),
   ]
 

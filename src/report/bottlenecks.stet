@@ -1,0 +1,67 @@
+// What held a recovery up, going by how busy each device was while it ran.
+import /src/node/roster { NodeId }
+import /src/sim/cluster { Cluster }
+import /src/sim/hardware { Part }
+import ./layout { grid, time_text }
+
+// The busiest server's time on one kind of device, and the average of the servers that used theirs.
+data Usage { part: Part, busiest: NodeId, peak: Duration, average: Duration }
+
+// `noticing` is how long the crash went unnoticed, before the work ran from `start` to `end`.
+pub fn describe_bottlenecks(
+  cluster: Cluster,
+  noticing: Duration,
+  start: Duration,
+  end: Duration,
+) -> Text {
+  usages =
+    Part.all.filter_map(part => measure(cluster, part, start, end)).sorted_by(usage => -usage.peak)
+  verdict = "  Bottleneck: {name_bottleneck(usages, noticing, end - start)}\n"
+  if usages.is_empty() { return verdict }
+
+  var rows: List<List<Text>> = [["Device", "Busiest", "Busy for", "Average"]]
+  for usage in usages {
+    rows.push([
+      usage.part.label,
+      "server {usage.busiest}",
+      time_text(usage.peak),
+      time_text(usage.average),
+    ])
+  }
+
+  verdict + grid(rows, 2)
+}
+
+fn measure(cluster: Cluster, part: Part, start: Duration, end: Duration) -> Usage? {
+  times = cluster.machines.filter_map(machine => {
+    busy = machine.device(part).busy_between(start, end)
+    if busy > 0s { (machine.server.id, busy) } else { none }
+  })
+
+  (busiest, peak) = try times.max_by(((_, busy)) => busy)
+  var total = 0s
+  for (_, busy) in times { total += busy }
+  Usage { part, busiest, peak, average: total / times.size }
+}
+
+// `usages` has the busiest first.
+fn name_bottleneck(usages: [Usage], noticing: Duration, working: Duration) -> Text {
+  // This much time isn't explained even if the busiest devices never worked at the same time.
+  var waiting = working
+  for usage in usages { waiting -= usage.peak }
+
+  if usages.first() is some(top) and top.peak >= max(noticing, waiting) {
+    "{top.part.label} on server {top.busiest}"
+  } else if noticing >= waiting {
+    "noticing the crash"
+  } else {
+    "waiting for messages, or for other failures to be noticed"
+  }
+}
+
+test "the bottleneck is the longest of the busiest device, the timeout and the waiting" {
+  usages = [Usage { part: :disk, busiest: 3, peak: 50ms, average: 10ms }]
+  expect name_bottleneck(usages, 40ms, 60ms) == "disk on server 3"
+  expect name_bottleneck(usages, 51ms, 60ms) == "noticing the crash"
+  expect name_bottleneck(usages, 40ms, 101ms).starts_with("waiting")
+}
