@@ -1,0 +1,39 @@
+#!/bin/sh
+# Checks that each script in examples/ shows what its comment promises.
+set -e
+
+examples=$(dirname "$0")/../examples
+
+play() {
+  expected_code=$1
+  name=$2
+  shift 2
+  code=0
+  "$PROGRAM" "$examples/$name.txt" "$@" > out || code=$?
+  [ "$code" = "$expected_code" ] || { echo "$name exited with $code"; exit 1; }
+}
+
+shows() {
+  grep -qF -- "$1" out || { echo "expected '$1' in:"; cat out; exit 1; }
+}
+
+play 0 one-crash
+shows 'recovered in 1,509.3 ms by 11 heirs'
+shows '95,000 rows'
+
+play 0 one-crash --heirs 1
+shows 'recovered in 6,007.0 ms by 1 heir'
+
+play 0 slow-disk
+shows 'Bottleneck: disk on server 7'
+shows '28.2 MB   30.0 MB'
+
+play 1 missing-segments
+shows 'Missing: segments 4, 17.'
+shows 'orders  open    40,000 rows'
+
+play 0 bad-day
+shows 'while it was still running'
+shows 'Server 4 died before its share could open.'
+shows 'Server 5: recovered'
+shows '99,990 rows'
