@@ -2,7 +2,7 @@
 // opening.
 import ./census { Census, Inventory }
 import ./placement { place }
-import ./plan { Share }
+import ./plan { Share, bytes_in }
 import ./protocol { Job, JobId, Outcome }
 import ./roster { NodeId, Roster }
 
@@ -32,6 +32,7 @@ pub type Recovery {
   inventories: Map<NodeId, Inventory> = Map(),
   unplaced: List<Share> = [],
 }
+  claim every each in @assignments { bytes_in(each.share.tablets) <= each.free }
 
 pub fn Recovery.new(dead: NodeId, now: Duration) -> Recovery { Recovery { dead, changed_at: now } }
 
