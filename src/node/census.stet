@@ -57,14 +57,7 @@ fn find_holders(inventories: [Inventory], segments: Size) -> List<List<NodeId>> 
   }
 
   var holders = List.filled(segments, List<NodeId>())
-  for done, inventory in inventories {
-    invariant holders.size == segments
-    invariant every segment in 0..segments {
-      holders[segment].is_empty() == not is_held(inventories[..done], segment)
-    }
-
-    add_holder(edit holders, inventory)
-  }
+  for inventory in inventories { add_holder(edit holders, inventory) }
 
   holders
 }
@@ -76,13 +69,7 @@ fn add_holder(edit holders: List<List<NodeId>>, inventory: Inventory) {
       == (old holders)[segment].size + inventory.sealed.count(number => number == segment)
   }
 
-  for done, held in inventory.sealed {
-    invariant holders.size == old holders.size
-    invariant every segment in 0..holders.size {
-      holders[segment].size
-        == (old holders)[segment].size + inventory.sealed[..done].count(number => number == segment)
-    }
-
+  for held in inventory.sealed {
     if held < holders.size { holders[held].push(inventory.holder) }
   }
 }

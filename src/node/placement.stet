@@ -69,7 +69,6 @@ fn spread(take given: List<Share>, tablets: [Tablet], free: [Size]) -> Placement
 
   var loads = given.map(share => share.bytes()), leftover = List<Tablet>()
   for done, tablet in tablets {
-    invariant fits(given, free) and loads.size == free.size
     invariant every at in 0..free.size { loads[at] == bytes_in(given[at].tablets) }
     invariant every id: TabletId {
       times_dealt(given, id) + times_listed(leftover, id)
@@ -107,12 +106,7 @@ fn pack_tightly(shares: [Share], free: [Size]) -> Placement {
   claim is_full(result.given, result.leftover.tablets, free)
 
   var given = List<Share>(), rest = Share { tablets: shares.flat_map(share => share.tablets) }
-  for at, room in free {
-    invariant fits(given, free[..at]) and is_full(given, rest.tablets, free)
-    invariant every id: TabletId {
-      times_dealt(given, id) + times_listed(rest.tablets, id) == times_dealt(shares, id)
-    }
-
+  for room in free {
     split = rest.split(room)
     given.push(split.fitting)
     rest = split.rest

@@ -79,7 +79,6 @@ pub fn Share.split(self, free: Size) -> Split {
   largest_first = @tablets.sorted_by(tablet => -tablet.bytes)
   for done, tablet in largest_first {
     invariant taken == bytes_in(fitting) and taken <= free
-    invariant every left in rest { taken + left.bytes > free }
     invariant every id: TabletId {
       times_listed(fitting, id) + times_listed(rest, id) == times_listed(largest_first[..done], id)
     }

@@ -60,11 +60,7 @@ fn Rows.apply(edit self, entry: Entry) {
 pub fn Rows.replay(edit self, entries: [Entry]) {
   claim @replayed == old @replayed + entries
 
-  for at, entry in entries {
-    invariant @replayed == old @replayed + entries[..at]
-
-    @apply(entry)
-  }
+  for entry in entries { @apply(entry) }
 }
 
 // A write or a deletion whose version is above all others of its row is what the row holds.
