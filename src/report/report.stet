@@ -1,4 +1,5 @@
 // The report that's printed after a script has run.
+import /src/node/roster { NodeId }
 import /src/node/server { WriteResult }
 import /src/playback { Playback, Read }
 import /src/script { Table }
@@ -39,31 +40,26 @@ fn table_row(cluster: Cluster, shown: Table) -> List<Text> {
   roster = cluster.coordinator.roster
   owners =
     Set.of(List.filled_by(shown.tablets, offset => roster.owner(shown.first_tablet + offset)))
-  dead = owners.intersection(roster.dead).map(owner => Int(owner))
-  state: Text = if dead.is_empty() {
-    "open"
-  } else if dead.size < owners.size {
-    "partly closed"
-  } else {
-    "closed"
-  }
+  living = owners.difference(roster.dead).keys()
+  dead = owners.intersection(roster.dead).keys()
 
-  var facts = List<Text>()
-  living = owners.difference(roster.dead)
-  if not living.is_empty() {
-    rows = living.keys()
-      .sum(owner => cluster.machine(owner).server.rows.winners.count((row, entry) => {
-        shown.has(row) and roster.owner(row.tablet) == owner and entry.value is :sized(_)
-      }))
-
-    facts.push(
-      "{rows.with_noun("row", "rows")} on {numbered("server", living.map(owner => Int(owner)))}"
-    )
-  }
-
-  if not dead.is_empty() { facts.push("not recovered from {numbered("server", dead)}") }
-  [shown.name, state, facts.join("; the rest ")]
+  rows = living.sum(owner => count_rows(cluster, shown, owner))
+  served = "{rows.with_noun("row", "rows")} on {name_servers(living)}"
+  unserved = "not recovered from {name_servers(dead)}"
+  if dead.is_empty() { return [shown.name, "open", served] }
+  if living.is_empty() { return [shown.name, "closed", unserved] }
+  [shown.name, "partly closed", "{served}; the rest {unserved}"]
 }
+
+// Leaves out deletions, and rows from a recovery that never opened.
+fn count_rows(cluster: Cluster, shown: Table, owner: NodeId) -> Int {
+  roster = cluster.coordinator.roster
+  cluster.machine(owner).server.rows.winners.count((row, entry) => {
+    shown.has(row) and roster.owner(row.tablet) == owner and entry.value is :sized(_)
+  })
+}
+
+fn name_servers(servers: [NodeId]) -> Text { numbered("server", servers.map(id => Int(id))) }
 
 fn writes_line(cluster: Cluster) -> Text {
   acknowledged = cluster.acknowledged.size
