@@ -17,3 +17,25 @@
    dead.
 5. Dividing a dead server's tables leaves no part out, and gives no part to two survivors.
 6. A recovery ends: the tables open, or the report says which segments or how much room it lacks.
+
+## Other rules that a user would notice
+- A write is acknowledged once every holder of its segment has it, and only then can it be read. One
+  that's never answered may or may not survive a crash.
+- A segment is sealed when it's full or no more writes are waiting. A larger row gets one to itself.
+- With fewer living peers than `copies`, each peer gets a copy. The last server goes on with none.
+- A server makes new copies of what a dead peer held. It doesn't notice lost or corrupt copies.
+- A corrupt segment is noticed only when it's loaded, so it isn't named if the peers' lists already
+  show a gap.
+- Logs are never cleaned. Every write takes memory for good, and a deletion takes 32 bytes. An heir
+  keeps only each row's winning entry, and keeps it even if the recovery then fails.
+- Versions count up for each server, and not for each row.
+- A server that's taken for dead never rejoins, and a recovery that lacks a segment isn't retried.
+- `heirs` limits the plan. More survivors take part if a share doesn't fit or its heir dies.
+- Tablets are placed greedily, so with very little room a recovery can fail where a perfect packing
+  exists.
+- A table is "partly closed" if it was recovered, and one of its heirs was later lost for good.
+- Clients reach servers at once. Storing a copy takes link time but no disk time, as if buffered.
+- A lost message is sent again while its sender runs. A lost heartbeat isn't, so heavy loss gets
+  running servers taken for dead.
+- Servers send ten heartbeats in each `timeout`. `settle` ends on one, and the first action comes
+  once every server has started its log.
