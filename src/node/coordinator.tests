@@ -89,3 +89,41 @@ test "room that's promised to one share isn't promised to another" {
   // Overwritten versions are dropped after a replay, which makes room.
   expect coordinator.hear(2, :outcome(1, :ready(1s), 70)) == [(2, 40)]
 }
+
+test "a report that was overtaken doesn't give a survivor its room back" {
+  var coordinator = during_census()
+  _ = coordinator.hear(3, last_inventory([1], 50))
+  for free in [99, 100] {
+    _ = coordinator.hear(2, :inventory(1, Inventory { holder: 2 }, free))
+  }
+
+  _ = coordinator.hear(3, :outcome(2, :declined, 39))
+  expect coordinator.recoveries[1].leftover.bytes() == 40
+}
+
+// What server 4 holds of a dead server that owned one tablet of 40 bytes.
+fn whole_log(dead: NodeId, free: Size) -> Message {
+  plan = Frozen.of(Plan([Tablet { id: Int(dead) - 1, bytes: 40 }], 1))
+  :inventory(dead, Inventory { holder: 4, sealed: [0], heads: [Head { number: 1, plan }] }, free)
+}
+
+// Servers 1 to 3 have died together. Server 4 has 100 bytes free, is replaying the tablet of
+// server 1, and has that of server 2 waiting.
+fn with_a_queued_share() -> Coordinator {
+  var coordinator = Coordinator(Roster(4, [1, 2, 3]), 100ms), out = Outbox {}
+  coordinator.receive(4, :heartbeat, 1s, edit out)
+  coordinator.tick(1s, edit out)
+  expect coordinator.hear(4, whole_log(1, 100)) == [(4, 40)]
+  expect coordinator.hear(4, whole_log(2, 100)).is_empty()
+  coordinator
+}
+
+test "a share that waits its turn keeps its room from another recovery" {
+  var coordinator = with_a_queued_share()
+  _ = coordinator.hear(4, whole_log(3, 100))
+  expect coordinator.recoveries[3].leftover.bytes() == 40
+
+  // The first share shrank to 20 bytes, which leaves just enough for the other two.
+  expect coordinator.hear(4, :outcome(1, :ready(1s), 80)) == [(4, 40)]
+  expect coordinator.recoveries[3].assignments.map(each => each.free) == [40]
+}

@@ -140,3 +140,26 @@ test "whatever fails, an open table has every acknowledged write, and recoveries
   check_reads(cluster, attempted, edit seen)
   check_ending(cluster, config)
 }
+
+// An heir declines only if the coordinator overrated its room, and without writes nothing excuses
+// that. Memory is tight, and each owner's rows are written once, so a replay frees none of it.
+test "while clients are quiet, recoveries that overlap never overrate an heir's room" (seed: u32) {
+  var rng = random.new(seed)
+  var config = random_config(edit rng, [400, 700, 1500], Conditions { jitter: 8ms, duplicates: 30 })
+  config.owners = List.filled_by(6, _ => NodeId(rng.between(1, 3)))
+  config.policy.copies = config.hardware.size
+  var cluster = Cluster(config)
+  for row in all_rows { cluster.write([row], :sized(rng.between(20, 150))) }
+  cluster.settle()
+
+  for _ in 1..config.hardware.size {
+    cluster.crash(pick_victim(edit rng, cluster))
+    cluster.run_for(pick(edit rng, [0ms, 0ms, 20ms, 150ms]))
+  }
+
+  cluster.settle()
+  check_ending(cluster, config)
+  for _, recovery in cluster.coordinator.recoveries {
+    expect not recovery.setbacks.any(setback => setback is :declined(_))
+  }
+}
