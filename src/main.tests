@@ -66,6 +66,30 @@ test "a table is partly closed if one of its heirs is lost later" with scenarios
   })
 }
 
+// Server 3 rebuilds ten of server 2's rows, and then has no room for the ten that server 4 drops.
+test "rows that an heir kept from a recovery that never opened aren't counted or served"
+    with scenarios {
+  with_tool(() => {
+    actions = "crash 1\nsettle\ncrash 2\nwait 120ms\ncrash 4\nsettle\nread users 0\nread users 3"
+    played = play_script(actions, setup: "memory 30kB on 3")
+    expect played.stdout.contains("No room was found for 10.0 kB, in 1 tablet.")
+    expect played.stdout.contains("users 0  unavailable\n")
+    expect played.stdout.contains("users 3  unavailable\n")
+    expect played.stdout.contains(
+      "partly closed  20 rows on server 3; the rest not recovered from servers 2, 4\n"
+    )
+  })
+}
+
+test "the report tells of an heir that clients filled up before its offer came" with scenarios {
+  with_tool(() => {
+    setup = "table orders on 2\nmemory 25kB on 2"
+    played = play_script("crash 1\nwait 112ms\nwrite orders 1..6 1kB", setup)
+    expect played.stdout.contains("Server 2 declined its share, since it no longer had the room.")
+    expect played.stdout.contains("users   open  60 rows on servers 2..4\n")
+  })
+}
+
 test "mistakes exit with 2" with scenarios {
   with_tool(() => {
     expect run_command("nowhere")
@@ -193,5 +217,15 @@ test "a device that the script slows down is named as the bottleneck" with scena
       played = play_script("crash 1", setup: "{setting} 10kB/s on 3")
       expect played.stdout.contains("Bottleneck: {label} on server 3\n")
     }
+  })
+}
+
+// The slow heir takes 4 s to sort 20 kB and replay 20 kB, but scatters its rows as fast as ever.
+test "the replay phase ends with the slowest heir, wherever it is in the list" with scenarios {
+  slow = each(2..=4)
+  with_tool(() => {
+    played = play_script("crash 1", setup: "processor 10kB/s on {slow}")
+    expect played.stdout.contains("loading, sorting and replaying  4,102.0 ms\n")
+    expect played.stdout.contains("scattering new copies              15.0 ms\n")
   })
 }

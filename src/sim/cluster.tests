@@ -79,3 +79,40 @@ test "a short isolation only delays writes" {
   expect cluster.coordinator.recoveries.is_empty()
   expect cluster.count_rows(:deleted) == 40
 }
+
+test "clients can't reach an isolated server, even before it's taken for dead" {
+  var cluster = loaded()
+  cluster.isolate(1, 50ms)
+  cluster.run_for(49_999us)
+  cluster.write([row_at(0)], :deleted)
+  expect cluster.read(row_at(0)) == :unavailable
+  expect cluster.results.get(:unavailable) == 1
+
+  cluster.run_for(1us)
+  expect cluster.read(row_at(0)) is :answered(_, some(_))
+  cluster.settle()
+  expect cluster.count_rows(:sized(100)) == 40
+}
+
+test "a crash ends the work that a server's devices had queued" {
+  var cluster = loaded()
+  cluster.crash(1)
+  cluster.run_for(120ms)
+  crashed_at = cluster.now
+  cluster.crash(2)
+  cluster.settle()
+
+  disk = cluster.machine(2).device(:disk)
+  expect disk.busy_between(crashed_at - 1ms, crashed_at) == 1ms
+  expect disk.busy_between(crashed_at, cluster.now) == 0s
+}
+
+test "a server that crashes sends nothing more, though its link had segments queued" {
+  var cluster = loaded()
+  cluster.write([row_at(0)], :sized(1_000_000_000))
+  cluster.run_for(500ms)
+  cluster.crash(1)
+  cluster.settle()
+  expect cluster.count_rows(:sized(100)) == 40
+  expect cluster.machines.all(machine => machine.device(:downlink).busy_between(0s, 1h) < 1ms)
+}
