@@ -229,3 +229,43 @@ test "the replay phase ends with the slowest heir, wherever it is in the list" w
     expect played.stdout.contains("scattering new copies              15.0 ms\n")
   })
 }
+
+test "the link of the server that's being recovered isn't the bottleneck" with scenarios {
+  with_tool(() => {
+    played = play_script("write users 60 100MB\nwait 5ms\nisolate 1 for 1s")
+    expect played.stdout.contains("Bottleneck: disk on server 2\n")
+    expect played.stdout.contains("network out  server 2    6.0 ms    6.0 ms\n")
+  })
+}
+
+// Server 2 is the only heir, and server 3 holds the only copy of the log.
+test "a link that's busy with clients is the bottleneck only if the recovery waits behind it"
+    with scenarios {
+  (busy, bottleneck) = each((4, "disk on server 3"), (3, "network out on server 3"))
+  script = """
+    servers 5
+    heirs 1
+    copies 1
+    disk 10kB/s
+    link 1MB/s on {busy}
+    table users on 1
+    table orders on {busy}
+    write users 1..10 1kB
+    settle
+    write orders 1 4MB
+    crash 1
+    """
+
+  with_tool(() => {
+    expect run_command("", input: script).stdout.contains("Bottleneck: {bottleneck}\n")
+  })
+}
+
+// Server 4 loads server 3's two segments as well as its own, while server 3's disk is still at it.
+test "a slow device stops counting once its server is taken for dead" with scenarios {
+  with_tool(() => {
+    actions = "crash 1\nwait 120ms\nisolate 3 for 1s"
+    played = play_script(actions, setup: "disk 1kB/s on 3")
+    expect played.stdout.contains("Bottleneck: disk on server 4\n")
+  })
+}

@@ -56,6 +56,9 @@ pub fn Coordinator.receive(
   }
 }
 
+// The dead server whose share this heir is working on.
+pub fn Coordinator.inheriting_from(self, heir: NodeId) -> NodeId? { @running.get(heir)?.dead }
+
 // Reports can arrive out of order, but the figure never rises, so the lowest is the latest.
 fn Coordinator.note_free(edit self, server: NodeId, free: Size) {
   edit reported = @reported_free.get_or_insert(server, free)

@@ -1,4 +1,4 @@
-// What held a recovery up, going by how busy each device was while it ran.
+// What held a recovery up, going by how long each device had its work.
 import /src/node/roster { NodeId }
 import /src/sim/cluster { Cluster }
 import /src/sim/hardware { Part }
@@ -10,12 +10,14 @@ data Usage { part: Part, busiest: NodeId, peak: Duration, average: Duration }
 // `noticing` is how long the crash went unnoticed, before the work ran from `start` to `end`.
 pub fn describe_bottlenecks(
   cluster: Cluster,
+  dead: NodeId,
   noticing: Duration,
   start: Duration,
   end: Duration,
 ) -> Text {
-  usages =
-    Part.all.filter_map(part => measure(cluster, part, start, end)).sorted_by(usage => -usage.peak)
+  usages = Part.all
+    .filter_map(part => measure(cluster, dead, part, start, end))
+    .sorted_by(usage => -usage.peak)
   verdict = "  Bottleneck: {name_bottleneck(usages, noticing, end - start)}\n"
   if usages.is_empty() { return verdict }
 
@@ -32,9 +34,11 @@ pub fn describe_bottlenecks(
   verdict + grid(rows, 2)
 }
 
-fn measure(cluster: Cluster, part: Part, start: Duration, end: Duration) -> Usage? {
+fn measure(cluster: Cluster, dead: NodeId, part: Part, start: Duration, end: Duration) -> Usage? {
   times = cluster.machines.filter_map(machine => {
-    busy = machine.device(part).busy_between(start, end)
+    // Nobody waits for a server that has been taken for dead, even if it goes on working.
+    until = min(cluster.coordinator.declared_at.get(machine.server.id) else end, end)
+    busy = machine.device(part).busy_between(:recovery(dead), start, until)
     if busy > 0s { (machine.server.id, busy) } else { none }
   })
 

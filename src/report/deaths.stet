@@ -36,7 +36,7 @@ pub fn describe_death(cluster: Cluster, dead: NodeId) -> Text {
   parts: List<Text> = [
     "Server {dead}: recovered in {time_text(recovery.changed_at - start)} by {heirs}\n{story}",
     describe_phases(recovery, findings, start, declared_at),
-    describe_bottlenecks(cluster, declared_at - start, declared_at, recovery.changed_at),
+    describe_bottlenecks(cluster, dead, declared_at - start, declared_at, recovery.changed_at),
     describe_heirs(recovery, start),
   ]
 

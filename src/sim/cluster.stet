@@ -8,7 +8,7 @@ import /src/node/roster { NodeId, Roster, coordinator_id }
 import /src/node/rows { Entry, RowId, Value, total_bytes }
 import /src/node/scatter { Policy }
 import /src/node/server { Event, Server, WriteResult }
-import ./hardware { Device, Hardware, Part }
+import ./hardware { Device, Hardware, Part, Purpose }
 import ./network { Conditions, Network }
 
 const heartbeats_per_timeout = 10
@@ -192,7 +192,8 @@ fn Cluster.step(edit self) {
     :resend(packet) => @send(packet)
     :left_uplink(packet) => @cross_network(packet)
     :reached_downlink(packet) => if @is_running(packet.to) {
-      @schedule(@occupy(packet.to, :downlink, packet.payload()), :delivery(packet))
+      done_at = @occupy(packet.to, :downlink, @packet_purpose(packet), packet.payload())
+      @schedule(done_at, :delivery(packet))
     }
     :delivery(packet) => @deliver(packet)
     :task_done(server, task) => @notify(server, :done(task))
@@ -233,7 +234,7 @@ fn Cluster.carry_out(edit self, node: NodeId, take out: Outbox) {
       :send(to, message) => @send(Packet { from: node, to, message })
       :work(task, bytes) => {
         part: Part = if task is :load(_) { :disk } else { :processor }
-        @schedule(@occupy(node, part, bytes), :task_done(node, task))
+        @schedule(@occupy(node, part, @task_purpose(node, task), bytes), :task_done(node, task))
       }
       :acknowledge(writes) => @acknowledged.append(writes)
     }
@@ -241,8 +242,30 @@ fn Cluster.carry_out(edit self, node: NodeId, take out: Outbox) {
 }
 
 // Returns when the work will be done.
-fn Cluster.occupy(edit self, server: NodeId, part: Part, bytes: Size) -> Duration {
-  @machine(server).device(part).enqueue(bytes, @now)
+fn Cluster.occupy(
+  edit self,
+  server: NodeId,
+  part: Part,
+  purpose: Purpose,
+  bytes: Size,
+) -> Duration {
+  @machine(server).device(part).enqueue(purpose, bytes, @now)
+}
+
+fn Cluster.task_purpose(self, server: NodeId, task: Task) -> Purpose {
+  match task {
+    :load(segment) | :sort(segment) => :recovery(segment.owner)
+    :replay(_) => @job_purpose(server)
+  }
+}
+
+// An heir's log is written in order, so its job waits for whatever segments it sends.
+fn Cluster.packet_purpose(self, packet: Packet) -> Purpose {
+  @job_purpose(if packet.message is :piece(_) { packet.to } else { packet.from })
+}
+
+fn Cluster.job_purpose(self, heir: NodeId) -> Purpose {
+  if @coordinator.inheriting_from(heir) is some(dead) { :recovery(dead) } else { :other }
 }
 
 // Only log entries take up a link. Other messages pass them, so a busy server doesn't look dead.
@@ -258,7 +281,7 @@ fn Cluster.send(edit self, take packet: Packet) {
   if not @is_running(packet.from) { return }
   bytes = packet.payload()
   if bytes == 0 { return @cross_network(packet) }
-  @schedule(@occupy(packet.from, :uplink, bytes), :left_uplink(packet))
+  @schedule(@occupy(packet.from, :uplink, @packet_purpose(packet), bytes), :left_uplink(packet))
 }
 
 // A lost packet is sent again for as long as its sender runs, unless it's a heartbeat.

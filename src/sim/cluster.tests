@@ -103,8 +103,8 @@ test "a crash ends the work that a server's devices had queued" {
   cluster.settle()
 
   disk = cluster.machine(2).device(:disk)
-  expect disk.busy_between(crashed_at - 1ms, crashed_at) == 1ms
-  expect disk.busy_between(crashed_at, cluster.now) == 0s
+  expect disk.busy_between(:recovery(1), crashed_at - 1ms, crashed_at) == 1ms
+  expect disk.busy_between(:recovery(1), crashed_at, cluster.now) == 0s
 }
 
 test "a server that crashes sends nothing more, though its link had segments queued" {
@@ -114,5 +114,7 @@ test "a server that crashes sends nothing more, though its link had segments que
   cluster.crash(1)
   cluster.settle()
   expect cluster.count_rows(:sized(100)) == 40
-  expect cluster.machines.all(machine => machine.device(:downlink).busy_between(0s, 1h) < 1ms)
+  expect cluster.machines.all(
+    machine => machine.device(:downlink).busy_between(:other, 0s, 1h) < 1ms
+  )
 }

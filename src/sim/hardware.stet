@@ -1,4 +1,5 @@
 // A server's disk, processor and network link. Each does one piece of work at a time, in order.
+import /src/node/roster { NodeId }
 
 pub table Part | label: Str {
   disk         | "disk"
@@ -27,7 +28,14 @@ pub fn Hardware.rate(self, part: Part) -> Rate {
 
 data Span { start: Duration, end: Duration }
 
-pub type Device { pub readonly rate: Rate, busy: List<Span> = [] }
+// What a piece of work is for.
+pub type Purpose = recovery(dead: NodeId) | other
+
+pub type Device {
+  pub readonly rate: Rate,
+  free_at: Duration = 0s,
+  busy: Map<Purpose, List<Span>> = Map(),
+}
 
 pub fn Device.new(rate: Rate) -> Device { Device { rate } }
 
@@ -37,25 +45,30 @@ pub fn time_for(bytes: Size, rate: Rate) -> Duration {
 }
 
 // Queues the work, and returns when it will be done.
-pub fn Device.enqueue(edit self, bytes: Size, now: Duration) -> Duration {
-  length = time_for(bytes, @rate)
-  if edit @busy.last() is some(last) and last.end >= now {
-    last.end += length
-    return last.end
+pub fn Device.enqueue(edit self, purpose: Purpose, bytes: Size, now: Duration) -> Duration {
+  @free_at = max(@free_at, now) + time_for(bytes, @rate)
+  edit spans = @busy.get_or_insert(purpose, [])
+  if edit spans.last() is some(last) and last.end >= now {
+    last.end = @free_at
+  } else {
+    spans.push(Span { start: now, end: @free_at })
   }
 
-  @busy.push(Span { start: now, end: now + length })
-  now + length
+  @free_at
 }
 
 // Drops the work that a crash leaves undone.
 pub fn Device.stop(edit self, now: Duration) {
-  if edit @busy.last() is some(last) { last.end = min(last.end, now) }
+  for _, edit spans in @busy {
+    if edit spans.last() is some(last) { last.end = min(last.end, now) }
+  }
 }
 
-pub fn Device.busy_between(self, start: Duration, end: Duration) -> Duration {
+// How long work for this purpose was being done here, or was waiting behind other work.
+pub fn Device.busy_between(self, purpose: Purpose, start: Duration, end: Duration) -> Duration {
+  spans = @busy.get(purpose) else return 0s
   var total = 0s
-  for span in @busy {
+  for span in spans {
     total += max(min(span.end, end) - max(span.start, start), 0s)
   }
 
@@ -64,12 +77,21 @@ pub fn Device.busy_between(self, start: Duration, end: Duration) -> Duration {
 
 test "work waits its turn, and only the time inside a window counts" {
   var disk = Device(1000)
-  expect disk.enqueue(2000, 1s) == 3s
-  expect disk.enqueue(1000, 2s) == 4s
-  expect disk.enqueue(3000, 9s) == 12s
-  expect disk.busy_between(2s, 10s) == 3s
+  expect disk.enqueue(:other, 2000, 1s) == 3s
+  expect disk.enqueue(:other, 1000, 2s) == 4s
+  expect disk.enqueue(:other, 3000, 9s) == 12s
+  expect disk.busy_between(:other, 2s, 10s) == 3s
   disk.stop(11s)
-  expect disk.busy_between(0s, 1m) == 5s
+  expect disk.busy_between(:other, 0s, 1m) == 5s
+}
+
+test "other work counts for a recovery only while the recovery waits behind it" {
+  var link = Device(1000)
+  expect link.enqueue(:other, 5000, 0s) == 5s
+  expect link.enqueue(:recovery(1), 1000, 3s) == 6s
+  expect link.enqueue(:recovery(2), 4000, 4s) == 10s
+  expect link.busy_between(:recovery(1), 0s, 1m) == 3s
+  expect link.busy_between(:recovery(3), 0s, 1m) == 0s
 }
 
 expect time_for(1, 1_000_000_000) == 1us
