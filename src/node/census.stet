@@ -23,9 +23,32 @@ spec fn is_held(inventories: [Inventory], segment: Int) -> Bool {
   any inventory in inventories { inventory.sealed.any(number => number == segment) }
 }
 
+spec fn is_listed(inventories: [Inventory], head: Head) -> Bool {
+  any inventory in inventories { inventory.heads.has(head) }
+}
+
+// No peer has a sealed segment beyond this one.
+spec fn reaches_end(inventories: [Inventory], segment: Int) -> Bool {
+  every inventory in inventories {
+    every number in inventory.sealed { number <= segment }
+  }
+}
+
 pub fn Census.new(inventories: [Inventory]) -> Census {
+  // The head is one that a peer listed, and no segment that a peer listed comes after it.
   claim if result.head is some(head) {
-    result.holders.size == head.number and inventories.any(each => each.heads.has(head))
+    result.holders.size == head.number
+      and is_listed(inventories, head)
+      and reaches_end(inventories, head.number)
+  }
+
+  // If there's any such head then one is found, and it's the lowest.
+  claim every inventory in inventories {
+    every other in inventory.heads {
+      if reaches_end(inventories, other.number) {
+        result.head is some(head) and head.number <= other.number
+      }
+    }
   }
 
   claim every segment in 0..result.holders.size {
@@ -43,7 +66,13 @@ pub fn Census.new(inventories: [Inventory]) -> Census {
 // head that's further behind than that would cut acknowledged writes off, and isn't believed.
 fn find_head(inventories: [Inventory], highest_sealed: Size) -> Head? {
   claim if result is some(head) {
-    head.number >= highest_sealed and inventories.any(each => each.heads.has(head))
+    head.number >= highest_sealed and is_listed(inventories, head)
+  }
+
+  claim every inventory in inventories {
+    every other in inventory.heads {
+      if other.number >= highest_sealed { result is some(head) and head.number <= other.number }
+    }
   }
 
   heads = inventories.flat_map(inventory => inventory.heads)
@@ -75,6 +104,10 @@ fn add_holder(edit holders: List<List<NodeId>>, inventory: Inventory) {
 }
 
 pub fn Census.missing(self) -> List<Size> {
+  claim every segment: Size {
+    result.has(segment) == (segment < @holders.size and @holders[segment].is_empty())
+  }
+
   var missing = List<Size>()
   for segment, holders in @holders {
     if holders.is_empty() { missing.push(segment) }
@@ -99,6 +132,9 @@ pub proof fn no_plan_without_every_segment(inventories: [Inventory]) {
 
 // Returns each segment's holders in the order to ask them, so that the disks share the reading.
 pub fn Census.sources(self) -> List<List<NodeId>> {
+  claim result.size == @holders.size
+  claim every segment in 0..result.size { is_permutation(result[segment], @holders[segment]) }
+
   var reads = Map<NodeId, Int>(), sources = @holders
   for edit holders in sources {
     holders.sort_by(holder => reads.get(holder) else 0)
