@@ -34,6 +34,12 @@ pub fn Replay.start(job: Job, roster: Roster, edit out: Outbox) -> Replay {
 // Asks the first living holder from position `first` on.
 fn ask(job: Job, number: Size, first: Size, roster: Roster, edit out: Outbox) -> Progress {
   claim result is not :replayed
+  claim every effect in out.effects[old out.effects.size..] {
+    effect is :send(_, :fetch(fetch))
+      and fetch.job == job.id
+      and fetch.segment == SegmentId { owner: job.dead, number }
+      and identical(fetch.share, job.share)
+  }
 
   holders = job.sources.value[number]
   for source in first..holders.size {
@@ -92,6 +98,8 @@ pub fn Replay.finish(take self) -> Ending {
         (old @pieces).any(piece => piece.segment == segment)
       }
   }
+
+  claim (result is :rebuilt(_)) == (old @progress).all(each => each is :replayed)
 
   if @progress.all(each => each is :replayed) { return :rebuilt(take @rows) }
 
