@@ -16,6 +16,17 @@ pub type Setback = declined(heir: NodeId) | heir_died(heir: NodeId)
 
 pub data Findings { census: Census, sources: Frozen<List<List<NodeId>>>, at: Duration }
 
+// The sources are the holders of each segment below the head, and there's no gap among them.
+spec fn Findings.is_whole(self) -> Bool {
+  @census.head is some(head)
+    and @census.holders.size == head.number
+    and @sources.value.size == head.number
+    and every segment in 0..head.number {
+      not @census.holders[segment].is_empty()
+        and is_permutation(@sources.value[segment], @census.holders[segment])
+    }
+}
+
 pub data Survivor { id: NodeId, free: Size }
 
 pub type Recovery {
@@ -33,6 +44,14 @@ pub type Recovery {
   unplaced: List<Share> = [],
 }
   claim every each in @assignments { bytes_in(each.share.tablets) <= each.free }
+
+  // There's nothing to give out, and nothing opens, until the whole log has been found.
+  claim if @is_open or not @assignments.is_empty() or not @unplaced.is_empty() {
+    @findings is some(findings) and findings.is_whole()
+  }
+  claim if @findings is some(findings) and findings.census.plan() is not none {
+    findings.is_whole()
+  }
 
 pub fn Recovery.new(dead: NodeId, now: Duration) -> Recovery { Recovery { dead, changed_at: now } }
 
@@ -56,6 +75,8 @@ pub fn Recovery.needs_heirs(self) -> Bool { not @unplaced.is_empty() and @missin
 
 // Places all of the waiting shares or none, so that tables that can't open don't use memory up.
 pub fn Recovery.try_placing(edit self, survivors: [Survivor]) {
+  proved require @needs_heirs()
+
   placement = place(@unplaced, survivors.map(survivor => survivor.free))
   @leftover = placement.leftover
   if not @leftover.tablets.is_empty() { return }
@@ -69,6 +90,11 @@ pub fn Recovery.try_placing(edit self, survivors: [Survivor]) {
 }
 
 pub fn Recovery.start_job(edit self, assignment: Int, id: JobId) -> Job {
+  // The heir is sent to the holders of every segment that the census found.
+  claim @findings is some(found) and found.is_whole() and identical(result.sources, found.sources)
+  claim result.id == id and result.dead == @dead
+  claim identical(result.share, @assignments[assignment].share)
+
   findings = @findings else panic("shares are placed after the census")
   @assignments[assignment].progress = :running
   Job { id, dead: @dead, share: @assignments[assignment].share, sources: findings.sources }
