@@ -48,14 +48,33 @@ fn is_lighter(a: (Int, Int), b: (Int, Int)) -> Bool { a < b }
 // Fits a dead server's plan to what it owned. A plan omits tablets that were never written, and may
 // list some from a recovery that never opened.
 pub fn Plan.amended(self, owned: Set<TabletId>) -> List<Share> {
+  // Each owned tablet is in exactly one share, whatever the plan says, and no other is in any.
+  claim every id: TabletId { times_dealt(result, id) == Int(owned.has(id)) }
+
   var shares = List<Share>(), unwritten = copy owned
   for share in @shares {
-    tablets = share.tablets.filter(tablet => owned.has(tablet.id))
-    for tablet in tablets { unwritten.swap_remove(tablet.id) }
+    invariant every id: TabletId {
+      times_dealt(shares, id) + Int(unwritten.has(id)) == Int(owned.has(id))
+    }
+
+    var tablets = List<Tablet>()
+    for tablet in share.tablets {
+      invariant every id: TabletId {
+        times_dealt(shares, id) + times_listed(tablets, id) + Int(unwritten.has(id))
+          == Int(owned.has(id))
+      }
+
+      if unwritten.swap_remove(tablet.id) { tablets.push(tablet) }
+    }
+
     if not tablets.is_empty() { shares.push(Share { tablets }) }
   }
 
   for id in unwritten {
+    invariant every other: TabletId {
+      times_dealt(shares, other) + Int(_rest.has(other)) == Int(owned.has(other))
+    }
+
     if shares.is_empty() { shares.push(Share {}) }
     shares[id % shares.size].tablets.push(Tablet { id, bytes: 0 })
   }

@@ -1,10 +1,11 @@
 // The coordinator's record of one dead server: from the census, through the heirs' jobs, to
 // opening.
 import ./census { Census, Inventory }
-import ./placement { place }
-import ./plan { Share, bytes_in }
+import ./placement { Placement, place }
+import ./plan { Share, bytes_in, times_dealt, times_listed }
 import ./protocol { Job, JobId, Outcome }
 import ./roster { NodeId, Roster }
+import ./rows { TabletId }
 
 pub type Progress = queued | running | ready(replayed_at: Duration, ready_at: Duration)
 
@@ -42,6 +43,8 @@ pub type Recovery {
   pub readonly changed_at: Duration,
   inventories: Map<NodeId, Inventory> = Map(),
   unplaced: List<Share> = [],
+  // What the dead server owned when its whole log was found.
+  pub readonly estate: ProofOnly<Set<TabletId>> = proof_only(Set()),
 }
   claim every each in @assignments { bytes_in(each.share.tablets) <= each.free }
 
@@ -52,6 +55,15 @@ pub type Recovery {
   claim if @findings is some(findings) and findings.census.plan() is not none {
     findings.is_whole()
   }
+
+  // Each of those tablets is either waiting for an heir or with exactly one, and no other is.
+  claim every id: TabletId {
+    times_dealt(@unplaced, id) + times_assigned(@assignments, id) == Int(@estate.has(id))
+  }
+
+spec fn times_assigned(assignments: [Assignment], id: TabletId) -> Int {
+  assignments.sum(each => times_listed(each.share.tablets, id))
+}
 
 pub fn Recovery.new(dead: NodeId, now: Duration) -> Recovery { Recovery { dead, changed_at: now } }
 
@@ -66,7 +78,12 @@ pub fn Recovery.try_census(edit self, roster: Roster, now: Duration) {
 
   census = Census(replace(edit @inventories, Map()).values())
   @missing.extend(census.missing())
-  if census.plan() is some(plan) { @unplaced = plan.amended(roster.tablets_of(@dead)) }
+  if census.plan() is some(plan) {
+    owned = roster.tablets_of(@dead)
+    @unplaced = plan.amended(owned)
+    @estate = proof_only(owned)
+  }
+
   @findings = Findings { census, sources: Frozen.of(census.sources()), at: now }
   @changed_at = now
 }
@@ -77,12 +94,17 @@ pub fn Recovery.needs_heirs(self) -> Bool { not @unplaced.is_empty() and @missin
 pub fn Recovery.try_placing(edit self, survivors: [Survivor]) {
   proved require @needs_heirs()
 
-  placement = place(@unplaced, survivors.map(survivor => survivor.free))
-  @leftover = placement.leftover
+  Placement { given, leftover } = place(@unplaced, survivors.map(survivor => survivor.free))
+  @leftover = leftover
   if not @leftover.tablets.is_empty() { return }
 
   @unplaced = []
-  for at, share in placement.given {
+  for at, share in given {
+    invariant every id: TabletId {
+      times_assigned(@assignments, id)
+        == times_assigned(old @assignments, id) + times_dealt(given[..at], id)
+    }
+
     if share.tablets.is_empty() { continue }
     heir = survivors[at]
     @assignments.push(Assignment { heir: heir.id, share: Frozen.of(share), free: heir.free })
@@ -126,6 +148,12 @@ pub fn Recovery.forget(edit self, server: NodeId, now: Duration) {
   }
 }
 
+pub spec fn is_given(assignments: [Assignment], heir: NodeId, id: TabletId) -> Bool {
+  any each in assignments {
+    each.heir == heir and times_listed(each.share.tablets, id) > 0
+  }
+}
+
 // Hands every tablet to its heir, if the whole recovery is done.
 pub fn Recovery.try_opening(edit self, edit roster: Roster, now: Duration) {
   claim @is_open
@@ -137,17 +165,67 @@ pub fn Recovery.try_opening(edit self, edit roster: Roster, now: Duration) {
         and every each in @assignments { each.progress is :ready(_, _) }))
   claim @is_open or identical(roster, old roster)
 
+  // Each tablet goes to the heir that replayed it, none is left out, and no other tablet moves.
+  claim if @is_open and not old @is_open {
+    every server: NodeId {
+      every id: TabletId {
+        roster.owns(server, id)
+          == if @estate.has(id) {
+            is_given(@assignments, server, id)
+          } else {
+            (old roster).owns(server, id)
+          }
+      }
+    }
+  }
+
   if @is_open or not @missing.is_empty() or not @unplaced.is_empty() { return }
   if not @assignments.all(each => each.progress is :ready(_, _)) { return }
   findings = @findings else return
   if findings.census.plan() is none { return }
 
-  for each in @assignments {
-    for tablet in each.share.tablets { roster.hand_over(tablet.id, each.heir) }
-  }
-
+  hand_over_all(@assignments, edit roster)
   @is_open = true
   @changed_at = now
+}
+
+fn hand_over_all(assignments: [Assignment], edit roster: Roster) {
+  proved require every id: TabletId { times_assigned(assignments, id) <= 1 }
+  claim is_handed_over(assignments, old roster, roster)
+
+  for done, each in assignments {
+    invariant is_handed_over(assignments[..done], old roster, roster)
+
+    hand_over_share(each.share.value, each.heir, edit roster)
+  }
+}
+
+spec fn is_handed_over(assignments: [Assignment], before: Roster, after: Roster) -> Bool {
+  every server: NodeId {
+    every id: TabletId {
+      after.owns(server, id)
+        == if times_assigned(assignments, id) > 0 {
+          is_given(assignments, server, id)
+        } else {
+          before.owns(server, id)
+        }
+    }
+  }
+}
+
+fn hand_over_share(share: Share, heir: NodeId, edit roster: Roster) {
+  claim every server: NodeId {
+    every id: TabletId {
+      roster.owns(server, id)
+        == if times_listed(share.tablets, id) > 0 {
+          server == heir
+        } else {
+          (old roster).owns(server, id)
+        }
+    }
+  }
+
+  for tablet in share.tablets { roster.hand_over(tablet.id, heir) }
 }
 
 fn Recovery.take_back(edit self, assignment: Int, setback: Setback) {

@@ -22,7 +22,13 @@ pub fn Roster.new(servers: Size, take owners: List<NodeId>) -> Roster {
 
 pub fn Roster.owner(self, tablet: TabletId) -> NodeId { @owners[tablet] }
 
+pub spec fn Roster.owns(self, server: NodeId, tablet: TabletId) -> Bool {
+  tablet < @owners.size and @owners[tablet] == server
+}
+
 pub fn Roster.tablets_of(self, server: NodeId) -> Set<TabletId> {
+  claim every tablet: TabletId { result.has(tablet) == @owns(server, tablet) }
+
   var tablets = Set<TabletId>()
   for tablet, owner in @owners {
     if owner == server { tablets.add(tablet) }
@@ -41,6 +47,12 @@ pub fn Roster.declare_dead(edit self, server: NodeId) {
 }
 
 pub fn Roster.hand_over(edit self, tablet: TabletId, heir: NodeId) {
+  claim every server: NodeId {
+    every id: TabletId {
+      @owns(server, id) == if id == tablet { server == heir } else { (old self).owns(server, id) }
+    }
+  }
+
   @owners[tablet] = heir
   @epoch += 1
 }
