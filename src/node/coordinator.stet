@@ -1,7 +1,8 @@
 // The coordinator's rules. It declares silent servers dead, and leads their recoveries.
 import ./protocol { JobId, Message, Outbox }
-import ./recovery { Recovery, Survivor }
+import ./recovery { Recovery, Survivor, is_given }
 import ./roster { NodeId, Roster }
+import ./rows { TabletId }
 
 data Running { job: JobId, dead: NodeId }
 
@@ -17,8 +18,18 @@ pub type Coordinator {
   last_job: JobId = 0,
   announced_epoch: Int,
 }
+  claim every dead, recovery in @recoveries {
+    recovery.dead == dead and recovery.agrees_with(@roster)
+  }
+
+  // No dead server's tablets are forgotten.
+  claim every dead in @roster.dead {
+    @recoveries.has(dead) or every id: TabletId { not @roster.owns(dead, id) }
+  }
 
 pub fn Coordinator.new(roster: Roster, timeout: Duration) -> Coordinator {
+  require roster.dead.is_empty()
+
   last_heard = Map.of(roster.living, server => (server, 0s))
   Coordinator { roster, timeout, last_heard, announced_epoch: roster.epoch }
 }
@@ -77,9 +88,9 @@ fn Coordinator.advance(edit self, now: Duration, edit out: Outbox) {
   for dead in @recoveries.keys() {
     if @recoveries[dead].is_open { continue }
     @recoveries[dead].try_census(@roster, now)
-    if @recoveries[dead].needs_heirs() { @recoveries[dead].try_placing(@survivors()) }
+    @try_placing(dead)
     if @recoveries[dead].missing.is_empty() { @offer_jobs(dead, edit out) }
-    @recoveries[dead].try_opening(edit @roster, now)
+    @try_opening(dead, now)
   }
 
   if @announced_epoch < @roster.epoch {
@@ -91,9 +102,32 @@ fn Coordinator.advance(edit self, now: Duration, edit out: Outbox) {
   }
 }
 
+fn Coordinator.try_placing(edit self, dead: NodeId) {
+  if @recoveries[dead].needs_heirs() { @recoveries[dead].try_placing(@survivors()) }
+}
+
+fn Coordinator.try_opening(edit self, dead: NodeId, now: Duration) {
+  // Only the dead server's tablets move, and only when they all do, each to a living heir that's
+  // ready with it.
+  claim every server: NodeId {
+    every id: TabletId {
+      @roster.owns(server, id)
+        == if @recoveries[dead].is_open and (old @roster).owns(dead, id) {
+          is_given(@recoveries[dead].assignments, server, id)
+        } else {
+          (old @roster).owns(server, id)
+        }
+    }
+  }
+
+  @recoveries[dead].try_opening(edit @roster, now)
+}
+
 // Each survivor's free bytes, less what it has been promised. Those with the least to do come
 // first, and among them those with the most room.
 fn Coordinator.survivors(self) -> List<Survivor> {
+  claim every survivor in result { @roster.living.has(survivor.id) }
+
   var promised = Map.of(@roster.living, server => (server, 0))
   for _, recovery in @recoveries {
     for each in recovery.assignments {

@@ -65,6 +65,22 @@ spec fn times_assigned(assignments: [Assignment], id: TabletId) -> Int {
   assignments.sum(each => times_listed(each.share.tablets, id))
 }
 
+// The record is true of this roster. Until the tables open, the tablets that are being divided are
+// just those that the dead server owns, and every heir lives. Afterwards, it owns none.
+pub spec fn Recovery.agrees_with(self, roster: Roster) -> Bool {
+  if not roster.dead.has(@dead) { return false }
+  if @is_open {
+    return every id: TabletId { not roster.owns(@dead, id) }
+  }
+
+  (every each in @assignments { not roster.dead.has(each.heir) })
+    and if @findings is some(findings) and findings.census.plan() is not none {
+      every id: TabletId { @estate.has(id) == roster.owns(@dead, id) }
+    } else {
+      every id: TabletId { not @estate.has(id) }
+    }
+}
+
 pub fn Recovery.new(dead: NodeId, now: Duration) -> Recovery { Recovery { dead, changed_at: now } }
 
 pub fn Recovery.add_inventory(edit self, inventory: Inventory) {
@@ -74,6 +90,8 @@ pub fn Recovery.add_inventory(edit self, inventory: Inventory) {
 // Waits for every living peer. One that hasn't answered may not know of the death, and so may still
 // be confirming the dead server's writes.
 pub fn Recovery.try_census(edit self, roster: Roster, now: Duration) {
+  claim if (old self).agrees_with(roster) { @agrees_with(roster) }
+
   if @findings is not none or @inventories.size < roster.living.size { return }
 
   census = Census(replace(edit @inventories, Map()).values())
@@ -93,6 +111,9 @@ pub fn Recovery.needs_heirs(self) -> Bool { not @unplaced.is_empty() and @missin
 // Places all of the waiting shares or none, so that tables that can't open don't use memory up.
 pub fn Recovery.try_placing(edit self, survivors: [Survivor]) {
   proved require @needs_heirs()
+  claim every each in @assignments {
+    (old @assignments).has(each) or survivors.any(survivor => survivor.id == each.heir)
+  }
 
   Placement { given, leftover } = place(@unplaced, survivors.map(survivor => survivor.free))
   @leftover = leftover
@@ -140,6 +161,9 @@ pub fn Recovery.end_job(edit self, heir: NodeId, outcome: Outcome, now: Duration
 
 // Until the tables open, even a finished share is recovered again from the first server's log.
 pub fn Recovery.forget(edit self, server: NodeId, now: Duration) {
+  claim @is_open
+    or every each in @assignments { each.heir != server and (old @assignments).has(each) }
+
   if @is_open { return }
   @inventories.swap_remove(server)
   while @assignments.find_where(each => each.heir == server) is some(at) {
@@ -163,7 +187,9 @@ pub fn Recovery.try_opening(edit self, edit roster: Roster, now: Duration) {
         and @missing.is_empty()
         and @unplaced.is_empty()
         and every each in @assignments { each.progress is :ready(_, _) }))
-  claim @is_open or identical(roster, old roster)
+  claim (@is_open and not old @is_open) or identical(roster, old roster)
+  claim identical(roster.dead, old roster.dead) and roster.living == old roster.living
+  claim if (old self).agrees_with(old roster) { @agrees_with(roster) }
 
   // Each tablet goes to the heir that replayed it, none is left out, and no other tablet moves.
   claim if @is_open and not old @is_open {

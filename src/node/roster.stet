@@ -14,6 +14,8 @@ pub type Roster {
   pub readonly dead: Set<NodeId> = Set(),
   owners: List<NodeId>,
 }
+  claim every server in @living { not @dead.has(server) }
+  claim every server: NodeId { @living.count(each => each == server) <= 1 }
 
 // `owners` has the first owner of each tablet.
 pub fn Roster.new(servers: Size, take owners: List<NodeId>) -> Roster {
@@ -41,6 +43,12 @@ pub fn Roster.tablets_of(self, server: NodeId) -> Set<TabletId> {
 pub fn Roster.dead_owners(self) -> Set<NodeId> { Set.of(@owners.filter(owner => @dead.has(owner))) }
 
 pub fn Roster.declare_dead(edit self, server: NodeId) {
+  claim every other: NodeId {
+    @dead.has(other) == (other == server or (old @dead).has(other))
+  }
+
+  claim @owners == old @owners
+
   @living.retain(other => other != server)
   @dead.add(server)
   @epoch += 1
