@@ -1,6 +1,6 @@
 // The coordinator's rules. It declares silent servers dead, and leads their recoveries.
 import ./protocol { JobId, Message, Outbox }
-import ./recovery { Recovery, Survivor, is_given }
+import ./recovery { Recovery, Survivor, due_to, is_given, room_of }
 import ./roster { NodeId, Roster }
 import ./rows { TabletId }
 
@@ -27,6 +27,46 @@ pub type Coordinator {
     @recoveries.has(dead) or every id: TabletId { not @roster.owns(dead, id) }
   }
 
+  // A survivor is promised more only if its shares of all recoveries then fit in the least that it
+  // has reported free.
+  claim every method {
+    every server: NodeId {
+      promised_in(@recoveries, server)
+        <= max(promised_in(old @recoveries, server), @reported_free.get(server) else 0)
+    }
+  }
+
+  // No report is forgotten in favor of a higher one.
+  claim every method {
+    every server, free in old @reported_free { @has_at_most(server, free) }
+  }
+
+spec fn Coordinator.has_at_most(self, server: NodeId, free: Int) -> Bool {
+  @reported_free.get(server) is some(noted) and noted <= free
+}
+
+// The free bytes that a message reports, unless it's from the dead or about a job that has ended.
+spec fn Coordinator.report_in(self, from: NodeId, message: Message) -> Size? {
+  if @roster.dead.has(from) { return none }
+  match message {
+    :inventory(_, _, free) => free
+    :outcome(job, _, free) if @running.get(from)?.job == job => free
+    else => none
+  }
+}
+
+spec fn Coordinator.room(self, server: NodeId) -> Int {
+  max((@reported_free.get(server) else 0) - promised_in(@recoveries, server), 0)
+}
+
+spec fn promised_in(recoveries: Map<NodeId, Recovery>, server: NodeId) -> Int {
+  recoveries.entry_list().sum(entry => entry.value.promised_to(server))
+}
+
+spec fn promises_no_more(before: Map<NodeId, Recovery>, after: Map<NodeId, Recovery>) -> Bool {
+  every server: NodeId { promised_in(after, server) <= promised_in(before, server) }
+}
+
 pub fn Coordinator.new(roster: Roster, timeout: Duration) -> Coordinator {
   require roster.dead.is_empty()
 
@@ -48,6 +88,9 @@ pub fn Coordinator.receive(
   now: Duration,
   edit out: Outbox,
 ) {
+  // Every report counts.
+  claim if (old self).report_in(from, message) is some(free) { @has_at_most(from, free) }
+
   if @roster.dead.has(from) { return }
   match message {
     :heartbeat => @last_heard[from] = now
@@ -61,6 +104,7 @@ pub fn Coordinator.receive(
       @note_free(from, free)
       @running.swap_remove(from)
       @recoveries[running.dead].end_job(from, outcome, now)
+      prove promises_no_more(old @recoveries, @recoveries)
       @advance(now, edit out)
     }
     else => panic("only servers get the other messages")
@@ -72,20 +116,36 @@ pub fn Coordinator.inheriting_from(self, heir: NodeId) -> NodeId? { @running.get
 
 // Reports can arrive out of order, but the figure never rises, so the lowest is the latest.
 fn Coordinator.note_free(edit self, server: NodeId, free: Size) {
+  claim @reported_free.get(server) == min((old @reported_free).get(server) else free, free)
+  claim every other: NodeId {
+    other == server or @reported_free.get(other) == (old @reported_free).get(other)
+  }
+
   edit reported = @reported_free.get_or_insert(server, free)
   reported = min(reported, free)
 }
 
 fn Coordinator.declare_dead(edit self, server: NodeId, now: Duration) {
+  claim promises_no_more(old @recoveries, @recoveries)
+
   @roster.declare_dead(server)
   @declared_at[server] = now
   @running.swap_remove(server)
   for _, edit recovery in @recoveries { recovery.forget(server, now) }
+  prove promises_no_more(old @recoveries, @recoveries)
   if not @roster.tablets_of(server).is_empty() { @recoveries[server] = Recovery(server, now) }
 }
 
 fn Coordinator.advance(edit self, now: Duration, edit out: Outbox) {
+  claim identical(@reported_free, old @reported_free)
+
   for dead in @recoveries.keys() {
+    invariant identical(@reported_free, old @reported_free)
+    invariant every server: NodeId {
+      promised_in(@recoveries, server)
+        <= max(promised_in(old @recoveries, server), @reported_free.get(server) else 0)
+    }
+
     if @recoveries[dead].is_open { continue }
     @recoveries[dead].try_census(@roster, now)
     @try_placing(dead)
@@ -127,10 +187,27 @@ fn Coordinator.try_opening(edit self, dead: NodeId, now: Duration) {
 // first, and among them those with the most room.
 fn Coordinator.survivors(self) -> List<Survivor> {
   claim every survivor in result { @roster.living.has(survivor.id) }
+  claim every server: NodeId {
+    room_of(result, server) == if @roster.living.has(server) { @room(server) } else { 0 }
+  }
 
   var promised = Map.of(@roster.living, server => (server, 0))
   for _, recovery in @recoveries {
-    for each in recovery.assignments {
+    invariant every server in @roster.living {
+      promised.get(server) is some(bytes)
+        and bytes + _rest.entry_list().sum(entry => entry.value.promised_to(server))
+          == promised_in(@recoveries, server)
+    }
+
+    spec before = promised
+    for done, each in recovery.assignments {
+      invariant every server in @roster.living {
+        promised.get(server) is some(bytes)
+          and bytes
+            == (before.get(server) else 0)
+              + due_to(recovery.assignments[..done], recovery.missing.is_empty(), server)
+      }
+
       is_due =
         each.progress is :running or (each.progress is :queued and recovery.missing.is_empty())
       if is_due { promised[each.heir] += each.share.bytes() }
@@ -140,12 +217,34 @@ fn Coordinator.survivors(self) -> List<Survivor> {
   // A survivor can have less than it was promised, if clients have written to it since.
   survivors =
     @roster.living.map(id => Survivor { id, free: max(@reported_free[id] - promised[id], 0) })
+  prove every server: NodeId {
+    room_of(survivors, server) == if @roster.living.has(server) { @room(server) } else { 0 }
+  } by {
+    room_is_counted_once(@roster.living, survivors, server, @room(server))
+  }
+
   survivors.sorted_by(survivor => (promised[survivor.id], -survivor.free))
 }
 
+proof fn room_is_counted_once(ids: [NodeId], survivors: [Survivor], server: NodeId, room: Int) {
+  require survivors.size == ids.size, ids.count(each => each == server) <= 1
+  require every at in 0..ids.size {
+    survivors[at].id == ids[at] and (ids[at] != server or survivors[at].free == room)
+  }
+
+  claim room_of(survivors, server) == if ids.has(server) { room } else { 0 }
+
+  if not ids.is_empty() { room_is_counted_once(ids[1..], survivors[1..], server, room) }
+}
+
 fn Coordinator.offer_jobs(edit self, dead: NodeId, edit out: Outbox) {
+  proved require @recoveries.get(dead) is some(each) and each.missing.is_empty()
+
   edit recovery = @recoveries[dead]
+  spec before = recovery
   for at in 0..recovery.assignments.size {
+    invariant every server: NodeId { recovery.promised_to(server) <= before.promised_to(server) }
+
     heir = recovery.assignments[at].heir
     if recovery.assignments[at].progress is not :queued or @running.has(heir) { continue }
     @last_job += 1

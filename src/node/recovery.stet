@@ -61,6 +61,11 @@ pub type Recovery {
     times_dealt(@unplaced, id) + times_assigned(@assignments, id) == Int(@estate.has(id))
   }
 
+  // Only placing adds to what an heir has been promised.
+  claim every method except [try_placing] {
+    every heir: NodeId { @promised_to(heir) <= (old self).promised_to(heir) }
+  }
+
 spec fn times_assigned(assignments: [Assignment], id: TabletId) -> Int {
   assignments.sum(each => times_listed(each.share.tablets, id))
 }
@@ -81,7 +86,37 @@ pub spec fn Recovery.agrees_with(self, roster: Roster) -> Bool {
     }
 }
 
-pub fn Recovery.new(dead: NodeId, now: Duration) -> Recovery { Recovery { dead, changed_at: now } }
+// The bytes that this heir has been given here, and may yet take. A share that's still queued when
+// a segment turns out to be missing is never offered.
+pub spec fn Recovery.promised_to(self, heir: NodeId) -> Int {
+  opaque
+
+  claim result >= 0
+
+  due_to(@assignments, @missing.is_empty(), heir)
+}
+
+pub spec fn due_to(assignments: [Assignment], can_open: Bool, heir: NodeId) -> Int {
+  assignments.sum(each => {
+    is_due = match each.progress {
+      :queued => can_open
+      :running => true
+      :ready(_, _) => false
+    }
+
+    if is_due and each.heir == heir { bytes_in(each.share.tablets) } else { 0 }
+  })
+}
+
+pub spec fn room_of(survivors: [Survivor], id: NodeId) -> Int {
+  survivors.sum(survivor => if survivor.id == id { survivor.free } else { 0 })
+}
+
+pub fn Recovery.new(dead: NodeId, now: Duration) -> Recovery {
+  claim every heir: NodeId { result.promised_to(heir) == 0 }
+
+  Recovery { dead, changed_at: now }
+}
 
 pub fn Recovery.add_inventory(edit self, inventory: Inventory) {
   if @findings is none { @inventories[inventory.holder] = inventory }
@@ -115,12 +150,21 @@ pub fn Recovery.try_placing(edit self, survivors: [Survivor]) {
     (old @assignments).has(each) or survivors.any(survivor => survivor.id == each.heir)
   }
 
+  claim every heir: NodeId {
+    @promised_to(heir) <= (old self).promised_to(heir) + room_of(survivors, heir)
+  }
+
   Placement { given, leftover } = place(@unplaced, survivors.map(survivor => survivor.free))
   @leftover = leftover
   if not @leftover.tablets.is_empty() { return }
 
   @unplaced = []
   for at, share in given {
+    invariant every heir: NodeId {
+      due_to(@assignments, true, heir)
+        <= due_to(old @assignments, true, heir) + room_of(survivors[..at], heir)
+    }
+
     invariant every id: TabletId {
       times_assigned(@assignments, id)
         == times_assigned(old @assignments, id) + times_dealt(given[..at], id)
@@ -133,6 +177,8 @@ pub fn Recovery.try_placing(edit self, survivors: [Survivor]) {
 }
 
 pub fn Recovery.start_job(edit self, assignment: Int, id: JobId) -> Job {
+  proved require @missing.is_empty() and @assignments.get(assignment)?.progress == :queued
+
   // The heir is sent to the holders of every segment that the census found.
   claim @findings is some(found) and found.is_whole() and identical(result.sources, found.sources)
   claim result.id == id and result.dead == @dead
