@@ -269,3 +269,27 @@ test "a slow device stops counting once its server is taken for dead" with scena
     expect played.stdout.contains("Bottleneck: disk on server 4\n")
   })
 }
+
+test "a recovery is timed from when its server was taken for dead, if the crash came later"
+    with scenarios {
+  with_tool(() => {
+    isolated = play_script("isolate 1 for 1s")
+    expect play_script("isolate 1 for 1s\nwait 150ms\ncrash 1") == isolated
+  })
+}
+
+test "an heir that takes two shares is counted once" with scenarios {
+  with_tool(() => {
+    played = play_script("crash 1\nwait 120ms\ncrash 3")
+    expect played.stdout.contains("by 2 heirs\n")
+    expect played.stdout.count("2  20.0 kB") == 3
+  })
+}
+
+test "a server with an empty log is recovered as soon as its crash is noticed" with scenarios {
+  with_tool(() => {
+    played = run_command("", input: "servers 3\ntable users on 1\ncrash 1")
+    expect played.stdout.contains("Bottleneck: noticing the crash\n\n")
+    expect played.stdout.contains("users  open  0 rows on server 2\n")
+  })
+}

@@ -11,3 +11,11 @@ code=0
 { cat setup; echo 'lose segment 3 of 1'; echo 'crash 1'; } | "$PROGRAM" > out || code=$?
 test "$code" = 1
 grep -qF 't  closed  not recovered from server 1' out
+
+# A report that can't be printed mustn't pass for a good one.
+if [ -w /dev/full ]; then
+  code=0
+  "$PROGRAM" < setup > /dev/full 2> err || code=$?
+  test "$code" = 3
+  grep -qF 'the report is incomplete' err
+fi

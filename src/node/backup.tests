@@ -62,3 +62,21 @@ test "logs are listed and discarded one owner at a time" {
   expect backup.inventory(2, 1).sealed.is_empty()
   expect backup.inventory(2, 7).heads.map(found => found.number) == [4]
 }
+
+test "a copy that's lost after it was listed can't be loaded, or damaged again" {
+  var backup = backup_with_segment(), out = Outbox {}
+  backup.fetch(3, fetch_of(0), edit out)
+  expect backup.damage(segment, :lost)
+  expect not backup.damage(segment, :corrupt)
+  backup.finish_loading(segment, edit out)
+  expect sent(edit out) == [Sent { to: 3, message: :unreadable(1, 0) }]
+}
+
+test "a segment that's discarded while it's being read is forgotten" {
+  var backup = backup_with_segment(), out = Outbox {}
+  backup.fetch(3, fetch_of(0), edit out)
+  backup.discard(_ => true)
+  backup.finish_loading(segment, edit out)
+  backup.finish_sorting(segment, edit out)
+  expect out.effects == [:work(:load(segment), 60)]
+}

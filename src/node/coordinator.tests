@@ -127,3 +127,14 @@ test "a share that waits its turn keeps its room from another recovery" {
   expect coordinator.hear(4, :outcome(1, :ready(1s), 80)) == [(4, 40)]
   expect coordinator.recoveries[3].assignments.map(each => each.free) == [40]
 }
+
+test "a server that's taken for dead is told so, and its job is given up" {
+  var coordinator = during_census(), out = Outbox {}
+  _ = coordinator.hear(3, last_inventory([1], 50))
+  expect coordinator.inheriting_from(3) == 1
+  coordinator.receive(2, :heartbeat, 2s, edit out)
+  coordinator.tick(2s, edit out)
+  expect sent(edit out)
+    .any(each => each.to == 3 and each.message is :roster(new) and new.dead.has(3))
+  expect coordinator.inheriting_from(3) is none
+}

@@ -1,6 +1,6 @@
 import ./helpers { entry, sent }
 import ./plan { Plan, Share, Tablet }
-import ./protocol { Piece }
+import ./protocol { Fetch, Piece }
 
 // Server 1 owns tablet 0, and server 2 owns tablet 1.
 fn server_two() -> Server {
@@ -40,6 +40,7 @@ test "a server that was taken for dead stops" {
   var server = server_two()
   expect server.hear_roster(roster => roster.declare_dead(2)).is_empty()
   expect server.write(RowId { tablet: 1, key: 0 }, :sized(1)) == :unavailable
+  expect server.hear(1, :store(0, :head(Frozen.of(Plan { shares: [] })))).is_empty()
 }
 
 test "an heir declines a share that's one byte too large, and keeps the room for one that fits" {
@@ -74,4 +75,42 @@ test "an heir stops waiting for a holder that has died" {
   _ = server.hear(coordinator_id, offer(1, 30))
   expect server.hear_roster(roster => roster.declare_dead(2)) == [:outcome(1, :lacking([0]), 100)]
   expect server.memory.free() == 100
+}
+
+test "a deletion takes 32 bytes, whether it's written or inherited" {
+  var server = server_two()
+  _ = server.hear_roster(roster => roster.declare_dead(1))
+  expect server.write(RowId { tablet: 1, key: 0 }, :deleted) == :accepted
+  _ = server.hear(coordinator_id, offer(1, 32))
+  piece = Piece { job: 1, segment: 0, entries: [Entry { ..entry(0, 1, 0), value: :deleted }] }
+  expect server.hear(2, :piece(piece)) == [:outcome(1, :ready(5ms), 36)]
+}
+
+// The coordinator takes the share off itself, and never believes a higher figure later.
+test "the free bytes that an heir reports during a replay include its reservation" {
+  var server = Server(2, 100, Policy {}, Frozen.of(Roster(3, [1, 3])), random.new(1))
+  _ = server.hear_roster(roster => roster.declare_dead(1))
+  _ = server.hear(coordinator_id, offer(1, 30))
+  expect server.hear_roster(roster => roster.declare_dead(3)) is [:inventory(_, _, 100)]
+}
+
+test "an heir gives a segment up only for the holder that it asked, in its present job" {
+  var server = Server(3, 100, Policy {}, Frozen.of(Roster(4, [1])), random.new(1))
+  _ = server.hear_roster(roster => roster.declare_dead(1))
+  _ = server.hear(coordinator_id, offer(5, 30))
+  expect server.hear(4, :unreadable(5, 0)).is_empty()
+  expect server.hear(2, :unreadable(each(4, 6), 0)).is_empty()
+  expect server.hear(2, :unreadable(5, 0)) == [:outcome(5, :lacking([0]), 100)]
+}
+
+test "a peer keeps a dead server's segments until its tablets are handed over" {
+  var server = server_two()
+  segment = SegmentId { owner: 1, number: 0 }
+  _ = server.hear(1, :store(0, :sealed(Frozen.of(List<Entry>()))))
+  _ = server.hear_roster(roster => roster.declare_dead(1))
+  expect server.backup.inventory(2, 1).sealed == [0]
+
+  _ = server.hear_roster(roster => roster.hand_over(0, 2))
+  fetch = Fetch { job: 1, segment, share: Frozen.of(Share {}) }
+  expect server.hear(2, :fetch(fetch)) == [:unreadable(1, 0)]
 }

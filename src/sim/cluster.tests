@@ -118,3 +118,31 @@ test "a server that crashes sends nothing more, though its link had segments que
     machine => machine.device(:downlink).busy_between(:other, 0s, 1h) < 1ms
   )
 }
+
+test "clients aren't sent to a server that was taken for dead, even once it's back" {
+  var cluster = loaded()
+  cluster.isolate(1, 120ms)
+  cluster.run_for(120ms)
+  expect cluster.coordinator.roster.owner(0) == 1
+  expect cluster.read(row_at(0)) == :unavailable
+}
+
+test "settling waits for an isolation to end" {
+  var cluster = loaded()
+  cluster.isolate(1, 50ms)
+  cluster.settle()
+  expect cluster.read(row_at(0)) is :answered(_, some(_))
+}
+
+test "a crashed server takes nothing in, has no copy to damage, and can't crash again" {
+  var cluster = loaded(copies: 4)
+  crashed_at = cluster.now
+  cluster.write([row_at(0)], :sized(1_000_000))
+  cluster.run_for(500us)
+  cluster.crash(2)
+  expect cluster.damage(SegmentId { owner: 1, number: 0 }, :lost, 4) == 3
+  cluster.settle()
+  cluster.crash(2)
+  expect cluster.machine(2).crashed_at == crashed_at + 500us
+  expect cluster.machine(2).device(:downlink).busy_between(:other, crashed_at, 1h) == 0s
+}
