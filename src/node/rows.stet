@@ -19,7 +19,15 @@ pub fn Value.bytes(self) -> Size {
   }
 }
 
-pub fn total_bytes(entries: [Entry]) -> Size { entries.sum(entry => entry.value.bytes()) }
+pub spec fn bytes_taken(entries: [Entry]) -> Int {
+  entries.sum(entry => if entry.value is :sized(bytes) { bytes } else { deletion_bytes })
+}
+
+pub fn total_bytes(entries: [Entry]) -> Size {
+  claim result == bytes_taken(entries)
+
+  entries.sum(entry => entry.value.bytes())
+}
 
 // A server never gives one version to two writes. Ties are still broken, in favor of a deletion, so
 // that the order of replay can't matter for any log at all.

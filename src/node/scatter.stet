@@ -32,6 +32,7 @@ pub type ScatteredLog {
   // How many entries were ever appended, and how many of those are safe with their holders.
   pub readonly appended: Int = 0,
   pub readonly durable: Int = 0,
+  pub readonly entries: ProofOnly<List<Entry>> = proof_only([]),
 }
 
 pub fn ScatteredLog.new(owner: NodeId, policy: Policy, take rng: random.Rng) -> ScatteredLog {
@@ -41,6 +42,9 @@ pub fn ScatteredLog.new(owner: NodeId, policy: Policy, take rng: random.Rng) -> 
 pub fn ScatteredLog.head(self) -> Size { @segments.size - 1 }
 
 pub fn ScatteredLog.append(edit self, entry: Entry) {
+  claim @entries == old @entries + [entry]
+
+  @entries = proof_only(@entries + [entry])
   @waiting.push_back(entry)
   @appended += 1
 }

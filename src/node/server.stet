@@ -2,10 +2,11 @@
 import random
 import ./backup { Backup, Damage }
 import ./memory { Memory }
+import ./plan { bytes_in }
 import ./protocol { Job, JobId, Message, Outbox, Outcome, SegmentId, Task }
 import ./replay { Replay }
 import ./roster { NodeId, Roster, coordinator_id }
-import ./rows { Entry, RowId, Rows, Value, total_bytes }
+import ./rows { Entry, RowId, Rows, Value, bytes_taken, total_bytes }
 import ./scatter { Policy, ScatteredLog }
 
 // A server recovers one share at a time.
@@ -27,6 +28,10 @@ pub type Server {
   last_job: JobId = 0,
   inheritance: Inheritance = :idle,
 }
+  // Its memory counts every entry of its log, and the whole of the share that it's replaying.
+  claim @memory.logged == bytes_taken(@log.entries)
+  claim @memory.reserved
+    == if @inheritance is :replaying(replay) { bytes_in(replay.job.share.tablets) } else { 0 }
 
 pub type Event = tick | message(from: NodeId, message: Message) | done(Task)
 
@@ -151,7 +156,9 @@ fn Server.end_replay(edit self, now: Duration, edit out: Outbox) {
     :rebuilt(rows) => {
       winners = rows.winners.values()
       @memory.end_replay(total_bytes(winners))
-      for entry in winners {
+      for done, entry in winners {
+        invariant @log.entries == old @log.entries + winners[..done]
+
         // Later writes to these rows have to get higher versions than the dead server gave.
         @last_version = max(@last_version, entry.version)
         @log.append(entry)
