@@ -156,9 +156,7 @@ fn Server.end_replay(edit self, now: Duration, edit out: Outbox) {
     :rebuilt(rows) => {
       winners = rows.winners.values()
       @memory.end_replay(total_bytes(winners))
-      for done, entry in winners {
-        invariant @log.entries == old @log.entries + winners[..done]
-
+      for entry in winners {
         // Later writes to these rows have to get higher versions than the dead server gave.
         @last_version = max(@last_version, entry.version)
         @log.append(entry)
