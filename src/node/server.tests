@@ -20,8 +20,8 @@ fn Server.hear_roster(edit self, change: fn(edit Roster)) -> List<Message> {
   @hear(coordinator_id, :roster(Frozen.of(roster)))
 }
 
-fn offer(id: JobId, bytes: Size) -> Message {
-  sources: List<List<NodeId>> = [[2]]
+fn offer(id: JobId, bytes: Size, holder: NodeId = 2) -> Message {
+  sources: List<List<NodeId>> = [[holder]]
   share = Frozen.of(Share { tablets: [Tablet { id: 0, bytes }] })
   :offer(Job { id, dead: 1, share, sources: Frozen.of(sources) })
 }
@@ -95,12 +95,12 @@ test "the free bytes that an heir reports during a replay include its reservatio
 }
 
 test "an heir gives a segment up only for the holder that it asked, in its present job" {
-  var server = Server(3, 100, Policy {}, Frozen.of(Roster(4, [1])), random.new(1))
+  var server = Server(5, 100, Policy {}, Frozen.of(Roster(5, [1])), random.new(1))
   _ = server.hear_roster(roster => roster.declare_dead(1))
-  _ = server.hear(coordinator_id, offer(5, 30))
-  expect server.hear(4, :unreadable(5, 0)).is_empty()
-  expect server.hear(2, :unreadable(each(4, 6), 0)).is_empty()
-  expect server.hear(2, :unreadable(5, 0)) == [:outcome(5, :lacking([0]), 100)]
+  _ = server.hear(coordinator_id, offer(5, 30, holder: 3))
+  expect server.hear(each(2, 4), :unreadable(5, 0)).is_empty()
+  expect server.hear(3, :unreadable(each(4, 6), 0)).is_empty()
+  expect server.hear(3, :unreadable(5, 0)) == [:outcome(5, :lacking([0]), 100)]
 }
 
 test "a peer keeps a dead server's segments until its tablets are handed over" {
