@@ -27,6 +27,9 @@ pub type Coordinator {
     @recoveries.has(dead) or every id: TabletId { not @roster.owns(dead, id) }
   }
 
+  // A server loses a tablet only after its death, and then it has lost them all.
+  claim every method { only_the_dead_lose(old @roster, @roster) }
+
   // A survivor is promised more only if its shares of all recoveries then fit in the least that it
   // has reported free.
   claim every method {
@@ -40,6 +43,16 @@ pub type Coordinator {
   claim every method {
     every server, free in old @reported_free { @has_at_most(server, free) }
   }
+
+spec fn only_the_dead_lose(before: Roster, after: Roster) -> Bool {
+  every server: NodeId {
+    every id: TabletId {
+      if before.owns(server, id) and not after.owns(server, id) {
+        after.dead.has(server) and every other: TabletId { not after.owns(server, other) }
+      }
+    }
+  }
+}
 
 spec fn Coordinator.has_at_most(self, server: NodeId, free: Int) -> Bool {
   @reported_free.get(server) is some(noted) and noted <= free
@@ -141,6 +154,7 @@ fn Coordinator.advance(edit self, now: Duration, edit out: Outbox) {
 
   for dead in @recoveries.keys() {
     invariant identical(@reported_free, old @reported_free)
+    invariant only_the_dead_lose(old @roster, @roster)
     invariant every server: NodeId {
       promised_in(@recoveries, server)
         <= max(promised_in(old @recoveries, server), @reported_free.get(server) else 0)
@@ -167,8 +181,8 @@ fn Coordinator.try_placing(edit self, dead: NodeId) {
 }
 
 fn Coordinator.try_opening(edit self, dead: NodeId, now: Duration) {
-  // Only the dead server's tablets move, and only when they all do, each to a living heir that's
-  // ready with it.
+  // Only the dead server's tablets move, and only when they all do, each to the heir that was given
+  // it.
   claim every server: NodeId {
     every id: TabletId {
       @roster.owns(server, id)

@@ -56,7 +56,7 @@ pub type Recovery {
     findings.is_whole()
   }
 
-  // Each of those tablets is either waiting for an heir or with exactly one, and no other is.
+  // Each tablet of the estate is either waiting for an heir or with exactly one, and no other is.
   claim every id: TabletId {
     times_dealt(@unplaced, id) + times_assigned(@assignments, id) == Int(@estate.has(id))
   }
