@@ -77,23 +77,38 @@ The nodes' rules are in [src/node](src/node). They use no clock or network of th
 
 ## What's proved, and what isn't
 
-These are proved, each of one node's own decisions:
+These are proved, each of one node's own decisions, for whatever messages it gets. A call that panics
+is outside the proofs.
 
-- **Every segment.** The census yields a plan exactly when it has chosen a head that a peer listed, and
-  peers listed every segment below it. A replay yields rows only if it took in a piece of every segment
-  of its job. A recovery opens exactly when it has that plan, nothing is missing or unplaced, and every
-  heir is recorded as ready.
+- **Every segment.** The census takes the lowest listed head that no listed segment comes after, and
+  finds it whenever there is one. It yields a plan exactly when peers listed every segment below that
+  head. No share is placed before then, and every job names holders for each of those segments. A
+  peer lists just the sealed segments that it has and hasn't lost, and the piece that it sends for a
+  fetch has all of that segment's entries for the share, and no others. A replay yields rows only if it
+  took in a piece of every segment of its job. A recovery opens exactly when it has the plan, nothing is
+  missing or unplaced, and every heir is recorded as ready.
 - **The highest version.** After any replay, each row holds its highest-versioned entry, write or
   deletion. The same entries give the same rows in any order, and with any repeats.
-- **Free bytes.** No share is larger than the free bytes that the coordinator counted for its heir. An
-  heir starts a replay only if the share's stated size fits in what it really has free, and its log
-  and reservation together never exceed its memory.
-- **Dividing.** Making a plan, and placing its shares, drop no tablet and repeat none.
+- **Free bytes.** The coordinator places more on a survivor only if all of that survivor's waiting and
+  running shares, over all recoveries, then fit in the least that it has reported free. A share that
+  will never be offered isn't counted. An heir starts a replay only if the share's stated size fits in
+  what it really has free. Its log's entries and that share together never exceed its memory.
+- **Dividing.** From the plan to the hand-over, each tablet that the dead server owns is either waiting
+  or with exactly one living heir, however heirs decline or die and recoveries overlap. At the opening
+  each goes to that heir, and no other tablet moves. Every dead server that owns a tablet has a
+  recovery, and a server loses tablets only after its death, and all at once.
 
 Checked at run time: the rows that a replay keeps fit in what was reserved for them.
 
-The rest is only tested. That includes how the nodes work together, and so that an open table has every
-acknowledged write and that recoveries end. Random runs try those with crashes, isolation, damaged copies
-and lost, doubled and reordered messages. It also includes choosing the head, sorting entries into
-pieces, a plan's sizes, fitting a plan to what the dead server owned, the timings, the script reader and
-the report.
+The rest is only tested:
+
+- **How the nodes work together,** and so that an open table has every acknowledged write and that
+  recoveries end. Random runs try those with crashes, isolation, damaged copies and lost, doubled and
+  reordered messages. This includes that the census hears from every living peer, that a job names the
+  right holders, that a reported figure is true, and that an heir which is recorded as ready has
+  replayed that share and made it durable.
+- **A tablet's stated size,** from the log through the plan to the job.
+- **Times and bottlenecks.** Random recoveries hold each printed phase, device time and bottleneck
+  against limits that are worked out from bytes and speeds alone. Those runs have one crash, no lost
+  messages and quiet clients. With more going on, there are only fixed examples.
+- The simulated hardware and network, the script reader and the rest of the report.
