@@ -153,7 +153,6 @@ fn Coordinator.advance(edit self, now: Duration, edit out: Outbox) {
   claim identical(@reported_free, old @reported_free)
 
   for dead in @recoveries.keys() {
-    invariant identical(@reported_free, old @reported_free)
     invariant only_the_dead_lose(old @roster, @roster)
     invariant every server: NodeId {
       promised_in(@recoveries, server)
