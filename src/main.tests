@@ -293,3 +293,22 @@ test "a server with an empty log is recovered as soon as its crash is noticed" w
     expect played.stdout.contains("users  open  0 rows on server 2\n")
   })
 }
+
+// Server 2 is the only heir with room, and holds the only copy of segments 0 and 3.
+test "segments that die with an heir are named, though no other survivor has room" with scenarios {
+  with_tool(() => {
+    played = play_script("crash 1\nwait 120ms\ncrash 2", setup: "copies 1\nmemory 1kB on 3..4")
+    expect played.stdout.starts_with("Server 1: NOT RECOVERED, because its log is incomplete\n")
+    expect played.stdout.contains("Missing: segments 0, 3.\n")
+  })
+}
+
+test "memory isn't blamed when no server is left" with scenarios {
+  with_tool(() => {
+    expect play_script("crash 1\nwait 120ms\ncrash 2..4").stdout.contains("Missing: segments 0..5.")
+
+    empty =
+      run_command("", input: "servers 2\nlatency 5ms\ntable t on 1\ncrash 1\nwait 120ms\ncrash 2")
+    expect empty.stdout.starts_with("Server 1: NOT RECOVERED, because no server is left\n")
+  })
+}
