@@ -101,6 +101,11 @@ fn check_ending(cluster: Cluster, config: Config) {
     expect recovery.is_open == not has_reason
     expect recovery.is_open == roster.tablets_of(dead).is_empty()
     expect recovery.assignments.all(each => each.progress is not :running)
+
+    // Room is blamed only while a living peer still holds each segment.
+    if not recovery.is_open and findings.census.head is not none and recovery.missing.is_empty() {
+      expect findings.census.holders.all(holders => holders.any(peer => roster.living.has(peer)))
+    }
   }
 }
 
@@ -162,4 +167,22 @@ test "while clients are quiet, recoveries that overlap never overrate an heir's 
   for _, recovery in cluster.coordinator.recoveries {
     expect not recovery.setbacks.any(setback => setback is :declined(_))
   }
+}
+
+test "a recovery that loses its survivors one by one ends with a true reason" (seed: u32) {
+  var rng = random.new(seed)
+  var config = random_config(edit rng, [100, 400, 2000], Conditions { jitter: 8ms })
+  config.hardware[0].memory = 2000
+  config.owners = List.filled(6, NodeId(1))
+  var cluster = Cluster(config)
+  cluster.write(all_rows, :sized(100))
+  cluster.settle()
+
+  for server in 1..=rng.between(2, config.hardware.size) {
+    cluster.crash(NodeId(server))
+    cluster.run_for(pick(edit rng, [20ms, 60ms, 150ms]))
+  }
+
+  cluster.settle()
+  check_ending(cluster, config)
 }
