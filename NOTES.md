@@ -16,7 +16,8 @@
 4. An open table has every write that was acknowledged, even after a server was wrongly taken for
    dead.
 5. Dividing a dead server's tables leaves no part out, and gives no part to two survivors.
-6. A recovery ends: the tables open, or the report says which segments or how much room it lacks.
+6. A recovery ends: the tables open, or the report says which segments or how much room it lacks,
+   or that no server is left.
 
 ## Other rules that a user would notice
 - A write is acknowledged once every holder of its segment has it, and only then can it be read. One
@@ -24,8 +25,8 @@
 - A segment is sealed when it's full or no more writes are waiting. A larger row gets one to itself.
 - With fewer living peers than `copies`, each peer gets a copy. The last server goes on with none.
 - A server makes new copies of what a dead peer held. It doesn't notice lost or corrupt copies.
-- A corrupt segment is noticed only when it's loaded, so it isn't named if the peers' lists already
-  show a gap.
+- A corrupt segment is noticed only when it's loaded, so it isn't named if there's already a gap, or
+  no room for a replay. A segment whose holders all die is missing if a share still needs it.
 - Logs are never cleaned. Every write takes memory for good, and a deletion takes 32 bytes. An heir
   keeps only each row's winning entry, and keeps it even if the recovery then fails.
 - Versions count up for each server, and not for each row.

@@ -54,6 +54,20 @@ spec fn only_the_dead_lose(before: Roster, after: Roster) -> Bool {
   }
 }
 
+spec fn the_dead_gain_nothing(before: Roster, after: Roster) -> Bool {
+  every server in before.dead {
+    after.dead.has(server) and every id: TabletId {
+      if after.owns(server, id) { before.owns(server, id) }
+    }
+  }
+}
+
+proof fn losses_add_up(first: Roster, second: Roster, third: Roster) {
+  require only_the_dead_lose(first, second), only_the_dead_lose(second, third)
+  require the_dead_gain_nothing(second, third)
+  claim only_the_dead_lose(first, third)
+}
+
 spec fn Coordinator.has_at_most(self, server: NodeId, free: Int) -> Bool {
   @reported_free.get(server) is some(noted) and noted <= free
 }
@@ -152,6 +166,8 @@ fn Coordinator.declare_dead(edit self, server: NodeId, now: Duration) {
 fn Coordinator.advance(edit self, now: Duration, edit out: Outbox) {
   claim identical(@reported_free, old @reported_free)
 
+  // This comes first, since a recovery that lacks a segment gives up room that another may need.
+  @account_for_segments(now)
   for dead in @recoveries.keys() {
     invariant only_the_dead_lose(old @roster, @roster)
     invariant every server: NodeId {
@@ -160,10 +176,11 @@ fn Coordinator.advance(edit self, now: Duration, edit out: Outbox) {
     }
 
     if @recoveries[dead].is_open { continue }
-    @recoveries[dead].try_census(@roster, now)
     @try_placing(dead)
     if @recoveries[dead].missing.is_empty() { @offer_jobs(dead, edit out) }
+    spec before = @roster
     @try_opening(dead, now)
+    proof losses_add_up(old @roster, before, @roster)
   }
 
   if @announced_epoch < @roster.epoch {
@@ -172,6 +189,16 @@ fn Coordinator.advance(edit self, now: Duration, edit out: Outbox) {
 
     // The dead are told too, in case they were only out of reach.
     for server in roster.living + roster.dead.keys() { out.send(server, :roster(roster)) }
+  }
+}
+
+fn Coordinator.account_for_segments(edit self, now: Duration) {
+  claim promises_no_more(old @recoveries, @recoveries)
+  claim identical(@roster, old @roster)
+
+  for _, edit recovery in @recoveries {
+    recovery.try_census(@roster, now)
+    recovery.note_lost_segments(@roster)
   }
 }
 
@@ -192,6 +219,8 @@ fn Coordinator.try_opening(edit self, dead: NodeId, now: Duration) {
         }
     }
   }
+
+  claim the_dead_gain_nothing(old @roster, @roster)
 
   @recoveries[dead].try_opening(edit @roster, now)
 }

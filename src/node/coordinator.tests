@@ -26,12 +26,12 @@ fn Coordinator.miss(edit self, silent: NodeId, now: Duration) -> List<(NodeId, S
 }
 
 // Server 1 has died, with tablets of 60 and 40 bytes in two segments. Server 2 has listed the head
-// and segment 0, and has 100 bytes free. Server 3 has yet to answer.
-fn during_census() -> Coordinator {
+// and the segments in `sealed`, and has 100 bytes free. Server 3 has yet to answer.
+fn during_census(sealed: [Size] = [0]) -> Coordinator {
   var coordinator = Coordinator(Roster(3, [1, 1]), 100ms)
   _ = coordinator.miss(1, 1s)
   plan = Frozen.of(Plan([Tablet { id: 0, bytes: 60 }, Tablet { id: 1, bytes: 40 }], 2))
-  inventory = Inventory { holder: 2, sealed: [0], heads: [Head { number: 2, plan }] }
+  inventory = Inventory { holder: 2, sealed, heads: [Head { number: 2, plan }] }
   for _ in 0..2 {
     expect coordinator.hear(2, :inventory(1, inventory, 100)).is_empty()
   }
@@ -67,7 +67,7 @@ test "nothing opens if one heir lacks a segment" {
 }
 
 test "a share whose heir declines or dies waits its turn at another" {
-  var coordinator = during_census()
+  var coordinator = during_census(sealed: [0, 1])
   _ = coordinator.hear(3, last_inventory([1], 50))
   if each(true, false) {
     expect coordinator.hear(3, :outcome(2, :declined, 39)).is_empty()
@@ -77,6 +77,14 @@ test "a share whose heir declines or dies waits its turn at another" {
   }
 
   expect coordinator.hear(2, :outcome(1, :ready(1s), 40)) == [(2, 40)]
+}
+
+test "a share isn't offered again if its heir had the only copy of a segment" {
+  var coordinator = during_census()
+  _ = coordinator.hear(3, last_inventory([1], 50))
+  _ = coordinator.miss(3, 2s)
+  expect coordinator.recoveries[1].missing.keys() == [1]
+  expect coordinator.hear(2, :outcome(1, :ready(1s), 40)).is_empty()
 }
 
 test "room that's promised to one share isn't promised to another" {

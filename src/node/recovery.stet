@@ -35,7 +35,7 @@ pub type Recovery {
   pub readonly findings: Findings? = none,
   pub readonly assignments: List<Assignment> = [],
   pub readonly setbacks: List<Setback> = [],
-  // The segments that no peer listed, or that no holder could deliver.
+  // The segments that no peer listed, or that no holder could deliver or is left to.
   pub readonly missing: Set<Size> = Set(),
   // What fit on no survivor at the last try.
   pub readonly leftover: Share = Share {},
@@ -142,6 +142,18 @@ pub fn Recovery.try_census(edit self, roster: Roster, now: Duration) {
 }
 
 pub fn Recovery.needs_heirs(self) -> Bool { not @unplaced.is_empty() and @missing.is_empty() }
+
+// A share that waits for an heir needs the whole log again, and holders may have died since the
+// census.
+pub fn Recovery.note_lost_segments(edit self, roster: Roster) {
+  claim if (old self).agrees_with(roster) { @agrees_with(roster) }
+
+  if not @needs_heirs() { return }
+  findings = @findings else panic("shares wait for heirs only after the census")
+  for segment, holders in findings.census.holders {
+    if holders.all(holder => roster.dead.has(holder)) { @missing.add(segment) }
+  }
+}
 
 // Places all of the waiting shares or none, so that tables that can't open don't use memory up.
 pub fn Recovery.try_placing(edit self, survivors: [Survivor]) {

@@ -26,6 +26,10 @@ pub fn describe_death(cluster: Cluster, dead: NodeId) -> Text {
     return "Server {dead}: NOT RECOVERED, because its log is incomplete\n{story}"
   }
 
+  if not recovery.is_open and cluster.coordinator.roster.living.is_empty() {
+    return "Server {dead}: NOT RECOVERED, because no server is left\n{story}"
+  }
+
   if not recovery.is_open {
     return "Server {dead}: NOT RECOVERED, for lack of memory\n{story}"
       + "  No room was found for {size_text(recovery.leftover.bytes())}, "
