@@ -312,3 +312,35 @@ test "memory isn't blamed when no server is left" with scenarios {
     expect empty.stdout.starts_with("Server 1: NOT RECOVERED, because no server is left\n")
   })
 }
+
+// Each disk takes 500 ms. Server 2's link takes 450 ms for a client, which delays nothing.
+test "an heir's link isn't the bottleneck for clients' writes that end before its replay does"
+    with scenarios {
+  with_tool(() => {
+    setup = "table orders on 2\nlink 1MB/s on 2\ndisk 40kB/s"
+    played = play_script("crash 1\nwait 120ms\nwrite orders 1 225kB", setup)
+    expect played.stdout.contains("Bottleneck: disk on server 2\n")
+  })
+}
+
+// The heir's log is written in order, so its new rows wait 3 s behind one that's being sent.
+test "an heir's link is the bottleneck if its rows wait behind a client's write" with scenarios {
+  script = """
+    servers 5
+    heirs 1
+    copies 1
+    disk 10kB/s
+    link 1MB/s on 2
+    memory 17GB on 2
+    table users on 1
+    table orders on 2
+    write users 1..10 1kB
+    settle
+    write orders 1 4MB
+    crash 1
+    """
+
+  with_tool(() => {
+    expect run_command("", input: script).stdout.contains("Bottleneck: network out on server 2\n")
+  })
+}
