@@ -41,6 +41,11 @@ pub fn ScatteredLog.new(owner: NodeId, policy: Policy, take rng: random.Rng) -> 
 
 pub fn ScatteredLog.head(self) -> Size { @segments.size - 1 }
 
+// The segment whose entries are on their way to its holders, which all later entries wait for.
+pub fn ScatteredLog.sealing(self) -> Size? {
+  if @stage is :sealing(_) { @head() - 1 } else { none }
+}
+
 pub fn ScatteredLog.append(edit self, entry: Entry) {
   claim @entries == old @entries + [entry]
 

@@ -88,6 +88,11 @@ pub fn Server.advance(edit self, now: Duration, edit out: Outbox) {
 
 pub fn Server.log_head(self) -> Size { @log.head() }
 
+pub fn Server.sealing(self) -> Size? { @log.sealing() }
+
+// It has replayed a share, and its job now waits for its log.
+pub fn Server.is_logging_share(self) -> Bool { @inheritance is :logging(_, _, _) }
+
 // For scripted faults. Returns false if this server has no good copy to damage.
 pub fn Server.damage(edit self, segment: SegmentId, damage: Damage) -> Bool {
   @backup.damage(segment, damage)

@@ -224,8 +224,18 @@ fn Cluster.notify(edit self, server: NodeId, take event: Event) {
   if not @is_running(server) { return }
 
   var out = Outbox {}
+  was_logging = @machine(server).server.is_logging_share()
   @machine(server).server.handle(event, @now, edit out)
+  if not was_logging and @machine(server).server.is_logging_share() { @wait_for_log(server) }
   @carry_out(server, out)
+}
+
+// An heir's log is written in order, so its replayed rows wait for a segment that's on its way.
+fn Cluster.wait_for_log(edit self, heir: NodeId) {
+  if @machine(heir).server.sealing() is none { return }
+  (purpose, now) = (@job_purpose(heir), @now)
+  @machine(heir).device(:uplink).hold_up(purpose, :log(heir), now)
+  for edit machine in @machines { machine.device(:downlink).hold_up(purpose, :log(heir), now) }
 }
 
 fn Cluster.carry_out(edit self, node: NodeId, take out: Outbox) {
@@ -259,9 +269,13 @@ fn Cluster.task_purpose(self, server: NodeId, task: Task) -> Purpose {
   }
 }
 
-// An heir's log is written in order, so its job waits for whatever segments it sends.
+// A job waits for its heir's new segments only once it has replayed, and never for new copies of
+// old ones.
 fn Cluster.packet_purpose(self, packet: Packet) -> Purpose {
-  @job_purpose(if packet.message is :piece(_) { packet.to } else { packet.from })
+  :store(number, _) = packet.message else return @job_purpose(packet.to)
+  sender = @machine(packet.from).server
+  if sender.sealing() != number { return :other }
+  if sender.is_logging_share() { @job_purpose(packet.from) } else { :log(packet.from) }
 }
 
 fn Cluster.job_purpose(self, heir: NodeId) -> Purpose {

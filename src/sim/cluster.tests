@@ -19,6 +19,11 @@ fn Cluster.count_rows(self, value: Value) -> Int {
   first_rows(40).count(row => @read(row) is :answered(_, some(entry)) and entry.value == value)
 }
 
+fn Machine.time_receiving_log_of(self, owner: NodeId, since: Duration) -> Duration {
+  link = @device(:downlink)
+  link.busy_between(:log(owner), since, 1h) + link.busy_between(:other, since, 1h)
+}
+
 test "every survivor rebuilds a share of a crashed server" {
   var cluster = loaded()
   cluster.write(first_rows(15), :sized(7))
@@ -114,9 +119,7 @@ test "a server that crashes sends nothing more, though its link had segments que
   cluster.crash(1)
   cluster.settle()
   expect cluster.count_rows(:sized(100)) == 40
-  expect cluster.machines.all(
-    machine => machine.device(:downlink).busy_between(:other, 0s, 1h) < 1ms
-  )
+  expect cluster.machines.all(machine => machine.time_receiving_log_of(1, 0s) < 1ms)
 }
 
 test "clients aren't sent to a server that was taken for dead, even once it's back" {
@@ -144,5 +147,5 @@ test "a crashed server takes nothing in, has no copy to damage, and can't crash 
   cluster.settle()
   cluster.crash(2)
   expect cluster.machine(2).crashed_at == crashed_at + 500us
-  expect cluster.machine(2).device(:downlink).busy_between(:other, crashed_at, 1h) == 0s
+  expect cluster.machine(2).time_receiving_log_of(1, crashed_at) == 0s
 }

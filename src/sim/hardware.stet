@@ -28,8 +28,8 @@ pub fn Hardware.rate(self, part: Part) -> Rate {
 
 data Span { start: Duration, end: Duration }
 
-// What a piece of work is for.
-pub type Purpose = recovery(dead: NodeId) | other
+// What a piece of work is for. `log` is a new segment that no recovery waits for yet.
+pub type Purpose = recovery(dead: NodeId) | log(owner: NodeId) | other
 
 pub type Device {
   pub readonly rate: Rate,
@@ -47,14 +47,23 @@ pub fn time_for(bytes: Size, rate: Rate) -> Duration {
 // Queues the work, and returns when it will be done.
 pub fn Device.enqueue(edit self, purpose: Purpose, bytes: Size, now: Duration) -> Duration {
   @free_at = max(@free_at, now) + time_for(bytes, @rate)
+  @mark(purpose, now, @free_at)
+  @free_at
+}
+
+// From now on, the work that's queued for `queued` holds `waiting` up too.
+pub fn Device.hold_up(edit self, waiting: Purpose, queued: Purpose, now: Duration) {
+  end = @busy.get(queued)?.last()?.end else return
+  if end > now { @mark(waiting, now, end) }
+}
+
+fn Device.mark(edit self, purpose: Purpose, now: Duration, end: Duration) {
   edit spans = @busy.get_or_insert(purpose, [])
   if edit spans.last() is some(last) and last.end >= now {
-    last.end = @free_at
+    last.end = max(last.end, end)
   } else {
-    spans.push(Span { start: now, end: @free_at })
+    spans.push(Span { start: now, end })
   }
-
-  @free_at
 }
 
 // Drops the work that a crash leaves undone.
@@ -92,6 +101,15 @@ test "other work counts for a recovery only while the recovery waits behind it" 
   expect link.enqueue(:recovery(2), 4000, 4s) == 10s
   expect link.busy_between(:recovery(1), 0s, 1m) == 3s
   expect link.busy_between(:recovery(3), 0s, 1m) == 0s
+}
+
+test "a segment counts for a recovery from when the recovery starts to wait for it" {
+  var link = Device(1000)
+  _ = link.enqueue(:log(2), 5000, 0s)
+  _ = link.enqueue(:log(3), 4000, 0s)
+  link.hold_up(:recovery(1), :log(2), 3s)
+  link.hold_up(:recovery(1), :log(2), 7s)
+  expect link.busy_between(:recovery(1), 0s, 1m) == 2s
 }
 
 expect time_for(1, 1_000_000_000) == 1us
