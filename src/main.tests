@@ -344,3 +344,14 @@ test "an heir's link is the bottleneck if its rows wait behind a client's write"
     expect run_command("", input: script).stdout.contains("Bottleneck: network out on server 2\n")
   })
 }
+
+// Server 2 has a single row, but its heir is busy with server 1 for 340 ms first.
+test "a recovery that waits its turn behind another says so" with scenarios {
+  with_tool(() => {
+    played = play_script("write orders 1 1B\nsettle\ncrash 1..2", setup: "table orders on 2")
+    expect played.stdout.contains("Bottleneck: disk on server")
+    expect played.stdout.contains(
+      "Bottleneck: waiting for heirs that were busy with another recovery\n"
+    )
+  })
+}
