@@ -345,7 +345,7 @@ test "an heir's link is the bottleneck if its rows wait behind a client's write"
   })
 }
 
-// Server 2 has a single row, but its heir is busy with server 1 for 340 ms first.
+// Server 2 has a single row, but its heir is busy with server 1 for 350 ms first.
 test "a recovery that waits its turn behind another says so" with scenarios {
   with_tool(() => {
     played = play_script("write orders 1 1B\nsettle\ncrash 1..2", setup: "table orders on 2")

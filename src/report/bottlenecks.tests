@@ -72,3 +72,41 @@ test "messages that take no time aren't blamed for the wait behind a large write
   expect cluster.coordinator.recoveries[1].is_open
   expect not describe_death(cluster, 1).contains("waiting for messages")
 }
+
+// With little memory, a recovery may also wait for room that another's replay will give back.
+test "messages that take no time aren't blamed when servers die together" (seed: u32) {
+  var rng = random.new(seed)
+  var config = random_config(edit rng)
+  config.policy.copies = 3
+  if rng.chance(0.5) {
+    for edit hardware in config.hardware[3..] { hardware.memory = 12_000 }
+  }
+
+  var cluster = Cluster(config)
+  for server in 1..=3 {
+    for _ in 0..rng.between(1, 3) { cluster.fill(server, rng.between(1, 4)) }
+  }
+
+  for server in 1..=rng.between(2, 3) { cluster.crash(NodeId(server)) }
+  cluster.settle()
+  for dead in cluster.coordinator.roster.dead {
+    expect not describe_death(cluster, dead).contains("waiting for messages")
+  }
+}
+
+test "another recovery isn't blamed if there's none" (seed: u32) {
+  var rng = random.new(seed)
+  var config = random_config(edit rng)
+  config.policy.copies = 3
+  config.owners.truncate(tablets_each)
+  for edit hardware in config.hardware[1..] { hardware.memory = 1000 * rng.between(3, 9) }
+  var cluster = Cluster(config)
+  for _ in 0..3 { cluster.fill(1, rng.between(1, 4)) }
+
+  // This heir's share waits its turn, or waits for room, behind other shares of the same recovery.
+  cluster.crash(1)
+  cluster.run_for(115ms)
+  cluster.crash(2)
+  cluster.settle()
+  expect not describe_death(cluster, 1).contains("another recovery")
+}
