@@ -36,9 +36,11 @@
   exists.
 - A table is "partly closed" if it was recovered, and one of its heirs was later lost for good.
 - A device is "busy for" a recovery while it does that recovery's work, or has some of it waiting
-  behind other work, and only until its server is taken for dead. Clients' writes to an heir count as
-  its work from the end of that heir's replay, since a log is written in order. The bottleneck is the longest of
-  those times, noticing the crash, and the time that's left when each kind of device is taken off.
+  behind other work, and only until its server is taken for dead. Clients' writes to an heir count
+  as that work from the end of the heir's replay, since a log is written in order.
+- An heir takes one share at a time, so recoveries that overlap wait for each other.
+- The bottleneck is the longest of the devices' times, noticing the crash, waiting for other
+  recoveries, and the time that's left when that wait and each kind of device are taken off.
 - Clients reach servers at once. Storing a copy takes link time but no disk time, as if buffered.
 - A lost message is sent again while its sender runs. A lost heartbeat isn't, so heavy loss gets
   running servers taken for dead.

@@ -6,6 +6,9 @@ import ./rows { TabletId }
 
 data Running { job: JobId, dead: NodeId }
 
+// How long other recoveries have held one up, not counting the wait that began at `since`.
+data Delay { total: Duration = 0s, since: Duration? = none }
+
 pub type Coordinator {
   pub readonly roster: Roster,
   pub readonly declared_at: Map<NodeId, Duration> = Map(),
@@ -15,6 +18,7 @@ pub type Coordinator {
   last_heard: Map<NodeId, Duration>,
   reported_free: Map<NodeId, Size> = Map(),
   running: Map<NodeId, Running> = Map(),
+  delays: Map<NodeId, Delay> = Map(),
   last_job: JobId = 0,
   announced_epoch: Int,
 }
@@ -141,6 +145,8 @@ pub fn Coordinator.receive(
 // The dead server whose share this heir is working on.
 pub fn Coordinator.inheriting_from(self, heir: NodeId) -> NodeId? { @running.get(heir)?.dead }
 
+pub fn Coordinator.time_held_up(self, dead: NodeId) -> Duration { @delays.get(dead)?.total else 0s }
+
 // Reports can arrive out of order, but the figure never rises, so the lowest is the latest.
 fn Coordinator.note_free(edit self, server: NodeId, free: Size) {
   claim @reported_free.get(server) == min((old @reported_free).get(server) else free, free)
@@ -178,6 +184,7 @@ fn Coordinator.advance(edit self, now: Duration, edit out: Outbox) {
     if @recoveries[dead].is_open { continue }
     @try_placing(dead)
     if @recoveries[dead].missing.is_empty() { @offer_jobs(dead, edit out) }
+    @time_delay(dead, now)
     spec before = @roster
     @try_opening(dead, now)
     proof losses_add_up(old @roster, before, @roster)
@@ -293,4 +300,23 @@ fn Coordinator.offer_jobs(edit self, dead: NodeId, edit out: Outbox) {
     @running[heir] = Running { job: @last_job, dead }
     out.send(heir, :offer(recovery.start_job(at, @last_job)))
   }
+}
+
+fn Coordinator.time_delay(edit self, dead: NodeId, now: Duration) {
+  is_held_up = @is_held_up(@recoveries[dead])
+  edit delay = @delays.get_or_insert(dead, Delay {})
+  if delay.since is some(since) { delay.total += now - since }
+  delay.since = if is_held_up { now } else { none }
+}
+
+// A share waits for an heir that has another recovery's job, or for room that only such a job could
+// give back.
+fn Coordinator.is_held_up(self, recovery: Recovery) -> Bool {
+  if recovery.needs_heirs() and not recovery.assignments.any(each => each.progress is :running) {
+    return true
+  }
+
+  recovery.assignments.any(each => {
+    each.progress is :queued and @inheriting_from(each.heir) != recovery.dead
+  })
 }

@@ -146,3 +146,13 @@ test "a server that's taken for dead is told so, and its job is given up" {
     .any(each => each.to == 3 and each.message is :roster(new) and new.dead.has(3))
   expect coordinator.inheriting_from(3) is none
 }
+
+test "a recovery is held up while its heir, or the room that it needs, is with another" {
+  var coordinator = with_a_queued_share(), out = Outbox {}
+  _ = coordinator.hear(4, whole_log(3, 100))
+  for job in 1..=3 {
+    coordinator.receive(4, :outcome(JobId(job), :ready(1s), 90), 1s + 2s * job, edit out)
+  }
+
+  expect [1, 2, 3].map(dead => coordinator.time_held_up(NodeId(dead))) == [0s, 2s, 4s]
+}

@@ -18,7 +18,8 @@ pub fn describe_bottlenecks(
   usages = Part.all
     .filter_map(part => measure(cluster, dead, part, start, end))
     .sorted_by(usage => -usage.peak)
-  verdict = "  Bottleneck: {name_bottleneck(usages, noticing, end - start)}\n"
+  held_up = cluster.coordinator.time_held_up(dead)
+  verdict = "  Bottleneck: {name_bottleneck(usages, noticing, held_up, end - start)}\n"
   if usages.is_empty() { return verdict }
 
   var rows: List<List<Text>> = [["Device", "Busiest", "Busy for", "Average"]]
@@ -48,16 +49,24 @@ fn measure(cluster: Cluster, dead: NodeId, part: Part, start: Duration, end: Dur
   Usage { part, busiest, peak, average: total / times.size }
 }
 
-// `usages` has the busiest first.
-fn name_bottleneck(usages: [Usage], noticing: Duration, working: Duration) -> Text {
+// `usages` has the busiest first, and `held_up` is the time spent behind other recoveries.
+fn name_bottleneck(
+  usages: [Usage],
+  noticing: Duration,
+  held_up: Duration,
+  working: Duration,
+) -> Text {
   // This much time isn't explained even if the busiest devices never worked at the same time.
-  var waiting = working
+  var waiting = working - held_up
   for usage in usages { waiting -= usage.peak }
 
-  if usages.first() is some(top) and top.peak >= max(noticing, waiting) {
+  longest_wait = max(noticing, max(held_up, waiting))
+  if usages.first() is some(top) and top.peak >= longest_wait {
     "{top.part.label} on server {top.busiest}"
-  } else if noticing >= waiting {
+  } else if noticing == longest_wait {
     "noticing the crash"
+  } else if held_up == longest_wait {
+    "waiting for heirs that were busy with another recovery"
   } else {
     "waiting for messages, or for other failures to be noticed"
   }
@@ -65,7 +74,9 @@ fn name_bottleneck(usages: [Usage], noticing: Duration, working: Duration) -> Te
 
 test "the bottleneck is the longest of the busiest device, the timeout and the waiting" {
   usages = [Usage { part: :disk, busiest: 3, peak: 50ms, average: 10ms }]
-  expect name_bottleneck(usages, 40ms, 60ms) == "disk on server 3"
-  expect name_bottleneck(usages, 51ms, 60ms) == "noticing the crash"
-  expect name_bottleneck(usages, 40ms, 101ms).starts_with("waiting")
+  expect name_bottleneck(usages, 40ms, 0s, 60ms) == "disk on server 3"
+  expect name_bottleneck(usages, 51ms, 0s, 60ms) == "noticing the crash"
+  expect name_bottleneck(usages, 40ms, 0s, 101ms).starts_with("waiting for messages")
+  expect name_bottleneck(usages, 40ms, 50ms, 150ms) == "disk on server 3"
+  expect name_bottleneck(usages, 40ms, 51ms, 150ms).starts_with("waiting for heirs")
 }
