@@ -1,0 +1,24 @@
+#!/bin/sh
+# Large clusters have to take seconds, and not minutes. Each run here takes a few.
+set -e
+
+# Of 1,000 servers, the first OWNERS take TABLES tables in turn, and the others have SPARE memory.
+# Then the first DEAD crash. The report has to show TEXT.
+play() {
+  awk -v owners="$1" -v tables="$2" -v tablets="$3" -v rows="$4" -v spare="$5" -v dead="$6" 'BEGIN {
+    print "servers 1000\ncopies 5\nmemory " spare "\nmemory 16GB on 1.." owners
+    for (t = 0; t < tables; t++) print "table t" t " on " t % owners + 1 " tablets " tablets
+    for (t = 0; t < tables; t++) print "write t" t " 1.." rows " 1kB"
+    print "settle\ncrash 1.." dead
+  }' > script
+
+  code=0
+  timeout 60 "$PROGRAM" script > out || code=$?
+  [ "$code" = "$7" ] || { echo "$*: exited with $code"; exit 1; }
+  grep -qF -- "$8" out || { echo "$*: the report doesn't show that"; exit 1; }
+}
+
+#    OWNERS TABLES TABLETS ROWS  SPARE DEAD EXIT TEXT
+play 1000   1000   256     300   16GB  60   0    'Server 60: recovered'
+play 10     10     10000   10000 50kB  10   1    'for lack of memory'
+play 2      20000  1       100   1B    1    0    '100 rows on server 2'
