@@ -22,3 +22,12 @@ play() {
 play 1000   1000   256     300   16GB  60   0    'Server 60: recovered'
 play 10     10     10000   10000 50kB  10   1    'for lack of memory'
 play 2      20000  1       100   1B    1    0    '100 rows on server 2'
+
+# No two kinds of size may multiply: few or many tables, with or without room, and few or many dead.
+for tables in '100 1000 1000' '10000 10 10'; do
+  for dead in 1 100; do
+    play 100 $tables 16GB $dead 0 'Server 1: recovered'
+  done
+
+  play 100 $tables 1B 100 1 'Server 1: NOT RECOVERED'
+done
