@@ -16,7 +16,10 @@ pub fn play(script: Script) -> Playback {
   playback
 }
 
-pub fn Playback.is_all_open(self) -> Bool { @cluster.coordinator.roster.dead_owners().is_empty() }
+pub fn Playback.is_all_open(self) -> Bool {
+  roster = @cluster.coordinator.roster
+  not roster.dead.any(server => roster.is_unrecovered(server))
+}
 
 fn Playback.perform(edit self, step: Step) {
   match step.action {

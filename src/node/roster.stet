@@ -13,13 +13,20 @@ pub type Roster {
   // The dead never return, even if they were only out of reach.
   pub readonly dead: Set<NodeId> = Set(),
   owners: List<NodeId>,
+  tablet_counts: Map<NodeId, Int>,
 }
+  claim every server: NodeId {
+    (@tablet_counts.get(server) else 0) == @owners.count(owner => owner == server)
+  }
+
   claim every server in @living { not @dead.has(server) }
   claim every server: NodeId { @living.count(each => each == server) <= 1 }
 
 // `owners` has the first owner of each tablet.
 pub fn Roster.new(servers: Size, take owners: List<NodeId>) -> Roster {
-  Roster { living: List.filled_by(servers, index => NodeId(index + 1)), owners }
+  var tablet_counts = Map<NodeId, Int>()
+  for owner in owners { tablet_counts.increment(owner) }
+  Roster { living: List.filled_by(servers, index => NodeId(index + 1)), owners, tablet_counts }
 }
 
 pub fn Roster.owner(self, tablet: TabletId) -> NodeId { @owners[tablet] }
@@ -39,8 +46,12 @@ pub fn Roster.tablets_of(self, server: NodeId) -> Set<TabletId> {
   tablets
 }
 
-// The dead whose tablets haven't been handed over.
-pub fn Roster.dead_owners(self) -> Set<NodeId> { Set.of(@owners.filter(owner => @dead.has(owner))) }
+// It's dead, and its tablets haven't been handed over.
+pub fn Roster.is_unrecovered(self, server: NodeId) -> Bool {
+  claim result == (@dead.has(server) and @owners.has(server))
+
+  @dead.has(server) and (@tablet_counts.get(server) else 0) > 0
+}
 
 pub fn Roster.declare_dead(edit self, server: NodeId) {
   claim every other: NodeId {
@@ -61,6 +72,8 @@ pub fn Roster.hand_over(edit self, tablet: TabletId, heir: NodeId) {
     }
   }
 
+  @tablet_counts[@owners[tablet]] -= 1
+  @tablet_counts.increment(heir)
   @owners[tablet] = heir
   @epoch += 1
 }
@@ -70,7 +83,9 @@ test "a dead server owns its tablets until they're handed over" {
   roster.declare_dead(1)
   expect roster.living == [2, 3]
   expect roster.tablets_of(1).keys() == [0, 2]
-  expect roster.dead_owners().keys() == [1]
+  expect roster.is_unrecovered(1) and not roster.is_unrecovered(2)
   roster.hand_over(0, 3)
-  expect roster.owner(0) == 3 and roster.epoch == 2
+  expect roster.owner(0) == 3 and roster.epoch == 2 and roster.is_unrecovered(1)
+  roster.hand_over(2, 3)
+  expect not roster.is_unrecovered(1)
 }

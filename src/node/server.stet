@@ -127,12 +127,11 @@ fn Server.adopt(edit self, roster: Frozen<Roster>, edit out: Outbox) {
   @roster = roster
   if @is_expelled() { return }
 
-  unrecovered = roster.dead_owners()
-  for dead in newly_dead.intersection(unrecovered) {
+  for dead in newly_dead.filter(server => roster.is_unrecovered(server)) {
     out.send(coordinator_id, :inventory(dead, @backup.inventory(@id, dead), @memory.unlogged()))
   }
 
-  @backup.discard(owner => roster.dead.has(owner) and not unrecovered.has(owner))
+  @backup.discard(owner => roster.dead.has(owner) and not roster.is_unrecovered(owner))
   @log.replace_dead_holders(roster.value, edit out)
   if edit @inheritance is :replaying(replay) { replay.retry_dead_holders(roster.value, edit out) }
 }
