@@ -20,10 +20,6 @@ pub data Table { name: Text, first_tablet: TabletId, tablets: Size } where table
 
 pub fn Table.row(self, key: Int) -> RowId { RowId { tablet: @first_tablet + key % @tablets, key } }
 
-pub fn Table.has(self, row: RowId) -> Bool {
-  @first_tablet <= row.tablet < @first_tablet + @tablets
-}
-
 // Includes both ends.
 pub data Interval { first: Int, last: Int }
 

@@ -1,5 +1,6 @@
 // The report that's printed after a script has run.
-import /src/node/roster { NodeId }
+import /src/node/roster { NodeId, Roster }
+import /src/node/rows { TabletId }
 import /src/node/server { WriteResult }
 import /src/playback { Playback, Read }
 import /src/script { Table }
@@ -16,7 +17,9 @@ pub fn render(playback: Playback, tables: [Table]) -> Text {
   }
 
   if not tables.is_empty() {
-    sections.push("Tables\n" + grid(tables.map(each => table_row(cluster, each)), 3))
+    roster = cluster.coordinator.roster
+    counts = count_rows(cluster)
+    sections.push("Tables\n" + grid(tables.map(each => table_row(roster, counts, each)), 3))
   }
 
   sections.push(writes_line(cluster))
@@ -36,14 +39,13 @@ fn read_row(done: Read) -> List<Text> {
   ["at {time_text(done.at)}", "{done.table_name} {done.key}", answer]
 }
 
-fn table_row(cluster: Cluster, shown: Table) -> List<Text> {
-  roster = cluster.coordinator.roster
-  owners =
-    Set.of(List.filled_by(shown.tablets, offset => roster.owner(shown.first_tablet + offset)))
+fn table_row(roster: Roster, counts: Map<TabletId, Int>, shown: Table) -> List<Text> {
+  tablets: List<TabletId> = List.filled_by(shown.tablets, offset => shown.first_tablet + offset)
+  owners = Set.of(tablets.map(tablet => roster.owner(tablet)))
   living = owners.difference(roster.dead).keys()
   dead = owners.intersection(roster.dead).keys()
 
-  rows = living.sum(owner => count_rows(cluster, shown, owner))
+  rows = tablets.sum(tablet => counts.get(tablet) else 0)
   served = "{rows.with_noun("row", "rows")} on {name_servers(living)}"
   unserved = "not recovered from {name_servers(dead)}"
   if dead.is_empty() { return [shown.name, "open", served] }
@@ -51,12 +53,20 @@ fn table_row(cluster: Cluster, shown: Table) -> List<Text> {
   [shown.name, "partly closed", "{served}; the rest {unserved}"]
 }
 
-// Leaves out deletions, and rows from a recovery that never opened.
-fn count_rows(cluster: Cluster, shown: Table, owner: NodeId) -> Int {
+// How many rows each open tablet has. Leaves out deletions, and rows from a recovery that never
+// opened.
+fn count_rows(cluster: Cluster) -> Map<TabletId, Int> {
   roster = cluster.coordinator.roster
-  cluster.machine(owner).server.rows.winners.count((row, entry) => {
-    shown.has(row) and roster.owner(row.tablet) == owner and entry.value is :sized(_)
-  })
+  var counts = Map<TabletId, Int>()
+  for server in roster.living {
+    for row, entry in cluster.machine(server).server.rows.winners {
+      if roster.owner(row.tablet) == server and entry.value is :sized(_) {
+        counts.increment(row.tablet)
+      }
+    }
+  }
+
+  counts
 }
 
 fn name_servers(servers: [NodeId]) -> Text { numbered("server", servers.map(id => Int(id))) }
