@@ -128,7 +128,7 @@ pub fn Coordinator.receive(
     :inventory(dead, inventory, free) => {
       @note_free(from, free)
       @recoveries[dead].add_inventory(inventory)
-      @advance(now, edit out)
+      if @recoveries[dead].is_census_due(@roster) { @advance(now, edit out) }
     }
     :outcome(job, outcome, free) => if copy @running.get(from) is some(running)
         and running.job == job {
@@ -174,6 +174,7 @@ fn Coordinator.advance(edit self, now: Duration, edit out: Outbox) {
 
   // This comes first, since a recovery that lacks a segment gives up room that another may need.
   @account_for_segments(now)
+  to_place = @worth_placing()
   for dead in @recoveries.keys() {
     invariant only_the_dead_lose(old @roster, @roster)
     invariant every server: NodeId {
@@ -182,7 +183,7 @@ fn Coordinator.advance(edit self, now: Duration, edit out: Outbox) {
     }
 
     if @recoveries[dead].is_open { continue }
-    @try_placing(dead)
+    if to_place.has(dead) { @try_placing(dead) }
     if @recoveries[dead].missing.is_empty() { @offer_jobs(dead, edit out) }
     @time_delay(dead, now)
     spec before = @roster
@@ -207,6 +208,17 @@ fn Coordinator.account_for_segments(edit self, now: Duration) {
     recovery.try_census(@roster, now)
     recovery.note_lost_segments(@roster)
   }
+}
+
+// Placing is slow, so one that failed is tried again only if it might now succeed, or if nothing
+// else is under way, which makes it the last word on how much room is lacking.
+fn Coordinator.worth_placing(self) -> Set<NodeId> {
+  waiting = @recoveries.keys().filter(dead => @recoveries[dead].needs_heirs())
+  if waiting.is_empty() { return Set() }
+
+  is_quiet = @running.is_empty() and @recoveries.all((_, each) => each.findings is not none)
+  free = @survivors().map(survivor => survivor.free)
+  Set.of(waiting.filter(dead => is_quiet or not @recoveries[dead].still_lacks_room(free)))
 }
 
 fn Coordinator.try_placing(edit self, dead: NodeId) {

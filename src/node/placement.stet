@@ -34,6 +34,24 @@ pub fn place(shares: [Share], free: [Size]) -> Placement {
   if planned.leftover.tablets.is_empty() { planned } else { pack_tightly(shares, free) }
 }
 
+// A quick test that's false only if `place` would leave something over.
+pub fn might_fit(shares: [Share], free: [Size]) -> Bool {
+  var count = 0, total = i128(0), smallest = Int.max_value(), largest = 0
+  for share in shares {
+    for tablet in share.tablets {
+      if tablet.bytes == 0 { continue }
+      count += 1
+      total += tablet.bytes
+      smallest = min(smallest, tablet.bytes)
+      largest = max(largest, tablet.bytes)
+    }
+  }
+
+  largest <= (free.max() else 0)
+    and total <= free.sum(room => i128(room))
+    and count <= free.sum(room => i128(room / smallest))
+}
+
 // Gives each survivor a share, and spreads the tablets that overflow.
 fn follow_plan(shares: [Share], free: [Size]) -> Placement {
   claim fits(result.given, free)

@@ -1,7 +1,7 @@
 // The coordinator's record of one dead server: from the census, through the heirs' jobs, to
 // opening.
 import ./census { Census, Inventory }
-import ./placement { Placement, place }
+import ./placement { Placement, might_fit, place }
 import ./plan { Share, bytes_in, times_dealt, times_listed }
 import ./protocol { Job, JobId, Outcome }
 import ./roster { NodeId, Roster }
@@ -124,10 +124,14 @@ pub fn Recovery.add_inventory(edit self, inventory: Inventory) {
 
 // Waits for every living peer. One that hasn't answered may not know of the death, and so may still
 // be confirming the dead server's writes.
+pub fn Recovery.is_census_due(self, roster: Roster) -> Bool {
+  @findings is none and @inventories.size >= roster.living.size
+}
+
 pub fn Recovery.try_census(edit self, roster: Roster, now: Duration) {
   claim if (old self).agrees_with(roster) { @agrees_with(roster) }
 
-  if @findings is not none or @inventories.size < roster.living.size { return }
+  if not @is_census_due(roster) { return }
 
   census = Census(replace(edit @inventories, Map()).values())
   @missing.extend(census.missing())
@@ -142,6 +146,11 @@ pub fn Recovery.try_census(edit self, roster: Roster, now: Duration) {
 }
 
 pub fn Recovery.needs_heirs(self) -> Bool { not @unplaced.is_empty() and @missing.is_empty() }
+
+// The last try failed, and so would one with these free bytes.
+pub fn Recovery.still_lacks_room(self, free: [Size]) -> Bool {
+  not @leftover.tablets.is_empty() and not might_fit(@unplaced, free)
+}
 
 // A share that waits for an heir needs the whole log again, and holders may have died since the
 // census.
