@@ -136,7 +136,7 @@ pub fn Coordinator.receive(
       @running.swap_remove(from)
       @recoveries[running.dead].end_job(from, outcome, now)
       prove promises_no_more(old @recoveries, @recoveries)
-      @advance(now, edit out)
+      @advance(now, edit out, freed: from)
     }
     else => panic("only servers get the other messages")
   }
@@ -169,7 +169,8 @@ fn Coordinator.declare_dead(edit self, server: NodeId, now: Duration) {
   if not @roster.tablets_of(server).is_empty() { @recoveries[server] = Recovery(server, now) }
 }
 
-fn Coordinator.advance(edit self, now: Duration, edit out: Outbox) {
+// `freed` is the heir whose job has just ended, if any.
+fn Coordinator.advance(edit self, now: Duration, edit out: Outbox, freed: NodeId? = none) {
   claim identical(@reported_free, old @reported_free)
 
   // This comes first, since a recovery that lacks a segment gives up room that another may need.
@@ -184,7 +185,10 @@ fn Coordinator.advance(edit self, now: Duration, edit out: Outbox) {
 
     if @recoveries[dead].is_open { continue }
     if to_place.has(dead) { @try_placing(dead) }
-    if @recoveries[dead].missing.is_empty() { @offer_jobs(dead, edit out) }
+
+    // Any other share that's queued is waiting for an heir that's still busy.
+    has_offers = to_place.has(dead) or (freed is some(heir) and not @running.has(heir))
+    if has_offers and @recoveries[dead].missing.is_empty() { @offer_jobs(dead, edit out) }
     @time_delay(dead, now)
     spec before = @roster
     @try_opening(dead, now)

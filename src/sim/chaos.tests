@@ -101,6 +101,9 @@ fn check_ending(cluster: Cluster, config: Config) {
     expect recovery.is_open == not has_reason
     expect recovery.is_open == roster.tablets_of(dead).is_empty()
     expect recovery.assignments.all(each => each.progress is not :running)
+    if recovery.missing.is_empty() {
+      expect recovery.assignments.all(each => each.progress is not :queued)
+    }
 
     // Room is blamed only while a living peer still holds each segment.
     if not recovery.is_open and findings.census.head is not none and recovery.missing.is_empty() {
