@@ -355,3 +355,12 @@ test "a recovery that waits its turn behind another says so" with scenarios {
     )
   })
 }
+
+// Server 2 is the first heir. Server 3 takes its share over, by when a client has written 30 kB.
+test "what an heir had free counts the writes since its last report" with scenarios {
+  with_tool(() => {
+    setup = "heirs 1\nmemory 200kB on 2\nmemory 100kB on 3\nmemory 1kB on 4\ntable orders on 3"
+    played = play_script("crash 1\nwait 120ms\nwrite orders 1 30kB\ncrash 2", setup)
+    expect played.stdout.contains("server 3        6  60.0 kB   70.0 kB")
+  })
+}
