@@ -31,6 +31,7 @@
   keeps only each row's winning entry, and keeps it even if the recovery then fails.
 - Versions count up for each server, and not for each row.
 - A server that's taken for dead never rejoins, and a recovery that lacks a segment isn't retried.
+- "Had free" is what an heir really had free when it took that share.
 - `heirs` limits the plan. More survivors take part if a share doesn't fit or its heir dies.
 - Tablets are placed greedily, so with very little room a recovery can fail where a perfect packing
   exists.

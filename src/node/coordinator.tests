@@ -46,9 +46,9 @@ fn last_inventory(sealed: [Size], free: Size) -> Message {
 test "tablets change owners only when every heir is ready" {
   var coordinator = during_census()
   expect coordinator.hear(3, last_inventory([1], 50)) == [(2, 60), (3, 40)]
-  for _ in 0..2 { _ = coordinator.hear(2, :outcome(1, :ready(1s), 40)) }
+  for _ in 0..2 { _ = coordinator.hear(2, :outcome(1, :ready(1s, 100), 40)) }
   expect coordinator.roster.tablets_of(1).size == 2
-  _ = coordinator.hear(3, :outcome(2, :ready(1s), 10))
+  _ = coordinator.hear(3, :outcome(2, :ready(1s, 100), 10))
   expect coordinator.roster.owner(0) == 2 and coordinator.roster.owner(1) == 3
 }
 
@@ -62,7 +62,7 @@ test "nothing opens if one heir lacks a segment" {
   var coordinator = during_census()
   _ = coordinator.hear(3, last_inventory([1], 50))
   _ = coordinator.hear(3, :outcome(2, :lacking([0]), 50))
-  _ = coordinator.hear(2, :outcome(1, :ready(1s), 40))
+  _ = coordinator.hear(2, :outcome(1, :ready(1s, 100), 40))
   expect coordinator.roster.tablets_of(1).size == 2
 }
 
@@ -72,11 +72,11 @@ test "a share whose heir declines or dies waits its turn at another" {
   if each(true, false) {
     expect coordinator.hear(3, :outcome(2, :declined, 39)).is_empty()
   } else {
-    _ = coordinator.hear(3, :outcome(2, :ready(1s), 10))
+    _ = coordinator.hear(3, :outcome(2, :ready(1s, 100), 10))
     expect coordinator.miss(3, 2s).is_empty()
   }
 
-  expect coordinator.hear(2, :outcome(1, :ready(1s), 40)) == [(2, 40)]
+  expect coordinator.hear(2, :outcome(1, :ready(1s, 100), 40)) == [(2, 40)]
 }
 
 test "a share isn't offered again if its heir had the only copy of a segment" {
@@ -84,7 +84,7 @@ test "a share isn't offered again if its heir had the only copy of a segment" {
   _ = coordinator.hear(3, last_inventory([1], 50))
   _ = coordinator.miss(3, 2s)
   expect coordinator.recoveries[1].missing.keys() == [1]
-  expect coordinator.hear(2, :outcome(1, :ready(1s), 40)).is_empty()
+  expect coordinator.hear(2, :outcome(1, :ready(1s, 100), 40)).is_empty()
 }
 
 test "room that's promised to one share isn't promised to another" {
@@ -95,7 +95,7 @@ test "room that's promised to one share isn't promised to another" {
   expect coordinator.recoveries[1].leftover.bytes() == 40
 
   // Overwritten versions are dropped after a replay, which makes room.
-  expect coordinator.hear(2, :outcome(1, :ready(1s), 70)) == [(2, 40)]
+  expect coordinator.hear(2, :outcome(1, :ready(1s, 100), 70)) == [(2, 40)]
 }
 
 test "a report that was overtaken doesn't give a survivor its room back" {
@@ -132,7 +132,7 @@ test "a share that waits its turn keeps its room from another recovery" {
   expect coordinator.recoveries[3].leftover.bytes() == 40
 
   // The first share shrank to 20 bytes, which leaves just enough for the other two.
-  expect coordinator.hear(4, :outcome(1, :ready(1s), 80)) == [(4, 40)]
+  expect coordinator.hear(4, :outcome(1, :ready(1s, 100), 80)) == [(4, 40)]
   expect coordinator.recoveries[3].assignments.map(each => each.free) == [40]
 }
 
@@ -151,7 +151,7 @@ test "a recovery is held up while its heir, or the room that it needs, is with a
   var coordinator = with_a_queued_share(), out = Outbox {}
   _ = coordinator.hear(4, whole_log(3, 100))
   for job in 1..=3 {
-    coordinator.receive(4, :outcome(JobId(job), :ready(1s), 90), 1s + 2s * job, edit out)
+    coordinator.receive(4, :outcome(JobId(job), :ready(1s, 100), 90), 1s + 2s * job, edit out)
   }
 
   expect [1, 2, 3].map(dead => coordinator.time_held_up(NodeId(dead))) == [0s, 2s, 4s]

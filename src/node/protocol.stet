@@ -23,8 +23,12 @@ pub data Fetch { job: JobId, segment: SegmentId, share: Frozen<Share> }
 // The entries of one segment that belong to one share.
 pub data Piece { job: JobId, segment: Size, entries: List<Entry> }
 
-// How a job ended. `ready` means that its rows are durable in the heir's own log.
-pub type Outcome = declined | ready(replayed_at: Duration) | lacking(segments: List<Size>)
+// How a job ended. `ready` means that its rows are durable in the heir's own log, and says what the
+// heir had free when it took the job.
+pub type Outcome =
+  | declined
+  | ready(replayed_at: Duration, had_free: Size)
+  | lacking(segments: List<Size>)
 
 pub type Message =
   // From the coordinator to a server.

@@ -7,9 +7,12 @@ import ./protocol { Job, JobId, Outcome }
 import ./roster { NodeId, Roster }
 import ./rows { TabletId }
 
-pub type Progress = queued | running | ready(replayed_at: Duration, ready_at: Duration)
+pub type Progress =
+  | queued
+  | running
+  | ready(replayed_at: Duration, ready_at: Duration, had_free: Size)
 
-// `free` is what the heir had free when it was given the share.
+// `free` is the room that the coordinator counted on. Clients may have taken some of it.
 pub data Assignment { heir: NodeId, share: Frozen<Share>, free: Size, progress: Progress = :queued }
 
 // Why a share had to be placed again.
@@ -101,7 +104,7 @@ pub spec fn due_to(assignments: [Assignment], can_open: Bool, heir: NodeId) -> I
     is_due = match each.progress {
       :queued => can_open
       :running => true
-      :ready(_, _) => false
+      :ready(_, _, _) => false
     }
 
     if is_due and each.heir == heir { bytes_in(each.share.tablets) } else { 0 }
@@ -217,7 +220,7 @@ pub fn Recovery.end_job(edit self, heir: NodeId, outcome: Outcome, now: Duration
 
   @changed_at = now
   match outcome {
-    :ready(replayed_at) => @assignments[at].progress = :ready(replayed_at, now)
+    :ready(replayed_at, had_free) => @assignments[at].progress = :ready(replayed_at, now, had_free)
     :declined => @take_back(at, :declined(heir))
     :lacking(segments) => {
       @missing.extend(segments)
@@ -253,7 +256,7 @@ pub fn Recovery.try_opening(edit self, edit roster: Roster, now: Duration) {
         and findings.census.plan() is not none
         and @missing.is_empty()
         and @unplaced.is_empty()
-        and every each in @assignments { each.progress is :ready(_, _) }))
+        and every each in @assignments { each.progress is :ready(_, _, _) }))
   claim (@is_open and not old @is_open) or identical(roster, old roster)
   claim identical(roster.dead, old roster.dead) and roster.living == old roster.living
   claim if (old self).agrees_with(old roster) { @agrees_with(roster) }
@@ -273,7 +276,7 @@ pub fn Recovery.try_opening(edit self, edit roster: Roster, now: Duration) {
   }
 
   if @is_open or not @missing.is_empty() or not @unplaced.is_empty() { return }
-  if not @assignments.all(each => each.progress is :ready(_, _)) { return }
+  if not @assignments.all(each => each.progress is :ready(_, _, _)) { return }
   findings = @findings else return
   if findings.census.plan() is none { return }
 

@@ -26,6 +26,7 @@ pub type Server {
   backup: Backup = Backup(),
   last_version: Int = 0,
   last_job: JobId = 0,
+  free_at_last_job: Size = 0,
   inheritance: Inheritance = :idle,
 }
   // Its memory counts every entry of its log, and the whole of the share that it's replaying.
@@ -81,7 +82,7 @@ pub fn Server.advance(edit self, now: Duration, edit out: Outbox) {
   out.acknowledge(durable.filter(entry => @roster.owner(entry.row.tablet) == @id))
 
   if @inheritance is :logging(job, entries, replayed_at) and @log.durable >= entries {
-    @report(job, :ready(replayed_at), edit out)
+    @report(job, :ready(replayed_at, @free_at_last_job), edit out)
     @inheritance = :idle
   }
 }
@@ -146,6 +147,7 @@ fn Server.consider(edit self, job: Job, edit out: Outbox) {
   if job.id <= @last_job { return }
   if @inheritance is not :idle { panic("a server gets no offer until its last job has ended") }
   @last_job = job.id
+  @free_at_last_job = @memory.free()
   if @memory.reserve(job.share.bytes()) {
     @inheritance = :replaying(Replay.start(job, @roster.value, edit out))
   } else {

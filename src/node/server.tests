@@ -59,7 +59,7 @@ test "an inherited row takes writes only after the hand-over, and with higher ve
   _ = server.hear_roster(roster => roster.declare_dead(1))
   _ = server.hear(coordinator_id, offer(1, 30))
   piece = Piece { job: 1, segment: 0, entries: [inherited, entry(0, 69, 20)] }
-  expect server.hear(2, :piece(piece)) == [:outcome(1, :ready(5ms), 90)]
+  expect server.hear(2, :piece(piece)) == [:outcome(1, :ready(5ms, 100), 90)]
   expect server.write(inherited.row, :deleted) == :unavailable
 
   _ = server.hear_roster(roster => roster.hand_over(0, 2))
@@ -83,7 +83,7 @@ test "a deletion takes 32 bytes, whether it's written or inherited" {
   expect server.write(RowId { tablet: 1, key: 0 }, :deleted) == :accepted
   _ = server.hear(coordinator_id, offer(1, 32))
   piece = Piece { job: 1, segment: 0, entries: [Entry { ..entry(0, 1, 0), value: :deleted }] }
-  expect server.hear(2, :piece(piece)) == [:outcome(1, :ready(5ms), 36)]
+  expect server.hear(2, :piece(piece)) == [:outcome(1, :ready(5ms, 68), 36)]
 }
 
 // The coordinator takes the share off itself, and never believes a higher figure later.

@@ -79,7 +79,7 @@ fn describe_phases(
 ) -> Text {
   var replayed_at = findings.at
   for each in recovery.assignments {
-    if each.progress is :ready(at, _) { replayed_at = max(replayed_at, at) }
+    if each.progress is :ready(at, _, _) { replayed_at = max(replayed_at, at) }
   }
 
   rows: List<List<Text>> = [
@@ -96,12 +96,13 @@ fn describe_phases(
 fn describe_heirs(recovery: Recovery, start: Duration) -> Text {
   var rows: List<List<Text>> = [["Heir", "Tablets", "Given", "Had free", "Ready after"]]
   for each in recovery.assignments.sorted_by(assignment => assignment.heir) {
-    :ready(_, ready_at) = each.progress else panic("tables open only when every heir is ready")
+    :ready(_, ready_at, had_free) =
+      each.progress else panic("tables open only when every heir is ready")
     rows.push([
       "server {each.heir}",
       "{each.share.tablets.size}",
       size_text(each.share.bytes()),
-      size_text(each.free),
+      size_text(had_free),
       time_text(ready_at - start),
     ])
   }
