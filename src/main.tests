@@ -364,3 +364,10 @@ test "what an heir had free counts the writes since its last report" with scenar
     expect played.stdout.contains("server 3        6  60.0 kB   70.0 kB")
   })
 }
+
+test "losing a segment removes its corrupt copies too" with scenarios {
+  with_tool(() => {
+    faults = "corrupt 1 copy of segment 3 of 1\nlose segment 3 of 1\nlose segment 5 of 1"
+    expect play_script("{faults}\ncrash 1").stdout.contains("Missing: segments 3, 5.\n")
+  })
+}
