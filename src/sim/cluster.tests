@@ -149,3 +149,23 @@ test "a crashed server takes nothing in, has no copy to damage, and can't crash 
   expect cluster.machine(2).crashed_at == crashed_at + 500us
   expect cluster.machine(2).time_receiving_log_of(1, crashed_at) == 0s
 }
+
+type Few = Int where 1 <= it <= 4
+
+// Good copies go first. Only then is a corrupt one lost, and a lost one is gone for good.
+test "any run of damage leaves the copies that it says" (faults: List<(Damage, Few)>) {
+  var cluster = loaded(copies: 4), good = 4, corrupt = 0
+  for (damage, copies) in faults.first_items(4) {
+    of_good = min(copies, good)
+    of_corrupt = if damage == :lost { min(copies - of_good, corrupt) } else { 0 }
+    expect cluster.damage(SegmentId { owner: 1, number: 3 }, damage, copies) == of_good + of_corrupt
+    good -= of_good
+    corrupt += if damage == :corrupt { of_good } else { -of_corrupt }
+  }
+
+  cluster.crash(1)
+  cluster.settle()
+  recovery = cluster.coordinator.recoveries[1]
+  expect recovery.findings is some(found) and found.census.holders[3].size == good + corrupt
+  expect recovery.is_open == (good > 0)
+}
