@@ -55,7 +55,7 @@ settings come before actions. There are four in [examples/](examples).
 | `crash 1`, `crash 2..4` | Stops servers for good |
 | `isolate 1 for 200ms` | Cuts a running server off |
 | `lose segment 4 of 1`, `lose head of 1` | Removes every copy of a segment of server 1's log. Segments count from 0 |
-| `corrupt 2 copies of segment 4 of 1` | Leaves copies that fail when they're read. `lose` takes a count too |
+| `corrupt 2 copies of segment 4 of 1` | Leaves copies that fail when they're read. `lose` takes a count too, and takes good copies first |
 
 A row or a segment is at most 1TB, a time at most 1h, and a line has at most ten million keys. That
 many rows on 1,000 servers take about 30 s and 6 GB to simulate. Every heartbeat is simulated, so raise

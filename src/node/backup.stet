@@ -143,10 +143,15 @@ pub fn Backup.discard(edit self, is_recovered: fn(NodeId) -> Bool) {
   @held.retain((segment, _) => not is_recovered(segment.owner))
 }
 
-// For scripted faults. Returns false if this server has no good copy to damage.
-pub fn Backup.damage(edit self, segment: SegmentId, damage: Damage) -> Bool {
+// For scripted faults. Returns false unless this server has a copy whose damage so far is `before`.
+pub fn Backup.damage(
+  edit self,
+  segment: SegmentId,
+  damage: Damage,
+  before: Damage? = none,
+) -> Bool {
   edit held = @held.get(segment) else return false
-  if held.damage is not none { return false }
+  if held.damage != before { return false }
   held.damage = damage
   true
 }

@@ -94,9 +94,9 @@ pub fn Server.sealing(self) -> Size? { @log.sealing() }
 // It has replayed a share, and its job now waits for its log.
 pub fn Server.is_logging_share(self) -> Bool { @inheritance is :logging(_, _, _) }
 
-// For scripted faults. Returns false if this server has no good copy to damage.
-pub fn Server.damage(edit self, segment: SegmentId, damage: Damage) -> Bool {
-  @backup.damage(segment, damage)
+// For scripted faults. Returns false unless this server has a copy whose damage so far is `before`.
+pub fn Server.damage(edit self, segment: SegmentId, damage: Damage, before: Damage?) -> Bool {
+  @backup.damage(segment, damage, before)
 }
 
 // A server that learns that it was taken for dead stops for good.

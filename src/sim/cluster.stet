@@ -133,12 +133,18 @@ pub fn Cluster.isolate(edit self, server: NodeId, length: Duration) {
   @schedule(@now + length, :end_of_isolation)
 }
 
-// Damages up to `copies` of a segment's good copies on running peers, and returns how many.
+// Damages up to `copies` of a segment's copies on running peers, and returns how many. The good
+// ones go first, and then a corrupt one can still be lost.
 pub fn Cluster.damage(edit self, segment: SegmentId, damage: Damage, copies: Size) -> Int {
   var damaged = 0
-  for peer in copy @coordinator.roster.living {
-    if damaged == copies { break }
-    if @is_running(peer) and @machine(peer).server.damage(segment, damage) { damaged += 1 }
+  targets: List<Damage?> = if damage == :lost { [none, :corrupt] } else { [none] }
+  for before in targets {
+    for peer in copy @coordinator.roster.living {
+      if damaged == copies { return damaged }
+      if @is_running(peer) and @machine(peer).server.damage(segment, damage, before) {
+        damaged += 1
+      }
+    }
   }
 
   damaged
