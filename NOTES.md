@@ -7,7 +7,14 @@
   closed, even if the only trouble is that some of them fit on no survivor.
 - **Which bytes is a survivor "given"?** Here it's every log entry of its share, with overwritten
   versions too, because a replay in any order may meet those first. So a share can be refused
-  although its live rows alone would fit.
+  although its live rows alone would fit: a 6 MB row that was written twice doesn't fit in 10 MB.
+- **Does a server's piece for itself cross the network?** Here it does, through its link in both
+  directions. So small clusters recover more slowly than they could, and a lone survivor's link can
+  be the bottleneck. The alternative is to hand that piece over at once.
+- **How hard should placing try?** Here tablets are placed greedily, so a recovery can fail though
+  another division fits. With a few large tablets, that can happen with room to spare: tablets of 60,
+  50 and 50 MB, planned for one heir, aren't placed on survivors with 109 and 99 MB free. The
+  alternative is a search, which can be slow.
 
 ## Rules that must always hold
 1. Recovered tables open only when every segment of the log is accounted for.
@@ -24,7 +31,8 @@
   that's never answered may or may not survive a crash.
 - A segment is sealed when it's full or no more writes are waiting. A larger row gets one to itself.
 - With fewer living peers than `copies`, each peer gets a copy. The last server goes on with none.
-- A server makes new copies of what a dead peer held. It doesn't notice lost or corrupt copies.
+- A server makes new copies of what a dead peer held. It doesn't notice lost or corrupt copies, and
+  nobody makes new copies of a dead server's segments.
 - A corrupt segment is noticed only when it's loaded, so it isn't named if there's already a gap, or
   no room for a replay. A segment whose holders all die is missing if a share still needs it.
 - Logs are never cleaned. Every write takes memory for good, and a deletion takes 32 bytes. An heir
@@ -33,8 +41,6 @@
 - A server that's taken for dead never rejoins, and a recovery that lacks a segment isn't retried.
 - "Had free" is what an heir really had free when it took that share.
 - `heirs` limits the plan. More survivors take part if a share doesn't fit or its heir dies.
-- Tablets are placed greedily, so with very little room a recovery can fail where a perfect packing
-  exists.
 - A table is "partly closed" if it was recovered, and one of its heirs was later lost for good.
 - A device is "busy for" a recovery while it does that recovery's work, or has some of it waiting
   behind other work, and only until its server is taken for dead. Clients' writes to an heir count

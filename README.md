@@ -59,7 +59,9 @@ settings come before actions. There are four in [examples/](examples).
 
 A row or a segment is at most 1TB, a time at most 1h, and a line has at most ten million keys. That
 many rows on 1,000 servers take about 30 s and 6 GB to simulate. Every heartbeat is simulated, so raise
-`timeout` for a script whose hardware is so slow that it lasts many hours.
+`timeout` for a script whose hardware is so slow that it lasts many hours. Every segment gets a new
+plan, so a server with both very many segments and very many tablets is slow too: 15,000 segments
+and 10,000 tablets take about 8 s.
 
 ## How it works
 
@@ -105,10 +107,13 @@ The rest is only tested:
 - **How the nodes work together,** and so that an open table has every acknowledged write and that
   recoveries end. Random runs try those with crashes, isolation, damaged copies and lost, doubled and
   reordered messages. This includes that the census hears from every living peer, that a job names the
-  right holders, that a reported figure is true, and that an heir which is recorded as ready has
-  replayed that share and made it durable.
+  right holders, that a reported figure is true, that an heir which is recorded as ready has
+  replayed that share and made it durable, and that a new write's version is above its row's last.
+- **That a recovery goes ahead when it can.** The proofs say when a share may be placed, offered and
+  accepted, and not that it is. The reason that's reported for a failure is only tested too.
 - **A tablet's stated size,** from the log through the plan to the job.
 - **Times and bottlenecks.** Random recoveries hold each printed phase, device time and bottleneck
   against limits that are worked out from bytes and speeds alone. Those runs have one crash, no lost
-  messages and quiet clients. With more going on, there are only fixed examples.
+  messages and quiet clients. With clients writing or recoveries overlapping, random runs only rule
+  out some wrong bottlenecks.
 - The simulated hardware and network, the script reader and the rest of the report.

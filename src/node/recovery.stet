@@ -38,7 +38,7 @@ pub type Recovery {
   pub readonly findings: Findings? = none,
   pub readonly assignments: List<Assignment> = [],
   pub readonly setbacks: List<Setback> = [],
-  // The segments that no peer listed, or that no holder could deliver or is left to.
+  // The segments that no peer listed, or that no living holder could deliver.
   pub readonly missing: Set<Size> = Set(),
   // What fit on no survivor at the last try.
   pub readonly leftover: Share = Share {},
