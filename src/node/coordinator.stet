@@ -66,12 +66,6 @@ spec fn the_dead_gain_nothing(before: Roster, after: Roster) -> Bool {
   }
 }
 
-proof fn losses_add_up(first: Roster, second: Roster, third: Roster) {
-  require only_the_dead_lose(first, second), only_the_dead_lose(second, third)
-  require the_dead_gain_nothing(second, third)
-  claim only_the_dead_lose(first, third)
-}
-
 spec fn Coordinator.has_at_most(self, server: NodeId, free: Int) -> Bool {
   @reported_free.get(server) is some(noted) and noted <= free
 }
@@ -190,9 +184,7 @@ fn Coordinator.advance(edit self, now: Duration, edit out: Outbox, freed: NodeId
     has_offers = to_place.has(dead) or (freed is some(heir) and not @running.has(heir))
     if has_offers and @recoveries[dead].missing.is_empty() { @offer_jobs(dead, edit out) }
     @time_delay(dead, now)
-    spec before = @roster
     @try_opening(dead, now)
-    proof losses_add_up(old @roster, before, @roster)
   }
 
   if @announced_epoch < @roster.epoch {
