@@ -371,3 +371,98 @@ test "losing a segment removes its corrupt copies too" with scenarios {
     expect play_script("{faults}\ncrash 1").stdout.contains("Missing: segments 3, 5.\n")
   })
 }
+
+test "a lone survivor that holds the whole log needs no network" with scenarios {
+  script = """
+    servers 2
+    latency 1ms
+    jitter 0ms
+    disk 1GB/s
+    processor 4GB/s
+    link 125MB/s
+    table t on 1
+    write t 1..1000 1MB
+    settle
+    crash 1
+    """
+
+  expected = """
+    Server 1: recovered in 1,118.0 ms by 1 heir
+      It crashed at 16,510.0 ms.
+      Its log has 125 segments, and none is missing.
+
+      Phase                                 Time
+      noticing the crash                110.0 ms
+      finding the segments                2.0 ms
+      loading, sorting and replaying  1,005.0 ms
+      scattering new copies               1.0 ms
+
+      Bottleneck: disk on server 2
+      Device     Busiest     Busy for     Average
+      disk       server 2  1,000.0 ms  1,000.0 ms
+      processor  server 2    500.0 ms    500.0 ms
+
+      Heir      Tablets   Given  Had free  Ready after
+      server 2      256  1.0 GB   16.0 GB   1,118.0 ms
+
+    Tables
+      t  open  1,000 rows on server 2
+
+    Writes: 1,000 acknowledged
+
+    """
+
+  with_tool(() => {
+    expect run_command("", input: script) == CommandResult { stdout: expected }
+  })
+}
+
+// Server 2 loads the only segment. Its link carries server 3's piece, and then its own new copy.
+test "a holder keeps its own piece, and sends the other heir's over its link" with scenarios {
+  script = """
+    servers 3
+    latency 0ms
+    jitter 0ms
+    disk 1GB/s
+    processor 2GB/s
+    link 100MB/s
+    segment 1GB
+    table t on 1 tablets 2
+    write t 1..100 1MB
+    settle
+    crash 1
+    """
+
+  expected = """
+    Server 1: recovered in 2,275.0 ms by 2 heirs
+      It crashed at 3,010.0 ms.
+      Its log has 1 segment, and none is missing.
+
+      Phase                                 Time
+      noticing the crash                100.0 ms
+      finding the segments                0.0 ms
+      loading, sorting and replaying  1,175.0 ms
+      scattering new copies           1,000.0 ms
+
+      Bottleneck: network out on server 2
+      Device       Busiest     Busy for   Average
+      network out  server 2  1,000.0 ms  750.0 ms
+      network in   server 3  1,000.0 ms  750.0 ms
+      disk         server 2    100.0 ms  100.0 ms
+      processor    server 2     75.0 ms   50.0 ms
+
+      Heir      Tablets    Given  Had free  Ready after
+      server 2        1  50.0 MB   16.0 GB   1,750.0 ms
+      server 3        1  50.0 MB   16.0 GB   2,275.0 ms
+
+    Tables
+      t  open  100 rows on servers 2..3
+
+    Writes: 100 acknowledged
+
+    """
+
+  with_tool(() => {
+    expect run_command("", input: script) == CommandResult { stdout: expected }
+  })
+}
