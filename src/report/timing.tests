@@ -79,10 +79,19 @@ fn Run.printed_times(self, label: Str) -> List<Duration> {
 
 fn Run.printed_time(self, label: Str) -> Duration { @printed_times(label)[0] }
 
+// A kind of device that no server used has no row in the report.
+fn Run.has_row(self, part: Part) -> Bool {
+  @report.lines().any(line => line.trim().starts_with(part.label))
+}
+
 fn Run.survivors(self) -> List<NodeId> { @cluster.coordinator.roster.living }
 
+fn Run.is_inherited_by(self, row: RowId, heir: NodeId) -> Bool {
+  @cluster.read(row) is :answered(owner, some(_)) and owner == heir
+}
+
 fn Run.inherited_bytes(self, heir: NodeId) -> Int {
-  row_bytes * @rows.count(row => @cluster.read(row) is :answered(owner, some(_)) and owner == heir)
+  row_bytes * @rows.count(row => @is_inherited_by(row, heir))
 }
 
 // With no faults, each segment is loaded once, by the first holder that heirs are told to ask.
@@ -90,6 +99,17 @@ fn Run.loaded_bytes(self, holder: NodeId) -> Int {
   findings = @cluster.coordinator.recoveries[1].findings else panic("the census has ended")
   @config.policy.segment_bytes * findings.sources.value.count(holders => holders[0] == holder)
 }
+
+// The bytes that a server loads for its own share, and so sends to nobody.
+fn Run.own_bytes(self, server: NodeId) -> Int {
+  findings = @cluster.coordinator.recoveries[1].findings else panic("the census has ended")
+  row_bytes * @rows.count(row => {
+    segment = row.key * row_bytes / @config.policy.segment_bytes
+    findings.sources.value[segment][0] == server and @is_inherited_by(row, server)
+  })
+}
+
+fn Run.heirs(self) -> List<NodeId> { @survivors().filter(server => @inherited_bytes(server) > 0) }
 
 fn Run.new_copies(self) -> Int { min(@config.policy.copies, @survivors().size - 1) }
 
@@ -117,8 +137,8 @@ fn Run.work(self, server: NodeId, part: Part) -> Limits {
   bytes = match part {
     :disk => loaded
     :processor => loaded + inherited
-    :uplink => loaded + inherited * @new_copies()
-    :downlink => inherited
+    :uplink => loaded - @own_bytes(server) + inherited * @new_copies()
+    :downlink => inherited - @own_bytes(server)
   }
 
   copies_in = if part == :downlink { @rows.size * row_bytes - inherited } else { 0 }
@@ -153,22 +173,35 @@ fn Run.noticing(self) -> Limits {
   Limits { least: @config.timeout - tick, most: @config.timeout + tick + @trips(1).most }
 }
 
-// An offer, a fetch and a piece cross the network. At best the devices all work at once. At worst
-// each stage waits for the one before it to end everywhere, and a processor has two stages.
-fn Run.replaying(self) -> Limits {
-  moving = @longest(server => {
-    @time_to_move(max(@loaded_bytes(server), @inherited_bytes(server)), server, :uplink)
-  })
+// An offer crosses the network, and so do a fetch and a piece, unless the heir is the holder. At
+// best a server's devices all work at once.
+fn Run.earliest_done(self, server: NodeId) -> Duration {
+  loaded = @loaded_bytes(server)
+  inherited = @inherited_bytes(server)
+  if loaded == 0 and inherited == 0 { return 0s }
 
   // A processor can go on sorting while the first pieces make their trip.
-  least = max(
-    max(moving, @busiest(:disk).least) + @trips(3).least,
-    @busiest(:processor).least + @trips(2).least,
+  trips_in = if loaded == 0 { 3 } else if inherited == 0 { 2 } else { 1 }
+  trips_out = Int(loaded > 0 and @heirs() != [server])
+  working = max(
+    @work(server, :disk).least + @trips(trips_in + trips_out).least,
+    @work(server, :processor).least + @trips(trips_in).least,
   )
 
+  crossing = max(loaded, inherited) - @own_bytes(server)
+  if crossing == 0 { return working }
+  max(working, @time_to_move(crossing, server, :uplink) + @trips(3).least)
+}
+
+// At worst each stage waits for the one before it to end everywhere, and a processor has two
+// stages.
+fn Run.replaying(self) -> Limits {
   var most = @busiest(:processor).most
   for part in Part.all { most += @busiest(part).most }
-  Limits { least, most: most + @trips(3).most }
+  Limits {
+    least: @longest(server => @earliest_done(server)),
+    most: most + @trips(if @survivors().size == 1 { 1 } else { 3 }).most,
+  }
 }
 
 // An heir's new segments take two round trips each, one after another, and then it reports.
@@ -180,9 +213,14 @@ fn Run.trips_to_scatter(self, heir: NodeId) -> Limits {
 // An heir scatters nothing until it has replayed its whole share.
 fn Run.earliest_ready(self, heir: NodeId) -> Duration {
   bytes = @inherited_bytes(heir)
-  receiving = max(@time_to_move(bytes, heir, :downlink), @time_to_move(bytes, heir, :processor))
+  own = @own_bytes(heir)
+  receiving = max(
+    if own == bytes { 0s } else { @work(heir, :downlink).least + @trips(3).least },
+    @time_to_move(bytes, heir, :processor) + @trips(if own == 0 { 3 } else { 1 }).least,
+  )
+
   sending = @time_to_move(bytes * @new_copies(), heir, :uplink)
-  @noticing().least + @trips(5).least + receiving + sending + @trips_to_scatter(heir).least
+  @noticing().least + @trips(2).least + receiving + sending + @trips_to_scatter(heir).least
 }
 
 // At worst, only one link is busy at a time.
@@ -211,7 +249,7 @@ test "each phase takes no less and no more than the hardware allows" (seed: u32)
   total = run.printed_time("Server 1: recovered in")
   expect sum - rounding * 5 <= total <= sum + rounding * 5
 
-  heirs = run.survivors().filter(server => run.inherited_bytes(server) > 0)
+  heirs = run.heirs()
   ready = heirs.map(heir => run.printed_times("server {heir}").last() else panic("it has a time"))
   expect ready.max() == total
   for at, heir in heirs { expect ready[at] + rounding >= run.earliest_ready(heir) }
@@ -225,6 +263,9 @@ fn server_in(text: Str) -> NodeId {
 test "each kind of device is busy for as long as its bytes take" (seed: u32) {
   run = Run(seed)
   for part in Part.all {
+    expect run.has_row(part) == (run.busiest(part).most > 0s)
+    if not run.has_row(part) { continue }
+
     [peak, average] = run.printed_times(part.label) else panic("a device has two times")
     expect run.busiest(part).allow(peak)
     expect run.work(server_in(run.printed(part.label)), part).allow(peak)
@@ -239,7 +280,7 @@ test "each kind of device is busy for as long as its bytes take" (seed: u32) {
 test "nothing took longer than what's named as the bottleneck" (seed: u32) {
   run = Run(seed)
   noticing = run.printed_time("noticing the crash")
-  peaks = Part.all.map(part => run.printed_time(part.label))
+  peaks = Part.all.map(part => if run.has_row(part) { run.printed_time(part.label) } else { 0s })
   var waiting = run.printed_time("Server 1: recovered in") - noticing
   for peak in peaks { waiting -= peak }
 

@@ -1,3 +1,7 @@
+import /src/node/helpers { entry }
+import /src/node/plan { Share }
+import /src/node/protocol { Fetch, Piece }
+
 fn row_at(key: Size) -> RowId { RowId { tablet: key % 8, key } }
 
 fn first_rows(count: Size) -> List<RowId> { List.filled_by(count, key => row_at(key)) }
@@ -168,4 +172,25 @@ test "any run of damage leaves the copies that it says" (faults: List<(Damage, F
   recovery = cluster.coordinator.recoveries[1]
   expect recovery.findings is some(found) and found.census.holders[3].size == good + corrupt
   expect recovery.is_open == (good > 0)
+}
+
+test "whatever a server sends to itself arrives at once, just once and over no link" (seed: u32) {
+  var cluster = loaded()
+  conditions = Conditions { latency: 5ms, jitter: 5ms, loss: each(0, 99), duplicates: 50 }
+  cluster.network = Network(conditions, random.new(seed))
+  if each(true, false) { cluster.network.isolate(2, 1h) }
+
+  segment = SegmentId { owner: 1, number: 0 }
+  messages: List<Message> = [
+    :fetch(Fetch { job: 1, segment, share: Frozen.of(Share {}) }),
+    :piece(Piece { job: 1, segment: 0, entries: [entry(0, 1, 1000)] }),
+    :unreadable(1, 0),
+  ]
+
+  cluster.send(Packet { from: 2, to: 2, message: messages[each(0..3)] })
+  due = cluster.agenda.unordered().filter(next => not next.happening.is_heartbeat())
+  expect due is [next] and next.at == cluster.now and next.happening is :delivery(_)
+  for link in [Part.uplink, :downlink] {
+    expect cluster.machine(2).device(link).busy_between(:other, cluster.now, 1h) == 0s
+  }
 }
