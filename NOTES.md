@@ -8,9 +8,6 @@
 - **Which bytes is a survivor "given"?** Here it's every log entry of its share, with overwritten
   versions too, because a replay in any order may meet those first. So a share can be refused
   although its live rows alone would fit: a 6 MB row that was written twice doesn't fit in 10 MB.
-- **Does a server's piece for itself cross the network?** Here it does, through its link in both
-  directions. So small clusters recover more slowly than they could, and a lone survivor's link can
-  be the bottleneck. The alternative is to hand that piece over at once.
 - **How hard should placing try?** Here tablets are placed greedily, so a recovery can fail though
   another division fits. With a few large tablets, that can happen with room to spare: tablets of 60,
   50 and 50 MB, planned for one heir, aren't placed on survivors with 109 and 99 MB free. The
@@ -25,6 +22,7 @@
 5. Dividing a dead server's tables leaves no part out, and gives no part to two survivors.
 6. A recovery ends: the tables open, or the report says which segments or how much room it lacks,
    or that no server is left.
+7. A link is never busy with bytes that stay on one server.
 
 ## Other rules that a user would notice
 - A write is acknowledged once every holder of its segment has it, and only then can it be read. One

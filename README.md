@@ -10,15 +10,15 @@ it in parallel, and a report shows how long that took, what held it up and which
 
 The first of those reports begins like this, and goes on to each heir's share and each table's state.
 
-    Server 1: recovered in 1,509.3 ms by 11 heirs
+    Server 1: recovered in 1,523.3 ms by 11 heirs
       It crashed at 4,050.0 ms.
       Its log has 126 segments, and none is missing.
 
       Phase                               Time
       noticing the crash              110.0 ms
       finding the segments              0.1 ms
-      loading, sorting and replaying  989.9 ms
-      scattering new copies           409.3 ms
+      loading, sorting and replaying  988.5 ms
+      scattering new copies           424.7 ms
 
       Bottleneck: disk on server 2
 
@@ -56,6 +56,9 @@ settings come before actions. There are four in [examples/](examples).
 | `isolate 1 for 200ms` | Cuts a running server off |
 | `lose segment 4 of 1`, `lose head of 1` | Removes every copy of a segment of server 1's log. Segments count from 0 |
 | `corrupt 2 copies of segment 4 of 1` | Leaves copies that fail when they're read. `lose` takes a count too, and takes good copies first |
+
+What a server sends to itself arrives at once, and just once. It takes no link time, and `latency`,
+`jitter`, `loss`, `duplicates` and `isolate` don't touch it.
 
 A row or a segment is at most 1TB, a time at most 1h, and a line has at most ten million keys. That
 many rows on 1,000 servers take about 30 s and 6 GB to simulate. Every heartbeat is simulated, so raise

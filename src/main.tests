@@ -170,30 +170,30 @@ test "options override the script, and a run repeats exactly" with scenarios {
 }
 
 // Each of three disks loads two segments. Each processor sorts 20 kB and replays 20 kB, and each
-// link carries 20 kB of pieces and two new copies of 20 kB.
+// link carries two new copies of 20 kB, and the pieces that don't stay on their server.
 test "the whole report on a recovery" with scenarios {
   expected = """
-    Server 1: recovered in 351.6 ms by 3 heirs
+    Server 1: recovered in 349.0 ms by 3 heirs
       It crashed at 60.0 ms.
       Its log has 6 segments, and none is missing.
 
       Phase                               Time
       noticing the crash              110.0 ms
       finding the segments              2.0 ms
-      loading, sorting and replaying  224.3 ms
-      scattering new copies            15.3 ms
+      loading, sorting and replaying  221.0 ms
+      scattering new copies            16.0 ms
 
       Bottleneck: disk on server 2
       Device       Busiest   Busy for   Average
       disk         server 2  200.0 ms  200.0 ms
       processor    server 2   40.0 ms   40.0 ms
-      network out  server 2    6.0 ms    6.0 ms
-      network in   server 2    6.0 ms    6.0 ms
+      network out  server 2    5.2 ms    5.2 ms
+      network in   server 2    5.2 ms    5.2 ms
 
       Heir      Tablets    Given  Had free  Ready after
-      server 2        2  20.0 kB   16.0 GB     350.6 ms
-      server 3        2  20.0 kB   16.0 GB     351.6 ms
-      server 4        2  20.0 kB   16.0 GB     351.6 ms
+      server 2        2  20.0 kB   16.0 GB     348.0 ms
+      server 3        2  20.0 kB   16.0 GB     349.0 ms
+      server 4        2  20.0 kB   16.0 GB     349.0 ms
 
     Tables
       users  open  60 rows on servers 2..4
@@ -225,7 +225,7 @@ test "the replay phase ends with the slowest heir, wherever it is in the list" w
   slow = each(2..=4)
   with_tool(() => {
     played = play_script("crash 1", setup: "processor 10kB/s on {slow}")
-    expect played.stdout.contains("loading, sorting and replaying  4,102.0 ms\n")
+    expect played.stdout.contains("loading, sorting and replaying  4,101.0 ms\n")
     expect played.stdout.contains("scattering new copies              15.0 ms\n")
   })
 }
@@ -234,7 +234,7 @@ test "the link of the server that's being recovered isn't the bottleneck" with s
   with_tool(() => {
     played = play_script("write users 60 100MB\nwait 5ms\nisolate 1 for 1s")
     expect played.stdout.contains("Bottleneck: disk on server 2\n")
-    expect played.stdout.contains("network out  server 2    6.0 ms    6.0 ms\n")
+    expect played.stdout.contains("network out  server 2    5.2 ms    5.2 ms\n")
   })
 }
 

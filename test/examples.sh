@@ -18,11 +18,11 @@ shows() {
 }
 
 play 0 one-crash
-shows 'recovered in 1,509.3 ms by 11 heirs'
+shows 'recovered in 1,523.3 ms by 11 heirs'
 shows '95,000 rows'
 
 play 0 one-crash --heirs 1
-shows 'recovered in 6,007.0 ms by 1 heir'
+shows 'recovered in 5,991.0 ms by 1 heir'
 
 play 0 slow-disk
 shows 'Bottleneck: disk on server 7'

@@ -8,7 +8,7 @@ import /src/sim/network { Conditions }
 test "the report says what each heir really had free when its replay began" (seed: u32) {
   var rng = random.new(seed)
   var cluster = Cluster(Config {
-    hardware: List.filled(5, Hardware { memory: 999, disk: 5000 }),
+    hardware: List.filled(5, Hardware { memory: 999, disk: 5000, processor: 5000 }),
     owners: [1, 1, 1, 1, 1, 1, 2, 3, 4, 5],
     conditions: Conditions { latency: 2ms },
     seed: rng.below(1000),
@@ -18,7 +18,8 @@ test "the report says what each heir really had free when its replay began" (see
   cluster.settle()
   cluster.crash(1)
 
-  // This watches the servers' own memory, while clients write and one heir may die.
+  // This watches the servers' own memory, while clients write and one heir may die. It looks
+  // every millisecond, and the processors take at least two for a replay.
   var began_with = List<Text>()
   second_crash = rng.below(200)
   for step in 0..600 {

@@ -297,8 +297,10 @@ fn Packet.payload(self) -> Size {
   }
 }
 
+// What a server sends to itself never meets its link or the network.
 fn Cluster.send(edit self, take packet: Packet) {
   if not @is_running(packet.from) { return }
+  if packet.to == packet.from { return @schedule(@now, :delivery(packet)) }
   bytes = packet.payload()
   if bytes == 0 { return @cross_network(packet) }
   @schedule(@occupy(packet.from, :uplink, @packet_purpose(packet), bytes), :left_uplink(packet))
