@@ -466,3 +466,154 @@ test "a holder keeps its own piece, and sends the other heir's over its link" wi
     expect run_command("", input: script) == CommandResult { stdout: expected }
   })
 }
+
+test "tablets open if they fit, though the largest can't go to the roomiest survivor"
+    with scenarios {
+  script = """
+    servers 3
+    latency 0ms
+    jitter 0ms
+    heirs 1
+    segment 1GB
+    memory 109MB on 2
+    memory 99MB on 3
+    table t on 1 tablets 3
+    write t 0 60MB
+    write t 1..2 50MB
+    settle
+    crash 1
+    settle
+    read t 0
+    read t 1
+    """
+
+  expected = """
+    Server 1: recovered in 1,900.0 ms by 2 heirs
+      It crashed at 490.0 ms.
+      Its log has 2 segments, and none is missing.
+
+      Phase                                 Time
+      noticing the crash                100.0 ms
+      finding the segments                0.0 ms
+      loading, sorting and replaying  1,600.0 ms
+      scattering new copies             200.0 ms
+
+      Bottleneck: disk on server 3
+      Device       Busiest     Busy for   Average
+      disk         server 3  1,000.0 ms  800.0 ms
+      processor    server 2    320.0 ms  320.0 ms
+      network out  server 2    160.0 ms  160.0 ms
+      network in   server 2    160.0 ms  160.0 ms
+
+      Heir      Tablets     Given  Had free  Ready after
+      server 2        2  100.0 MB  109.0 MB   1,900.0 ms
+      server 3        1   60.0 MB   99.0 MB   1,560.0 ms
+
+    Reads
+      at 2,390.0 ms  t 0  60.0 MB, version 1, on server 3
+      at 2,390.0 ms  t 1  50.0 MB, version 2, on server 2
+
+    Tables
+      t  open  3 rows on servers 2..3
+
+    Writes: 3 acknowledged
+
+    """
+
+  with_tool(() => {
+    expect run_command("", input: script) == CommandResult { stdout: expected }
+  })
+}
+
+test "twelve tablets open on survivors that have not a byte to spare" with scenarios {
+  script = """
+    servers 4
+    latency 0ms
+    jitter 0ms
+    segment 1GB
+    memory 391MB on 2
+    memory 151MB on 3
+    memory 199MB on 4
+    table t on 1 tablets 12
+    write t 0 68MB
+    write t 1 80MB
+    write t 2 94MB
+    write t 3 88MB
+    write t 4 66MB
+    write t 5 43MB
+    write t 6 32MB
+    write t 7 99MB
+    write t 8 10MB
+    write t 9 18MB
+    write t 10 46MB
+    write t 11 97MB
+    settle
+    crash 1
+    """
+
+  expected = """
+    Server 1: recovered in 10,913.0 ms by 3 heirs
+      It crashed at 2,980.0 ms.
+      Its log has 2 segments, and none is missing.
+
+      Phase                                 Time
+      noticing the crash                100.0 ms
+      finding the segments                0.0 ms
+      loading, sorting and replaying  9,640.0 ms
+      scattering new copies           1,173.0 ms
+
+      Bottleneck: disk on server 3
+      Device       Busiest     Busy for     Average
+      disk         server 3  6,730.0 ms  3,705.0 ms
+      processor    server 3  1,648.0 ms    988.0 ms
+      network out  server 2    850.0 ms    690.7 ms
+      network in   server 2    741.0 ms    690.7 ms
+
+      Heir      Tablets     Given  Had free  Ready after
+      server 2        5  391.0 MB  391.0 MB  10,913.0 ms
+      server 3        4  151.0 MB  151.0 MB   9,151.0 ms
+      server 4        3  199.0 MB  199.0 MB   9,688.0 ms
+
+    Tables
+      t  open  12 rows on servers 2..4
+
+    Writes: 12 acknowledged
+
+    """
+
+  with_tool(() => {
+    expect run_command("", input: script) == CommandResult { stdout: expected }
+  })
+}
+
+test "tablets that fit in no division stay closed, though there's room for their total"
+    with scenarios {
+  script = """
+    servers 3
+    latency 0ms
+    jitter 0ms
+    memory 109MB on 2
+    memory 99MB on 3
+    table t on 1 tablets 3
+    write t 0..2 60MB
+    settle
+    crash 1
+    """
+
+  expected = """
+    Server 1: NOT RECOVERED, for lack of memory
+      It crashed at 550.0 ms.
+      Its log has 3 segments, and none is missing.
+      No room was found for 60.0 MB, in 1 tablet.
+
+    Tables
+      t  closed  not recovered from server 1
+
+    Writes: 3 acknowledged
+
+    """
+
+  with_tool(() => {
+    expect run_command("", input: script) == CommandResult { exit_code: 1, stdout: expected }
+  })
+}
