@@ -14,3 +14,16 @@ pub fn sent(edit out: Outbox) -> List<Sent> {
 pub fn entry(tablet: TabletId, version: Int, bytes: Size) -> Entry {
   Entry { row: RowId { tablet, key: 0 }, version, value: :sized(bytes) }
 }
+
+// Tries every tablet on every survivor.
+pub fn some_division_fits(sizes: [Size], free: [Size]) -> Bool {
+  bytes = sizes.first() else return true
+  for at, room in free {
+    if bytes > room { continue }
+    var left = copy free
+    left[at] = room - bytes
+    if some_division_fits(sizes[1..], left) { return true }
+  }
+
+  false
+}

@@ -1,3 +1,7 @@
+import random
+import ./helpers { some_division_fits }
+import ./plan { Plan }
+
 // Each tablet's id is its size.
 fn share(sizes: [Size]) -> Share {
   Share { tablets: sizes.map(bytes => Tablet { id: bytes, bytes }) }
@@ -39,4 +43,33 @@ test "the quick test goes by the largest tablet, the total, and how many could f
   expect not might_fit([share([9, 1])], [8, 8])
   expect not might_fit([share([9, 9, 1])], [9, 9])
   expect not might_fit([share([5, 5]), share([5])], [9, 9])
+}
+
+fn random_plan(edit rng: random.Rng, sizes: [Size]) -> List<Share> {
+  Plan(share(sizes).tablets, rng.between(1, 4)).shares
+}
+
+test "something is left over only if no division fits" (seed: u32) {
+  var rng = random.new(seed)
+  for _ in 0..20 {
+    sizes: List<Size> = List.filled_by(rng.between(1, 7), _ => rng.below(20))
+    survivors = rng.below(5)
+    free: List<Size> =
+      List.filled_by(survivors, _ => rng.between(0, 2 * sizes.sum() / survivors + 2))
+    placement = place(random_plan(edit rng, sizes), free)
+    expect placement.leftover.tablets.is_empty() == some_division_fits(sizes, free)
+  }
+}
+
+// The rooms are made to measure for one division, and hidden among others that are too small.
+test "twelve tablets that fit are placed, beside any empty ones and any survivors" (seed: u32) {
+  var rng = random.new(seed)
+  sizes: List<Size> = List.filled_by(12, _ => rng.between(100, 999))
+  var free: List<Size> = List.filled(rng.between(2, 12), 0)
+  for bytes in sizes { free[rng.below(free.size)] += bytes }
+  for _ in 0..each(0, 990) { free.push(rng.below(100)) }
+  rng.shuffle(edit free)
+
+  shares = random_plan(edit rng, sizes + List.filled(rng.below(20), Size(0)))
+  expect place(shares, free).leftover.tablets.is_empty()
 }

@@ -1,7 +1,9 @@
 // Random runs of the whole cluster, judged by what a client can see.
 import random
 import /src/node/backup { Damage }
+import /src/node/helpers { some_division_fits }
 import /src/node/protocol { SegmentId }
+import /src/node/recovery { Recovery }
 import /src/node/roster { NodeId }
 import /src/node/rows { Entry, RowId, Value }
 import /src/node/scatter { Policy }
@@ -85,6 +87,19 @@ fn check_reads(cluster: Cluster, attempted: [(RowId, Value)], edit seen: List<En
   }
 }
 
+// The sizes of the tablets in the dead server's plan that have no heir.
+fn waiting_sizes(cluster: Cluster, recovery: Recovery) -> List<Size> {
+  plan = recovery.findings?.census.plan() else panic("the whole log was found")
+  plan.amended(cluster.coordinator.roster.tablets_of(recovery.dead))
+    .flat_map(share => share.tablets)
+    .filter(tablet => not recovery.assignments.any(each => each.share.tablets.has(tablet)))
+    .map(tablet => tablet.bytes)
+}
+
+fn really_free(cluster: Cluster) -> List<Size> {
+  cluster.coordinator.roster.living.map(id => cluster.machine(id).server.memory.free())
+}
+
 fn check_ending(cluster: Cluster, config: Config) {
   for at, machine in cluster.machines {
     expect machine.server.rows.winners.values().sum(entry => entry.value.bytes())
@@ -105,9 +120,10 @@ fn check_ending(cluster: Cluster, config: Config) {
       expect recovery.assignments.all(each => each.progress is not :queued)
     }
 
-    // Room is blamed only while a living peer still holds each segment.
+    // Room is blamed only while a living peer still holds each segment, and no division fits.
     if not recovery.is_open and findings.census.head is not none and recovery.missing.is_empty() {
       expect findings.census.holders.all(holders => holders.any(peer => roster.living.has(peer)))
+      expect not some_division_fits(waiting_sizes(cluster, recovery), really_free(cluster))
     }
   }
 }
@@ -187,5 +203,37 @@ test "a recovery that loses its survivors one by one ends with a true reason" (s
   }
 
   cluster.settle()
+  check_ending(cluster, config)
+}
+
+// Servers 1 and 2 have uneven tablets, with some rows overwritten, so a replay gives room back. The
+// others have about as much room as that takes. Both die, and so may an heir.
+fn crowded_run(seed: u32) -> (Cluster, Config) {
+  var rng = random.new(seed)
+  var config = random_config(edit rng, [10_000], Conditions { jitter: 8ms })
+  config.policy.copies = config.hardware.size
+  config.hardware.truncate(5)
+  writes = (all_rows[..6] + rng.sample(all_rows[..6], 2)).map(row => (row, rng.between(20, 99)))
+  fair_room = writes.sum(((_, bytes)) => bytes) / (config.hardware.size - 2)
+  for edit hardware in config.hardware[2..] {
+    hardware.memory = fair_room * rng.between(70, 130) / 100
+  }
+
+  var cluster = Cluster(config)
+  for (row, bytes) in writes { cluster.write([row], :sized(bytes)) }
+  cluster.settle()
+  for server in 1..=rng.between(2, 3) {
+    cluster.crash(NodeId(server))
+    cluster.run_for(pick(edit rng, [0ms, 0ms, 20ms, 150ms]))
+  }
+
+  cluster.settle()
+  (cluster, config)
+}
+
+test "when room is short, memory is blamed only if no division of the waiting tablets fits" (
+  seed: u32,
+) {
+  (cluster, config) = crowded_run(seed)
   check_ending(cluster, config)
 }
