@@ -8,10 +8,6 @@
 - **Which bytes is a survivor "given"?** Here it's every log entry of its share, with overwritten
   versions too, because a replay in any order may meet those first. So a share can be refused
   although its live rows alone would fit: a 6 MB row that was written twice doesn't fit in 10 MB.
-- **How hard should placing try?** Here tablets are placed greedily, so a recovery can fail though
-  another division fits. With a few large tablets, that can happen with room to spare: tablets of 60,
-  50 and 50 MB, planned for one heir, aren't placed on survivors with 109 and 99 MB free. The
-  alternative is a search, which can be slow.
 
 ## Rules that must always hold
 1. Recovered tables open only when every segment of the log is accounted for.
@@ -23,6 +19,7 @@
 6. A recovery ends: the tables open, or the report says which segments or how much room it lacks,
    or that no server is left.
 7. A link is never busy with bytes that stay on one server.
+8. With at most 12 waiting tablets that hold bytes, memory is blamed only if no division of them fits.
 
 ## Other rules that a user would notice
 - A write is acknowledged once every holder of its segment has it, and only then can it be read. One
@@ -38,6 +35,7 @@
 - Versions count up for each server, and not for each row.
 - A server that's taken for dead never rejoins, and a recovery that lacks a segment isn't retried.
 - "Had free" is what an heir really had free when it took that share.
+- Only waiting tablets are divided. A share that already has an heir stays there, and keeps its room.
 - `heirs` limits the plan. More survivors take part if a share doesn't fit or its heir dies.
 - A table is "partly closed" if it was recovered, and one of its heirs was later lost for good.
 - A device is "busy for" a recovery while it does that recovery's work, or has some of it waiting

@@ -60,6 +60,10 @@ settings come before actions. There are four in [examples/](examples).
 What a server sends to itself arrives at once, and just once. It takes no link time, and `latency`,
 `jitter`, `loss`, `duplicates` and `isolate` don't touch it.
 
+Tablets are placed greedily. If that fails, and at most 12 of a recovery's waiting tablets hold any
+bytes, they're placed whenever some division fits. With more than 12, a recovery can fail for lack of
+memory though one does.
+
 A row or a segment is at most 1TB, a time at most 1h, and a line has at most ten million keys. That
 many rows on 1,000 servers take about 30 s and 6 GB to simulate. Every heartbeat is simulated, so raise
 `timeout` for a script whose hardware is so slow that it lasts many hours. Every segment gets a new
@@ -76,6 +80,7 @@ The nodes' rules are in [src/node](src/node). They use no clock or network of th
 2. A coordinator declares a silent server dead (`coordinator`). Each peer stops taking that server's
    segments and lists those it has. The log is whole if a head and all below it turn up (`census`).
 3. The plan's shares are fitted to the free memory of the survivors, its *heirs* (`placement`).
+   A search for another division is the last resort (`division`).
 4. The peers load their segments and sort the entries by heir (`backup`). Each heir replays its pieces
    as they come (`replay`, `rows`), and scatters the result as part of its own log (`server`).
 5. When every heir is ready, the tables open together (`recovery`).

@@ -1,4 +1,5 @@
 // Matches a plan's shares to the survivors' free memory.
+import ./division { find_division }
 import ./plan { Share, Tablet, bytes_in, times_dealt, times_listed }
 import ./rows { TabletId }
 
@@ -31,7 +32,16 @@ pub fn place(shares: [Share], free: [Size]) -> Placement {
   claim is_full(result.given, result.leftover.tablets, free)
 
   planned = follow_plan(shares.sorted_by(share => -share.bytes()), free)
-  if planned.leftover.tablets.is_empty() { planned } else { pack_tightly(shares, free) }
+  if planned.leftover.tablets.is_empty() { return planned }
+
+  packed = pack_tightly(shares, free)
+  if packed.leftover.tablets.is_empty() { return packed }
+
+  // The search only proposes shares, which are then measured like those of any other plan.
+  division = find_division(shares.flat_map(share => share.tablets), free) else return packed
+  searched = follow_plan(division, free)
+  if not searched.leftover.tablets.is_empty() { panic("the search finds only divisions that fit") }
+  searched
 }
 
 // A quick test that's false only if `place` would leave something over.

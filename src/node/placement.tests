@@ -27,6 +27,12 @@ test "the plan is set aside if only another division fits" {
   expect loads(placement) == [15, 6] and placement.leftover == share([])
 }
 
+test "twelve tablets with bytes are searched, and thirteen aren't" {
+  twelve: List<Size> = [600, 500, 500] + List.filled(9, Size(1))
+  expect place([share(twelve + [0, 0])], [1090, 990]).leftover == share([])
+  expect place([share(twelve + [1])], [1090, 990]).leftover == share([500])
+}
+
 test "what fits nowhere is left over" {
   expect place([share([10, 2])], [9, 9]).leftover == share([10])
   expect place([share([0])], []).leftover == share([0])
