@@ -31,3 +31,23 @@ for tables in '100 1000 1000' '10000 10 10'; do
 
   play 100 $tables 1B 100 1 'Server 1: NOT RECOVERED'
 done
+
+# Fifty servers have twelve tablets each, which only a search can show not to fit: eleven are large,
+# and ten survivors have room for one of those. Meanwhile ten other recoveries end thousands of jobs,
+# and each gives a little room back.
+awk 'BEGIN {
+  print "servers 1000\ncopies 5\nsegment 10GB"
+  print "memory 1MB\nmemory 16GB on 1..60\nmemory 199MB on 991..1000"
+  for (t = 1; t <= 60; t++) print "table t" t " on " t " tablets " (t <= 10 ? 1000 : 12)
+  for (t = 1; t <= 10; t++) print "write t" t " 1..1000 10B\nwrite t" t " 1..1000 10B"
+  for (t = 11; t <= 60; t++) {
+    for (key = 0; key < 12; key++) print "write t" t " " key " " (key == 0 ? 60 : 100 + key) "MB"
+  }
+  print "settle\ncrash 1..60"
+}' > script
+
+code=0
+timeout 60 "$PROGRAM" script > out || code=$?
+[ "$code" = 1 ] || { echo "searches in vain: exited with $code"; exit 1; }
+[ "$(grep -c ': recovered in' out)" = 10 ]
+[ "$(grep -c 'for lack of memory' out)" = 50 ]

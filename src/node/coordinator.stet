@@ -1,4 +1,5 @@
 // The coordinator's rules. It declares silent servers dead, and leads their recoveries.
+import ./division { largest_first }
 import ./protocol { JobId, Message, Outbox }
 import ./recovery { Recovery, Survivor, due_to, is_given, room_of }
 import ./roster { NodeId, Roster }
@@ -213,8 +214,8 @@ fn Coordinator.worth_placing(self) -> Set<NodeId> {
   if waiting.is_empty() { return Set() }
 
   is_quiet = @running.is_empty() and @recoveries.all((_, each) => each.findings is not none)
-  free = @survivors().map(survivor => survivor.free)
-  Set.of(waiting.filter(dead => is_quiet or not @recoveries[dead].still_lacks_room(free)))
+  rooms = largest_first(@survivors().map(survivor => survivor.free))
+  Set.of(waiting.filter(dead => is_quiet or not @recoveries[dead].still_lacks_room(rooms)))
 }
 
 fn Coordinator.try_placing(edit self, dead: NodeId) {

@@ -1,6 +1,6 @@
 // Matches a plan's shares to the survivors' free memory.
 import ./division { find_division }
-import ./plan { Share, Tablet, bytes_in, times_dealt, times_listed }
+import ./plan { Share, Tablet, bytes_in, tablets_in, times_dealt, times_listed }
 import ./rows { TabletId }
 
 // What each survivor is given, which may be nothing, and what fits on none of them.
@@ -20,8 +20,9 @@ spec fn is_full(given: [Share], leftover: [Tablet], free: [Size]) -> Bool {
   }
 }
 
-// `free` has each survivor's free bytes, with the preferred survivors first.
-pub fn place(shares: [Share], free: [Size]) -> Placement {
+// `free` has each survivor's free bytes, with the preferred survivors first. `may_search` is false
+// if a search is known to be in vain.
+pub fn place(shares: [Share], free: [Size], may_search: Bool = true) -> Placement {
   // No survivor is given more than it has free.
   claim fits(result.given, free)
 
@@ -35,10 +36,10 @@ pub fn place(shares: [Share], free: [Size]) -> Placement {
   if planned.leftover.tablets.is_empty() { return planned }
 
   packed = pack_tightly(shares, free)
-  if packed.leftover.tablets.is_empty() { return packed }
+  if packed.leftover.tablets.is_empty() or not may_search { return packed }
 
   // The search only proposes shares, which are then measured like those of any other plan.
-  division = find_division(shares.flat_map(share => share.tablets), free) else return packed
+  division = find_division(tablets_in(shares), free) else return packed
   searched = follow_plan(division, free)
   if not searched.leftover.tablets.is_empty() { panic("the search finds only divisions that fit") }
   searched
@@ -133,7 +134,7 @@ fn pack_tightly(shares: [Share], free: [Size]) -> Placement {
   claim every id: TabletId { times_placed(result, id) == times_dealt(shares, id) }
   claim is_full(result.given, result.leftover.tablets, free)
 
-  var given = List<Share>(), rest = Share { tablets: shares.flat_map(share => share.tablets) }
+  var given = List<Share>(), rest = Share { tablets: tablets_in(shares) }
   for room in free {
     split = rest.split(room)
     given.push(split.fitting)

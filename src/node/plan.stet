@@ -22,6 +22,12 @@ pub spec fn times_dealt(shares: [Share], id: TabletId) -> Int {
   shares.sum(share => times_listed(share.tablets, id))
 }
 
+pub fn tablets_in(shares: [Share]) -> List<Tablet> {
+  claim every id: TabletId { times_listed(result, id) == times_dealt(shares, id) }
+
+  shares.flat_map(share => share.tablets)
+}
+
 // Adds each tablet, largest first, to the share that's smallest so far.
 pub fn Plan.new(tablets: [Tablet], heirs: Size) -> Plan {
   require heirs >= 1

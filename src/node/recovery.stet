@@ -1,8 +1,9 @@
 // The coordinator's record of one dead server: from the census, through the heirs' jobs, to
 // opening.
 import ./census { Census, Inventory }
+import ./division { DeadEnd, largest_first }
 import ./placement { Placement, might_fit, place }
-import ./plan { Share, bytes_in, times_dealt, times_listed }
+import ./plan { Share, bytes_in, tablets_in, times_dealt, times_listed }
 import ./protocol { Job, JobId, Outcome }
 import ./roster { NodeId, Roster }
 import ./rows { TabletId }
@@ -46,6 +47,7 @@ pub type Recovery {
   pub readonly changed_at: Duration,
   inventories: Map<NodeId, Inventory> = Map(),
   unplaced: List<Share> = [],
+  dead_end: DeadEnd? = none,
   // What the dead server owned when its whole log was found.
   pub readonly estate: ProofOnly<Set<TabletId>> = proof_only(Set()),
 }
@@ -150,9 +152,13 @@ pub fn Recovery.try_census(edit self, roster: Roster, now: Duration) {
 
 pub fn Recovery.needs_heirs(self) -> Bool { not @unplaced.is_empty() and @missing.is_empty() }
 
-// The last try failed, and so would one with these free bytes.
-pub fn Recovery.still_lacks_room(self, free: [Size]) -> Bool {
-  not @leftover.tablets.is_empty() and not might_fit(@unplaced, free)
+// The last try failed, and so would one with these rooms, which have the largest first.
+pub fn Recovery.still_lacks_room(self, rooms: [Size]) -> Bool {
+  not @leftover.tablets.is_empty() and (@is_ruled_out(rooms) or not might_fit(@unplaced, rooms))
+}
+
+fn Recovery.is_ruled_out(self, rooms: [Size]) -> Bool {
+  @dead_end is some(dead_end) and dead_end.rules_out(rooms)
 }
 
 // A share that waits for an heir needs the whole log again, and holders may have died since the
@@ -178,11 +184,17 @@ pub fn Recovery.try_placing(edit self, survivors: [Survivor]) {
     @promised_to(heir) <= (old self).promised_to(heir) + room_of(survivors, heir)
   }
 
-  Placement { given, leftover } = place(@unplaced, survivors.map(survivor => survivor.free))
+  free = survivors.map(survivor => survivor.free)
+  may_search = not @is_ruled_out(largest_first(free))
+  Placement { given, leftover } = place(@unplaced, free, may_search)
   @leftover = leftover
-  if not @leftover.tablets.is_empty() { return }
+  if not @leftover.tablets.is_empty() {
+    if may_search { @dead_end = DeadEnd.of(tablets_in(@unplaced), free) }
+    return
+  }
 
   @unplaced = []
+  @dead_end = none
   for at, share in given {
     invariant every heir: NodeId {
       due_to(@assignments, true, heir)
