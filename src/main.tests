@@ -617,3 +617,52 @@ test "tablets that fit in no division stay closed, though there's room for their
     expect run_command("", input: script) == CommandResult { exit_code: 1, stdout: expected }
   })
 }
+
+test "a recovery that opened is still reported as recovered when no server is left" with scenarios {
+  script = """
+    servers 2
+    latency 0ms
+    jitter 0ms
+    table t on 1 tablets 1
+    write t 1 1MB
+    settle
+    crash 1
+    settle
+    crash 2
+    """
+
+  expected = """
+    Server 1: recovered in 114.0 ms by 1 heir
+      It crashed at 20.0 ms.
+      Its log has 1 segment, and none is missing.
+
+      Phase                               Time
+      noticing the crash              100.0 ms
+      finding the segments              0.0 ms
+      loading, sorting and replaying   14.0 ms
+      scattering new copies             0.0 ms
+
+      Bottleneck: noticing the crash
+      Device     Busiest   Busy for  Average
+      disk       server 2   10.0 ms  10.0 ms
+      processor  server 2    4.0 ms   4.0 ms
+
+      Heir      Tablets   Given  Had free  Ready after
+      server 2        1  1.0 MB   16.0 GB     114.0 ms
+
+    Server 2: NOT RECOVERED, because its log is incomplete
+      It crashed at 140.0 ms.
+      Its log has at least 0 segments.
+      Missing: the head, so nobody can tell where the log ends.
+
+    Tables
+      t  closed  not recovered from server 2
+
+    Writes: 1 acknowledged
+
+    """
+
+  with_tool(() => {
+    expect run_command("", input: script) == CommandResult { exit_code: 1, stdout: expected }
+  })
+}

@@ -47,3 +47,25 @@ test "the report says what each heir really had free when its replay began" (see
     expect began_with.has("server {words[1]} {words[3..7].join(" ")}")
   }
 }
+
+test "what's reported of a recovery that opened stands, whoever dies later" (seed: u32) {
+  var rng = random.new(seed)
+  var cluster = Cluster(Config { hardware: List.filled(4, Hardware {}), owners: [1, 1, 1] })
+  cluster.write(List.filled_by(3, key => RowId { tablet: key, key }), :sized(100))
+  cluster.settle()
+  cluster.crash(1)
+  cluster.settle()
+  reported = describe_death(cluster, 1)
+  expect reported.starts_with("Server 1: recovered in")
+
+  var survivors = copy cluster.coordinator.roster.living
+  rng.shuffle(edit survivors)
+  for server in survivors {
+    cluster.crash(server)
+    cluster.run_for(1ms * rng.below(200))
+    expect describe_death(cluster, 1) == reported
+  }
+
+  cluster.settle()
+  expect describe_death(cluster, 1) == reported
+}
