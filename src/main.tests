@@ -666,3 +666,56 @@ test "a recovery that opened is still reported as recovered when no server is le
     expect run_command("", input: script) == CommandResult { exit_code: 1, stdout: expected }
   })
 }
+
+// Server 3 has 40 MB to offer while it replays table a, and 80 MB once it has dropped a version.
+test "the room that's lacking is counted once the other recoveries have ended" with scenarios {
+  script = """
+    servers 3
+    latency 0ms
+    jitter 0ms
+    memory 100MB on 3
+    table a on 1 tablets 1
+    table b on 2 tablets 2
+    write a 0 40MB
+    write a 0 20MB
+    write b 0..1 50MB
+    settle
+    crash 1..2
+    """
+
+  expected = """
+    Server 1: recovered in 780.0 ms by 1 heir
+      It crashed at 330.0 ms.
+      Its log has 2 segments, and none is missing.
+
+      Phase                               Time
+      noticing the crash              100.0 ms
+      finding the segments              0.0 ms
+      loading, sorting and replaying  680.0 ms
+      scattering new copies             0.0 ms
+
+      Bottleneck: disk on server 3
+      Device     Busiest   Busy for   Average
+      disk       server 3  600.0 ms  600.0 ms
+      processor  server 3  240.0 ms  240.0 ms
+
+      Heir      Tablets    Given  Had free  Ready after
+      server 3        1  60.0 MB  100.0 MB     780.0 ms
+
+    Server 2: NOT RECOVERED, for lack of memory
+      It crashed at 330.0 ms.
+      Its log has 2 segments, and none is missing.
+      No room was found for 50.0 MB, in 1 tablet.
+
+    Tables
+      a  open    1 row on server 3
+      b  closed  not recovered from server 2
+
+    Writes: 4 acknowledged
+
+    """
+
+  with_tool(() => {
+    expect run_command("", input: script) == CommandResult { exit_code: 1, stdout: expected }
+  })
+}

@@ -2,6 +2,8 @@
 import random
 import /src/node/backup { Damage }
 import /src/node/helpers { some_division_fits }
+import /src/node/placement { place }
+import /src/node/plan { Share, Tablet }
 import /src/node/protocol { SegmentId }
 import /src/node/recovery { Recovery }
 import /src/node/roster { NodeId }
@@ -87,13 +89,12 @@ fn check_reads(cluster: Cluster, attempted: [(RowId, Value)], edit seen: List<En
   }
 }
 
-// The sizes of the tablets in the dead server's plan that have no heir.
-fn waiting_sizes(cluster: Cluster, recovery: Recovery) -> List<Size> {
+// The tablets in the dead server's plan that have no heir.
+fn waiting_tablets(cluster: Cluster, recovery: Recovery) -> List<Tablet> {
   plan = recovery.findings?.census.plan() else panic("the whole log was found")
   plan.amended(cluster.coordinator.roster.tablets_of(recovery.dead))
     .flat_map(share => share.tablets)
     .filter(tablet => not recovery.assignments.any(each => each.share.tablets.has(tablet)))
-    .map(tablet => tablet.bytes)
 }
 
 fn really_free(cluster: Cluster) -> List<Size> {
@@ -123,7 +124,8 @@ fn check_ending(cluster: Cluster, config: Config) {
     // Room is blamed only while a living peer still holds each segment, and no division fits.
     if not recovery.is_open and findings.census.head is not none and recovery.missing.is_empty() {
       expect findings.census.holders.all(holders => holders.any(peer => roster.living.has(peer)))
-      expect not some_division_fits(waiting_sizes(cluster, recovery), really_free(cluster))
+      sizes = waiting_tablets(cluster, recovery).map(tablet => tablet.bytes)
+      expect not some_division_fits(sizes, really_free(cluster))
     }
   }
 }
@@ -236,4 +238,14 @@ test "when room is short, memory is blamed only if no division of the waiting ta
 ) {
   (cluster, config) = crowded_run(seed)
   check_ending(cluster, config)
+}
+
+test "what's left over is what a fresh try would leave, once every recovery has ended" (seed: u32) {
+  (cluster, _) = crowded_run(seed)
+  roomiest_first = really_free(cluster).sorted().reversed()
+  for _, recovery in cluster.coordinator.recoveries {
+    if not recovery.needs_heirs() { continue }
+    fresh = place([Share { tablets: waiting_tablets(cluster, recovery) }], roomiest_first)
+    expect recovery.leftover.bytes() == fresh.leftover.bytes()
+  }
 }
