@@ -719,3 +719,75 @@ test "the room that's lacking is counted once the other recoveries have ended" w
     expect run_command("", input: script) == CommandResult { exit_code: 1, stdout: expected }
   })
 }
+
+// Server 4 has a share of each recovery, and ends the first while server 3 is still replaying.
+test "an heir goes on to its next share while a slower heir is still working" with scenarios {
+  script = """
+    servers 4
+    latency 0ms
+    jitter 0ms
+    segment 1GB
+    processor 10MB/s on 3
+    table a on 1 tablets 2
+    table b on 2 tablets 1
+    write a 0 20MB
+    write a 1 10MB
+    write b 0 5MB
+    settle
+    crash 1..2
+    """
+
+  expected = """
+    Server 1: recovered in 4,340.0 ms by 2 heirs
+      It crashed at 130.0 ms.
+      Its log has 2 segments, and none is missing.
+
+      Phase                                 Time
+      noticing the crash                100.0 ms
+      finding the segments                0.0 ms
+      loading, sorting and replaying  4,200.0 ms
+      scattering new copies              40.0 ms
+
+      Bottleneck: processor on server 3
+      Device       Busiest     Busy for     Average
+      processor    server 3  4,000.0 ms  2,020.0 ms
+      disk         server 3    200.0 ms    150.0 ms
+      network out  server 3     20.0 ms     15.0 ms
+      network in   server 4     20.0 ms     15.0 ms
+
+      Heir      Tablets    Given  Had free  Ready after
+      server 3        1  20.0 MB   16.0 GB   4,340.0 ms
+      server 4        1  10.0 MB   16.0 GB   2,320.0 ms
+
+    Server 2: recovered in 4,830.0 ms by 1 heir
+      It crashed at 130.0 ms.
+      Its log has 1 segment, and none is missing.
+
+      Phase                                 Time
+      noticing the crash                100.0 ms
+      finding the segments                0.0 ms
+      loading, sorting and replaying  4,720.0 ms
+      scattering new copies              10.0 ms
+
+      Bottleneck: processor on server 3
+      Device       Busiest     Busy for     Average
+      processor    server 3  2,430.0 ms  1,220.0 ms
+      disk         server 3     50.0 ms     50.0 ms
+      network out  server 3      5.0 ms      5.0 ms
+      network in   server 3      5.0 ms      5.0 ms
+
+      Heir      Tablets   Given  Had free  Ready after
+      server 4        1  5.0 MB   16.0 GB   4,830.0 ms
+
+    Tables
+      a  open  2 rows on servers 3..4
+      b  open  1 row on server 4
+
+    Writes: 3 acknowledged
+
+    """
+
+  with_tool(() => {
+    expect run_command("", input: script) == CommandResult { stdout: expected }
+  })
+}

@@ -249,3 +249,23 @@ test "what's left over is what a fresh try would leave, once every recovery has 
     expect recovery.leftover.bytes() == fresh.leftover.bytes()
   }
 }
+
+test "no share ever waits for an heir that has no job" (seed: u32) {
+  var rng = random.new(seed)
+  var config = random_config(edit rng, [100_000], Conditions { jitter: 8ms })
+  config.policy.copies = 3
+  var cluster = Cluster(config)
+  cluster.write(all_rows, :sized(100))
+  cluster.settle()
+
+  for server in 1..=rng.between(2, 3) { cluster.crash(NodeId(server)) }
+  for _ in 0..100 {
+    cluster.run_for(5ms)
+    for _, recovery in cluster.coordinator.recoveries {
+      for each in recovery.assignments {
+        if each.progress is not :queued { continue }
+        expect cluster.coordinator.inheriting_from(each.heir) is not none
+      }
+    }
+  }
+}
