@@ -66,6 +66,9 @@ pub type Recovery {
     times_dealt(@unplaced, id) + times_assigned(@assignments, id) == Int(@estate.has(id))
   }
 
+  // A dead end is forgotten once its tablets are placed, since fewer may wait the next time.
+  claim @dead_end is none or not @leftover.tablets.is_empty()
+
   // Only placing adds to what an heir has been promised.
   claim every method except [try_placing] {
     every heir: NodeId { @promised_to(heir) <= (old self).promised_to(heir) }
