@@ -1,13 +1,7 @@
 # Notes
 
 ## Open questions about the spec
-- **Who leads a recovery?** The spec names only peers. Here a coordinator, which never crashes,
-  notices deaths and adds up what the peers say. It keeps no record of any log or plan.
-- **May part of a dead server open?** Here it may not. Its tables all open together or all stay
-  closed, even if the only trouble is that some of them fit on no survivor.
-- **Which bytes is a survivor "given"?** Here it's every log entry of its share, with overwritten
-  versions too, because a replay in any order may meet those first. So a share can be refused
-  although its live rows alone would fit: a 6 MB row that was written twice doesn't fit in 10 MB.
+None.
 
 ## Rules that must always hold
 1. Recovered tables open only when every segment of the log is accounted for.
@@ -22,6 +16,11 @@
 8. With at most 12 waiting tablets that hold bytes, memory is blamed only if no division of them fits.
 
 ## Other rules that a user would notice
+- The coordinator never crashes. It keeps no record of any log or plan.
+- A dead server's tables open all together or not at all, even if the only trouble is that some of
+  them fit on no survivor.
+- A share's size counts overwritten versions, because a replay in any order may meet those first. So
+  a 6 MB row that was written twice doesn't fit in 10 MB.
 - A write is acknowledged once every holder of its segment has it, and only then can it be read. One
   that's never answered may or may not survive a crash.
 - A segment is sealed when it's full or no more writes are waiting. A larger row gets one to itself.
@@ -34,6 +33,8 @@
   keeps only each row's winning entry, and keeps it even if the recovery then fails.
 - Versions count up for each server, and not for each row.
 - A server that's taken for dead never rejoins, and a recovery that lacks a segment isn't retried.
+- A recovery that opened is reported as recovered, whatever happens later.
+- "No room was found for" gives what greedy placing leaves over once the other recoveries have ended.
 - "Had free" is what an heir really had free when it took that share.
 - Only waiting tablets are divided. A share that already has an heir stays there, and keeps its room.
 - `heirs` limits the plan. More survivors take part if a share doesn't fit or its heir dies.
@@ -41,7 +42,8 @@
 - A device is "busy for" a recovery while it does that recovery's work, or has some of it waiting
   behind other work, and only until its server is taken for dead. Clients' writes to an heir count
   as that work from the end of the heir's replay, since a log is written in order.
-- An heir takes one share at a time, so recoveries that overlap wait for each other.
+- An heir takes one share at a time, so recoveries that overlap wait for each other. It's offered
+  its next share as soon as it ends a job, even while other heirs work.
 - The bottleneck is the longest of the devices' times, noticing the crash, waiting for other
   recoveries, and the time that's left when that wait and each kind of device are taken off.
 - Clients reach servers at once. Storing a copy takes link time but no disk time, as if buffered.

@@ -68,7 +68,8 @@ A row or a segment is at most 1TB, a time at most 1h, and a line has at most ten
 many rows on 1,000 servers take about 30 s and 6 GB to simulate. Every heartbeat is simulated, so raise
 `timeout` for a script whose hardware is so slow that it lasts many hours. Every segment gets a new
 plan, so a server with both very many segments and very many tablets is slow too: 15,000 segments
-and 10,000 tablets take about 8 s.
+and 10,000 tablets take about 8 s. A recovery with more than 12 waiting tablets that only just fails
+to fit is placed again whenever any job ends, so dozens of those on 1,000 servers can take minutes.
 
 ## How it works
 
@@ -108,7 +109,9 @@ is outside the proofs.
   each goes to that heir, and no other tablet moves. Every dead server that owns a tablet has a
   recovery, and a server loses tablets only after its death, and all at once.
 
-Checked at run time: the rows that a replay keeps fit in what was reserved for them.
+Checked at run time: the rows that a replay keeps fit in what was reserved for them, and a division
+that the search proposes leaves nothing over. Its shares are measured by the same proved code as a
+plan's, so the two rules above hold whatever it proposes.
 
 The rest is only tested:
 
@@ -119,6 +122,9 @@ The rest is only tested:
   replayed that share and made it durable, and that a new write's version is above its row's last.
 - **That a recovery goes ahead when it can.** The proofs say when a share may be placed, offered and
   accepted, and not that it is. The reason that's reported for a failure is only tested too.
+- **That the search misses no division,** and that it's skipped only when it would fail again. Small
+  cases and the ends of random runs are compared with a trial of every division, and cases of twelve
+  tablets are built around one that fits.
 - **A tablet's stated size,** from the log through the plan to the job.
 - **Times and bottlenecks.** Random recoveries hold each printed phase, device time and bottleneck
   against limits that are worked out from bytes and speeds alone. Those runs have one crash, no lost
