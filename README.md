@@ -111,7 +111,7 @@ is outside the proofs.
 
 Checked at run time: the rows that a replay keeps fit in what was reserved for them, and a division
 that the search proposes leaves nothing over. Its shares are measured by the same proved code as a
-plan's, so the two rules above hold whatever it proposes.
+plan's, so the rules on free bytes and dividing hold whatever it proposes.
 
 The rest is only tested:
 
