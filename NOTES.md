@@ -1,7 +1,10 @@
 # Notes
 
 ## Open questions about the spec
-None.
+1. Which is random when a copy is placed, the rack or the peer? Here every peer in the racks with the
+   fewest copies is equally likely, so a small rack's servers aren't favored over a large one's.
+2. What becomes of a message that's in an uplink when its sender crashes? Here it keeps its turn, so
+   others still wait behind it. On the way out it then goes no further, as on the sender's own link.
 
 ## Rules that must always hold
 1. Recovered tables open only when every segment of the log is accounted for.
@@ -14,6 +17,11 @@ None.
    or that no server is left.
 7. A link is never busy with bytes that stay on one server.
 8. With at most 12 waiting tablets that hold bytes, memory is blamed only if no division of them fits.
+9. While another rack has a living server, every segment is given a holder outside its owner's rack.
+   So losing one whole rack and nothing else, at any moment, leaves no segment missing and loses no
+   acknowledged write.
+10. An uplink is never busy with bytes that stay inside its rack, and no bytes get past it faster than
+    its speed.
 
 ## Other rules that a user would notice
 - The coordinator never crashes. It keeps no record of any log or plan.
@@ -40,8 +48,9 @@ None.
 - `heirs` limits the plan. More survivors take part if a share doesn't fit or its heir dies.
 - A table is "partly closed" if it was recovered, and one of its heirs was later lost for good.
 - A device is "busy for" a recovery while it does that recovery's work, or has some of it waiting
-  behind other work, and only until its server is taken for dead. Clients' writes to an heir count
-  as that work from the end of the heir's replay, since a log is written in order.
+  behind other work, and only until its server is taken for dead. An uplink counts until each of its
+  rack's servers has crashed or been taken for dead. Clients' writes to an heir count as that work
+  from the end of the heir's replay, since a log is written in order.
 - An heir takes one share at a time, so recoveries that overlap wait for each other. It's offered
   its next share as soon as it ends a job, even while other heirs work.
 - The bottleneck is the longest of the devices' times, noticing the crash, waiting for other
@@ -49,5 +58,11 @@ None.
 - Clients reach servers at once. Storing a copy takes link time but no disk time, as if buffered.
 - A lost message is sent again while its sender runs. A lost heartbeat isn't, so heavy loss gets
   running servers taken for dead.
+- Loss and isolation stop a message on the network, after the sender's link and uplink. Sending it
+  again takes their time again. One that has crossed the network arrives even if an isolation begins.
+- An uplink takes in no new message from a server that has crashed, or for one.
+- Naming a server twice for the same rack is no mistake. If several are in no rack, the message names
+  the first, and gives the last `rack` line.
+- A rack's "Dead" includes servers that were taken for dead while they were still running.
 - Servers send ten heartbeats in each `timeout`. `settle` ends on one, and the first action comes
   once every server has started its log.
