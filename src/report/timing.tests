@@ -118,7 +118,7 @@ fn Run.time_to_move(self, bytes: Int, server: NodeId, part: Part) -> Duration {
   speed = match part {
     :disk => hardware.disk
     :processor => hardware.processor
-    :uplink | :downlink => hardware.link
+    :link_out | :link_in => hardware.link
   }
 
   1s * bytes / speed
@@ -137,11 +137,11 @@ fn Run.work(self, server: NodeId, part: Part) -> Limits {
   bytes = match part {
     :disk => loaded
     :processor => loaded + inherited
-    :uplink => loaded - @own_bytes(server) + inherited * @new_copies()
-    :downlink => inherited - @own_bytes(server)
+    :link_out => loaded - @own_bytes(server) + inherited * @new_copies()
+    :link_in => inherited - @own_bytes(server)
   }
 
-  copies_in = if part == :downlink { @rows.size * row_bytes - inherited } else { 0 }
+  copies_in = if part == :link_in { @rows.size * row_bytes - inherited } else { 0 }
   Limits {
     least: @time_to_move(bytes, server, part),
     most: @time_to_move(bytes + copies_in, server, part),
@@ -190,7 +190,7 @@ fn Run.earliest_done(self, server: NodeId) -> Duration {
 
   crossing = max(loaded, inherited) - @own_bytes(server)
   if crossing == 0 { return working }
-  max(working, @time_to_move(crossing, server, :uplink) + @trips(3).least)
+  max(working, @time_to_move(crossing, server, :link_out) + @trips(3).least)
 }
 
 // At worst each stage waits for the one before it to end everywhere, and a processor has two
@@ -215,11 +215,11 @@ fn Run.earliest_ready(self, heir: NodeId) -> Duration {
   bytes = @inherited_bytes(heir)
   own = @own_bytes(heir)
   receiving = max(
-    if own == bytes { 0s } else { @work(heir, :downlink).least + @trips(3).least },
+    if own == bytes { 0s } else { @work(heir, :link_in).least + @trips(3).least },
     @time_to_move(bytes, heir, :processor) + @trips(if own == 0 { 3 } else { 1 }).least,
   )
 
-  sending = @time_to_move(bytes * @new_copies(), heir, :uplink)
+  sending = @time_to_move(bytes * @new_copies(), heir, :link_out)
   @noticing().least + @trips(2).least + receiving + sending + @trips_to_scatter(heir).least
 }
 
@@ -227,7 +227,7 @@ fn Run.earliest_ready(self, heir: NodeId) -> Duration {
 fn Run.scattering(self) -> Limits {
   var most = @longest(heir => @trips_to_scatter(heir).most)
   for server in @survivors() {
-    most += @work(server, :uplink).most + @work(server, :downlink).most
+    most += @work(server, :link_out).most + @work(server, :link_in).most
   }
 
   Limits { least: @trips(1).least, most }
@@ -269,7 +269,7 @@ test "each kind of device is busy for as long as its bytes take" (seed: u32) {
     [peak, average] = run.printed_times(part.label) else panic("a device has two times")
     expect run.busiest(part).allow(peak)
     expect run.work(server_in(run.printed(part.label)), part).allow(peak)
-    if part == :downlink { continue }
+    if part == :link_in { continue }
 
     times = run.survivors().map(server => run.work(server, part).least).filter(time => time > 0s)
     mean = 1us * times.sum(time => time.micros()) / times.size

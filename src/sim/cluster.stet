@@ -36,8 +36,8 @@ data Packet { from: NodeId, to: NodeId, message: Message }
 
 type Happening =
   | resend(Packet)
-  | left_uplink(Packet)
-  | reached_downlink(Packet)
+  | left_link(Packet)
+  | reached_link(Packet)
   | delivery(Packet)
   | task_done(server: NodeId, task: Task)
   | end_of_isolation
@@ -196,9 +196,9 @@ fn Cluster.step(edit self) {
   if not next.happening.is_heartbeat() { @unfinished -= 1 }
   match take next.happening {
     :resend(packet) => @send(packet)
-    :left_uplink(packet) => @cross_network(packet)
-    :reached_downlink(packet) => if @is_running(packet.to) {
-      done_at = @occupy(packet.to, :downlink, @packet_purpose(packet), packet.payload())
+    :left_link(packet) => @cross_network(packet)
+    :reached_link(packet) => if @is_running(packet.to) {
+      done_at = @occupy(packet.to, :link_in, @packet_purpose(packet), packet.payload())
       @schedule(done_at, :delivery(packet))
     }
     :delivery(packet) => @deliver(packet)
@@ -240,8 +240,8 @@ fn Cluster.notify(edit self, server: NodeId, take event: Event) {
 fn Cluster.wait_for_log(edit self, heir: NodeId) {
   if @machine(heir).server.sealing() is none { return }
   (purpose, now) = (@job_purpose(heir), @now)
-  @machine(heir).device(:uplink).hold_up(purpose, :log(heir), now)
-  for edit machine in @machines { machine.device(:downlink).hold_up(purpose, :log(heir), now) }
+  @machine(heir).device(:link_out).hold_up(purpose, :log(heir), now)
+  for edit machine in @machines { machine.device(:link_in).hold_up(purpose, :log(heir), now) }
 }
 
 fn Cluster.carry_out(edit self, node: NodeId, take out: Outbox) {
@@ -303,7 +303,7 @@ fn Cluster.send(edit self, take packet: Packet) {
   if packet.to == packet.from { return @schedule(@now, :delivery(packet)) }
   bytes = packet.payload()
   if bytes == 0 { return @cross_network(packet) }
-  @schedule(@occupy(packet.from, :uplink, @packet_purpose(packet), bytes), :left_uplink(packet))
+  @schedule(@occupy(packet.from, :link_out, @packet_purpose(packet), bytes), :left_link(packet))
 }
 
 // A lost packet is sent again for as long as its sender runs, unless it's a heartbeat.
@@ -314,10 +314,7 @@ fn Cluster.cross_network(edit self, take packet: Packet) {
       @schedule(resend_at, :resend(packet))
     }
     :arrives(times) => for at in times {
-      @schedule(
-        at,
-        if packet.payload() == 0 { :delivery(packet) } else { :reached_downlink(packet) },
-      )
+      @schedule(at, if packet.payload() == 0 { :delivery(packet) } else { :reached_link(packet) })
     }
   }
 }

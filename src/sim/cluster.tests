@@ -24,7 +24,7 @@ fn Cluster.count_rows(self, value: Value) -> Int {
 }
 
 fn Machine.time_receiving_log_of(self, owner: NodeId, since: Duration) -> Duration {
-  link = @device(:downlink)
+  link = @device(:link_in)
   link.busy_between(:log(owner), since, 1h) + link.busy_between(:other, since, 1h)
 }
 
@@ -190,7 +190,7 @@ test "whatever a server sends to itself arrives at once, just once and over no l
   cluster.send(Packet { from: 2, to: 2, message: messages[each(0..3)] })
   due = cluster.agenda.unordered().filter(next => not next.happening.is_heartbeat())
   expect due is [next] and next.at == cluster.now and next.happening is :delivery(_)
-  for link in [Part.uplink, :downlink] {
+  for link in [Part.link_out, :link_in] {
     expect cluster.machine(2).device(link).busy_between(:other, cluster.now, 1h) == 0s
   }
 }

@@ -4,8 +4,8 @@ import /src/node/roster { NodeId }
 pub table Part | label: Str {
   disk         | "disk"
   processor    | "processor"
-  uplink       | "network out"
-  downlink     | "network in"
+  link_out     | "network out"
+  link_in      | "network in"
 }
 
 // Bytes in a second.
@@ -22,7 +22,7 @@ pub fn Hardware.rate(self, part: Part) -> Rate {
   match part {
     :disk => @disk
     :processor => @processor
-    :uplink | :downlink => @link
+    :link_out | :link_in => @link
   }
 }
 
