@@ -791,3 +791,19 @@ test "an heir goes on to its next share while a slower heir is still working" wi
     expect run_command("", input: script) == CommandResult { stdout: expected }
   })
 }
+
+test "a server in no rack is a mistake" with scenarios {
+  with_tool(() => {
+    expect run_command("", input: "servers 4\nrack a on 1..2\nrack b on 4\ntable t on 1\n")
+      == CommandResult { exit_code: 2, stderr: "recover: line 3: server 3 is in no rack\n" }
+  })
+}
+
+test "crashing a rack crashes its servers at once, wherever their numbers are" with scenarios {
+  with_tool(() => {
+    racks = "rack a on 1\nrack b on 2..3\nrack a on 4"
+    played = play_script("crash rack a", setup: racks)
+    expect played.stdout.contains("users  open  60 rows on servers 2..3\n")
+    expect played == play_script("crash 1\ncrash 4", setup: racks)
+  })
+}

@@ -1,6 +1,5 @@
 // Plays a script's actions on a cluster.
 import ./node/protocol { SegmentId }
-import ./node/roster { NodeId }
 import ./script { Script, ScriptError, Step }
 import ./sim/cluster { Cluster, Reading }
 
@@ -33,7 +32,8 @@ fn Playback.perform(edit self, step: Step) {
     }
     :wait(length) => @cluster.run_for(length)
     :settle => @cluster.settle()
-    :crash(servers) => for server in servers.first..=servers.last { @cluster.crash(NodeId(server)) }
+    :crash(servers) => for server in servers.ids() { @cluster.crash(server) }
+    :crash_rack(rack) => @cluster.crash_rack(rack)
     :isolate(server, length) => @cluster.isolate(server, length)
     :damage(damage, target, owner, copies) => {
       number = match target {

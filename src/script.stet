@@ -2,9 +2,9 @@
 import settings
 import time
 import ./node/backup { Damage }
-import ./node/roster { NodeId }
+import ./node/roster { NodeId, RackId }
 import ./node/rows { RowId, TabletId, Value }
-import ./sim/cluster { Config }
+import ./sim/cluster { Config, Rack }
 import ./sim/hardware { Hardware, Rate }
 import ./sim/network { Percent }
 
@@ -23,6 +23,10 @@ pub fn Table.row(self, key: Int) -> RowId { RowId { tablet: @first_tablet + key 
 // Includes both ends.
 pub data Interval { first: Int, last: Int }
 
+pub fn Interval.ids(self) -> List<NodeId> {
+  List.filled_by(@last - @first + 1, offset => NodeId(@first + offset))
+}
+
 pub type Target = head | segment(Size)
 
 pub type Action =
@@ -31,6 +35,7 @@ pub type Action =
   | wait(Duration)
   | settle
   | crash(servers: Interval)
+  | crash_rack(RackId)
   | isolate(server: NodeId, length: Duration)
   | damage(damage: Damage, target: Target, owner: NodeId, copies: Size)
 
@@ -44,9 +49,11 @@ type Mistake { message: Text }
 
 pub fn parse(text: Str) -> Script {
   var script = Script { config: Config { hardware: [], owners: [] } }
+  var last_rack_line: Int? = none
   for index, line in text.lines() {
     words = line.cut('#').0.words().list()
     if words.is_empty() { continue }
+    if words[0] == "rack" { last_rack_line = index + 1 }
     script.add_line(index + 1, words) catch mistake {
       fail ScriptError { line: index + 1, message: mistake.message }
     }
@@ -54,6 +61,10 @@ pub fn parse(text: Str) -> Script {
 
   if script.config.hardware.is_empty() {
     fail ScriptError { line: 1, message: "the script is empty" }
+  }
+
+  if last_rack_line is some(line) and script.first_in_no_rack() is some(server) {
+    fail ScriptError { line, message: "server {server} is in no rack" }
   }
 
   script
@@ -79,6 +90,7 @@ fn Script.set_up(edit self, words: [Str]) {
     ["table", name, "on", owner, "tablets", count] => {
       @add_table(name, @parse_server(owner), parse_number(count, 1, max_tablets))
     }
+    ["rack", name, "on", servers] => @add_to_rack(name, @parse_servers(servers))
     ["copies", count] => @config.policy.copies = parse_number(count, 1, max_servers)
     ["heirs", count] => @config.policy.heirs = parse_number(count, 1, max_servers)
     ["segment", size] => @config.policy.segment_bytes = parse_transfer_size(size)
@@ -89,7 +101,7 @@ fn Script.set_up(edit self, words: [Str]) {
     ["timeout", length] => @config.timeout = parse_duration(length, 1ms)
     ["seed", number] => @config.seed = parse_number(number, 0, Int.max_value())
     [_, _, "on", servers] => @set_hardware(words, @parse_servers(servers))
-    [_, _] => @set_hardware(words, Interval { first: 1, last: @config.hardware.size })
+    [_, _] => @set_hardware(words, @all_servers())
     else => fail unknown(words)
   }
 }
@@ -110,11 +122,14 @@ fn unknown(words: [Str]) -> Mistake {
   Mistake { message: "`{words.join(" ")}` isn't a setting or an action" }
 }
 
-fn Script.add_table(edit self, name: Str, owner: NodeId, tablets: Size) {
+fn check_name(name: Str) {
   if not name.bytes.all(byte => byte.is_letter() or byte.is_digit() or byte is '_' | '-') {
     fail expected("a name of letters, digits, _ and -", name)
   }
+}
 
+fn Script.add_table(edit self, name: Str, owner: NodeId, tablets: Size) {
+  check_name(name)
   if @tables.any(each => each.name == name) {
     fail Mistake { message: "there's already a table `{name}`" }
   }
@@ -122,6 +137,30 @@ fn Script.add_table(edit self, name: Str, owner: NodeId, tablets: Size) {
   @tables.push(Table { name, first_tablet: @config.owners.size, tablets })
   @config.owners.grow_by(tablets, owner)
 }
+
+fn Script.add_to_rack(edit self, name: Str, servers: Interval) {
+  check_name(name)
+  if not @config.racks.any(each => each.name == name) { @config.racks.push(Rack { name }) }
+
+  rack = @find_rack(name)
+  for server in servers.ids() {
+    if @rack_of(server) is some(other) and other != rack {
+      fail Mistake { message: "server {server} is already in rack {@config.racks[other].name}" }
+    }
+
+    @config.racks[rack].servers.push_unique(server)
+  }
+}
+
+fn Script.rack_of(self, server: NodeId) -> RackId? {
+  @config.racks.find_where(rack => rack.servers.has(server))
+}
+
+fn Script.first_in_no_rack(self) -> NodeId? {
+  @all_servers().ids().first_where(server => @rack_of(server) is none)
+}
+
+fn Script.all_servers(self) -> Interval { Interval { first: 1, last: @config.hardware.size } }
 
 fn Script.parse_action(self, words: [Str]) -> Action? {
   match words {
@@ -133,6 +172,7 @@ fn Script.parse_action(self, words: [Str]) -> Action? {
     ["wait", length] => :wait(parse_duration(length, 0s))
     ["settle"] => :settle
     ["crash", servers] => :crash(@parse_servers(servers))
+    ["crash", "rack", name] => :crash_rack(@find_rack(name))
     ["isolate", server, "for", length] =>
       :isolate(@parse_server(server), parse_duration(length, 0s))
     ["lose", ..] => @parse_damage(:lost, words[1..], max_servers)
@@ -158,6 +198,11 @@ fn Script.parse_damage(self, damage: Damage, words: [Str], copies: Size) -> Acti
 fn Script.find_table(self, name: Str) -> Table {
   @tables.first_where(each => each.name == name)
     else fail Mistake { message: "there's no table `{name}`" }
+}
+
+fn Script.find_rack(self, name: Str) -> RackId {
+  @config.racks.find_where(each => each.name == name)
+    else fail Mistake { message: "there's no rack {name}" }
 }
 
 fn Script.parse_server(self, word: Str) -> NodeId {

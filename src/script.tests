@@ -55,24 +55,39 @@ fn mistake_in(lines: Str) -> Text {
 }
 
 test mistake_in {
-  "crash 4"              => "3: expected a number from 1 to 3, not `4`"
-  "crash 0"              => "3: expected a number from 1 to 3, not `0`"
-  "crash 3..2"           => "3: expected a number from 3 to 3, not `2`"
-  "explode 1"            => "3: `explode 1` isn't a setting or an action"
-  "lose segment 1"       => "3: `lose segment 1` isn't a setting or an action"
-  "lose segment -1 of 1" => "3: expected a segment's number, not `-1`"
-  "read u 1"             => "3: there's no table `u`"
-  "table t on 2"         => "3: there's already a table `t`"
-  "table t! on 2"        => "3: expected a name of letters, digits, _ and -, not `t!`"
-  "write t 1 0B"         => "3: expected a size such as 8MB, not `0B`"
-  "write t 1 2TB"        => "3: expected at most 1TB, not `2TB`"
-  "delete t 0..10000000" => "3: expected at most 10000000 keys, not `0..10000000`"
-  "disk 100/s"           => "3: expected a speed such as 100MB/s, not `100/s`"
-  "loss 100%"            => "3: expected a number from 0 to 99, not `100`"
-  "loss 5"               => "3: expected a percentage such as 5%, not `5`"
-  "timeout 0s"           => "3: expected a time from 1ms to 1h, not `0s`"
-  "settle\ncopies 2"     => "4: `copies` has to come before the first action"
+  "crash 4"                          => "3: expected a number from 1 to 3, not `4`"
+  "crash 0"                          => "3: expected a number from 1 to 3, not `0`"
+  "crash 3..2"                       => "3: expected a number from 3 to 3, not `2`"
+  "explode 1"                        => "3: `explode 1` isn't a setting or an action"
+  "lose segment 1"                   => "3: `lose segment 1` isn't a setting or an action"
+  "lose segment -1 of 1"             => "3: expected a segment's number, not `-1`"
+  "read u 1"                         => "3: there's no table `u`"
+  "table t on 2"                     => "3: there's already a table `t`"
+  "table t! on 2"                    => "3: expected a name of letters, digits, _ and -, not `t!`"
+  "write t 1 0B"                     => "3: expected a size such as 8MB, not `0B`"
+  "write t 1 2TB"                    => "3: expected at most 1TB, not `2TB`"
+  "delete t 0..10000000"             => "3: expected at most 10000000 keys, not `0..10000000`"
+  "disk 100/s"                       => "3: expected a speed such as 100MB/s, not `100/s`"
+  "loss 100%"                        => "3: expected a number from 0 to 99, not `100`"
+  "loss 5"                           => "3: expected a percentage such as 5%, not `5`"
+  "timeout 0s"                       => "3: expected a time from 1ms to 1h, not `0s`"
+  "settle\ncopies 2"                 => "4: `copies` has to come before the first action"
+  "rack a! on 1..3"                  => "3: expected a name of letters, digits, _ and -, not `a!`"
+  "rack a on 1..4"                   => "3: expected a number from 1 to 3, not `4`"
+  "rack a on 1..2\nrack b on 2..3"   => "4: server 2 is already in rack a"
+  "rack a on 1\nrack b on 3\nsettle" => "4: server 2 is in no rack"
+  "rack a on 1..3\ncrash rack b"     => "4: there's no rack b"
+  "crash rack a"                     => "3: there's no rack a"
+  "settle\nrack a on 1..3"           => "4: `rack` has to come before the first action"
 }
 
 expect parse("# nothing") fails ScriptError { line: 1, .. }
 expect parse("\ncrash 1") fails ScriptError { line: 2, .. }
+
+test "racks are in the order first named, and naming one again adds servers" {
+  script =
+    parse("servers 5\nrack b on 4..5\nrack a on 2..3\nrack b on 1\nrack a on 3\ncrash rack a")
+  expect script.config.racks
+    == [Rack { name: "b", servers: [4, 5, 1] }, Rack { name: "a", servers: [2, 3] }]
+  expect script.steps[0].action == :crash_rack(1)
+}

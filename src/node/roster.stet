@@ -6,6 +6,9 @@ pub type NodeId = distinct Int
 
 pub const coordinator_id: NodeId = 0
 
+// Racks are numbered from 0, in the order first named.
+pub type RackId = Size
+
 pub type Roster {
   // This rises with each change, so that a roster that arrives late can be ignored.
   pub readonly epoch: Int = 0,

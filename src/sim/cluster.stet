@@ -4,7 +4,7 @@ import random
 import /src/node/backup { Damage }
 import /src/node/coordinator { Coordinator }
 import /src/node/protocol { Message, Outbox, SegmentId, Task }
-import /src/node/roster { NodeId, Roster, coordinator_id }
+import /src/node/roster { NodeId, RackId, Roster, coordinator_id }
 import /src/node/rows { Entry, RowId, Value, total_bytes }
 import /src/node/scatter { Policy }
 import /src/node/server { Event, Server, WriteResult }
@@ -13,11 +13,15 @@ import ./network { Conditions, Network }
 
 const heartbeats_per_timeout = 10
 
+pub data Rack { name: Text, servers: List<NodeId> = [] }
+
 pub data Config {
   // One for each server.
   hardware: List<Hardware>,
   // The first owner of each tablet.
   owners: List<NodeId>,
+  // If there are any, each server is in exactly one.
+  racks: List<Rack> = [],
   policy: Policy = Policy {},
   conditions: Conditions = Conditions {},
   timeout: Duration = 100ms,
@@ -49,6 +53,7 @@ pub type Cluster {
   pub readonly now: Duration = 0s,
   pub readonly coordinator: Coordinator,
   pub readonly machines: List<Machine>,
+  pub readonly racks: List<Rack>,
   // What clients were told of their writes.
   pub readonly results: Map<WriteResult, Int> = Map(),
   pub readonly acknowledged: List<Entry> = [],
@@ -83,6 +88,7 @@ pub fn Cluster.new(config: Config) -> Cluster {
   var cluster = Cluster {
     coordinator: Coordinator(roster.value, config.timeout),
     machines,
+    racks: config.racks,
     network: Network(config.conditions, random.stream(config.seed, 0)),
     tick_interval: config.timeout / heartbeats_per_timeout,
   }
@@ -126,6 +132,10 @@ pub fn Cluster.crash(edit self, server: NodeId) {
   edit machine = @machine(server)
   machine.crashed_at = now
   for edit device in machine.devices { device.stop(now) }
+}
+
+pub fn Cluster.crash_rack(edit self, rack: RackId) {
+  for server in copy @racks[rack].servers { @crash(server) }
 }
 
 pub fn Cluster.isolate(edit self, server: NodeId, length: Duration) {
