@@ -807,3 +807,29 @@ test "crashing a rack crashes its servers at once, wherever their numbers are" w
     expect played == play_script("crash 1\ncrash 4", setup: racks)
   })
 }
+
+// With three copies, each of the three peers holds the whole log.
+test "a rack's copies are the good ones that the living hold for the living" with scenarios {
+  with_tool(() => {
+    racks = "rack b on 3..4\nrack a on 1..2"
+    expect play_script("read users 0", setup: racks).stdout.contains("""
+      version 1, on server 1
+
+      Racks
+        Rack  Servers  Dead  Copies held
+        b           2     0     120.0 kB
+        a           2     0      60.0 kB
+
+      Tables
+      """)
+
+    damaged = play_script("lose segment 0 of 1\ncorrupt 1 copy of segment 1 of 1", setup: racks)
+    expect damaged.stdout.contains("2     0     100.0 kB\n  a           2     0      40.0 kB\n")
+
+    holder_dead = play_script(each("crash 4", "isolate 4 for 1s"), setup: racks)
+    expect holder_dead.stdout.contains("2     1      60.0 kB\n  a           2     0      60.0 kB\n")
+
+    unrecovered = play_script("lose segment 0 of 1\ncrash 1", setup: racks)
+    expect unrecovered.stdout.contains("2     0          0 B\n  a           2     1          0 B\n")
+  })
+}

@@ -143,6 +143,18 @@ pub fn Backup.discard(edit self, is_recovered: fn(NodeId) -> Bool) {
   @held.retain((segment, _) => not is_recovered(segment.owner))
 }
 
+// The bytes of the undamaged copies of those owners' logs. A head has none.
+pub fn Backup.good_bytes(self, is_counted: fn(NodeId) -> Bool) -> i128 {
+  var bytes: i128 = 0
+  for segment, held in @held {
+    if held.replica is :sealed(entries) and held.damage is none and is_counted(segment.owner) {
+      bytes += total_bytes(entries.value)
+    }
+  }
+
+  bytes
+}
+
 // For scripted faults. Returns false unless this server has a copy whose damage so far is `before`.
 pub fn Backup.damage(
   edit self,

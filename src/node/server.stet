@@ -94,6 +94,11 @@ pub fn Server.sealing(self) -> Size? { @log.sealing() }
 // It has replayed a share, and its job now waits for its log.
 pub fn Server.is_logging_share(self) -> Bool { @inheritance is :logging(_, _, _) }
 
+// The bytes of this server's good copies of those owners' logs.
+pub fn Server.good_bytes_held(self, is_counted: fn(NodeId) -> Bool) -> i128 {
+  @backup.good_bytes(is_counted)
+}
+
 // For scripted faults. Returns false unless this server has a copy whose damage so far is `before`.
 pub fn Server.damage(edit self, segment: SegmentId, damage: Damage, before: Damage?) -> Bool {
   @backup.damage(segment, damage, before)

@@ -7,7 +7,14 @@ pub fn time_text(length: Duration) -> Text {
   "{(tenths / 10).with_commas()}.{tenths % 10} ms"
 }
 
-pub fn size_text(bytes: Int) -> Text { printf.format_size(bytes, :decimal) }
+const exabyte = 1_000_000_000_000_000_000
+
+// All the copies in a rack can add up to more than an Int.
+pub fn size_text(bytes: i128) -> Text {
+  if Int.of(bytes) is some(small) { return printf.format_size(small, :decimal) }
+  tenths = (bytes + exabyte / 20) / (exabyte / 10)
+  "{tenths / 10}.{tenths % 10} EB"
+}
 
 // Names distinct numbers in order, as in "segments 1..3, 7".
 pub fn numbered(noun: Str, numbers: [Int]) -> Text {
@@ -39,5 +46,6 @@ test time_text {
   1_999_950us => "2,000.0 ms"
 }
 
+expect size_text(Int.max_value()) == "9.2 EB" and size_text(i128(exabyte) * 1295 / 100) == "13.0 EB"
 expect numbered("segment", [7, 2, 1, 3]) == "segments 1..3, 7"
 expect numbered("server", [4]) == "server 4"

@@ -7,6 +7,7 @@ import /src/script { Table }
 import /src/sim/cluster { Cluster }
 import ./deaths { describe_death }
 import ./layout { grid, numbered, size_text, time_text }
+import ./racks { describe_racks }
 
 pub fn render(playback: Playback, tables: [Table]) -> Text {
   cluster = playback.cluster
@@ -16,6 +17,7 @@ pub fn render(playback: Playback, tables: [Table]) -> Text {
     sections.push("Reads\n" + grid(playback.reads.map(read_row), 3))
   }
 
+  if not cluster.racks.is_empty() { sections.push(describe_racks(cluster)) }
   if not tables.is_empty() {
     roster = cluster.coordinator.roster
     counts = count_rows(cluster)
