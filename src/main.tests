@@ -833,3 +833,142 @@ test "a rack's copies are the good ones that the living hold for the living" wit
     expect unrecovered.stdout.contains("2     0          0 B\n  a           2     1          0 B\n")
   })
 }
+
+test "with one copy of each segment, a table outlives its owner's whole rack" with scenarios {
+  script = """
+    servers 4
+    latency 0ms
+    jitter 0ms
+    copies 1
+    rack east on 1..3
+    rack west on 4
+    table t on 1 tablets 1
+    write t 1..10 8MB
+    wait 1s
+    crash rack east
+    """
+
+  expected = """
+    Server 1: recovered in 932.0 ms by 1 heir
+      It crashed at 1,010.0 ms.
+      Its log has 10 segments, and none is missing.
+
+      Phase                               Time
+      noticing the crash              100.0 ms
+      finding the segments              0.0 ms
+      loading, sorting and replaying  832.0 ms
+      scattering new copies             0.0 ms
+
+      Bottleneck: disk on server 4
+      Device     Busiest   Busy for   Average
+      disk       server 4  800.0 ms  800.0 ms
+      processor  server 4  320.0 ms  320.0 ms
+
+      Heir      Tablets    Given  Had free  Ready after
+      server 4        1  80.0 MB   16.0 GB     932.0 ms
+
+    Server 2: nothing to recover
+      It crashed at 1,010.0 ms.
+
+    Server 3: nothing to recover
+      It crashed at 1,010.0 ms.
+
+    Racks
+      Rack  Servers  Dead  Copies held
+      east        3     3          0 B
+      west        1     0          0 B
+
+    Tables
+      t  open  10 rows on server 4
+
+    Writes: 10 acknowledged
+
+    """
+
+  with_tool(() => {
+    expect run_command("", input: script) == CommandResult { stdout: expected }
+  })
+}
+
+test "copies are spread evenly over the racks, and the owner counts as one" with scenarios {
+  script = """
+    servers 12
+    latency 0ms
+    jitter 0ms
+    copies 5
+    rack c on 9..12
+    rack a on 1..2
+    rack b on 5..8
+    rack a on 3..4
+    table t on 1
+    write t 1..10 8MB
+    settle
+    """
+
+  expected = """
+    No server died.
+
+    Racks
+      Rack  Servers  Dead  Copies held
+      c           4     0     160.0 MB
+      a           4     0      80.0 MB
+      b           4     0     160.0 MB
+
+    Tables
+      t  open  10 rows on server 1
+
+    Writes: 10 acknowledged
+
+    """
+
+  with_tool(() => {
+    expect run_command("", input: script) == CommandResult { stdout: expected }
+  })
+}
+
+test "the copies that replace a lost rack's are spread evenly too" with scenarios {
+  script = """
+    servers 12
+    latency 0ms
+    jitter 0ms
+    copies 5
+    rack a on 1..4
+    rack b on 5..8
+    rack c on 9..12
+    table t on 1
+    write t 1..10 8MB
+    wait 1s
+    crash rack c
+    settle
+    """
+
+  expected = """
+    Server 9: nothing to recover
+      It crashed at 1,010.0 ms.
+
+    Server 10: nothing to recover
+      It crashed at 1,010.0 ms.
+
+    Server 11: nothing to recover
+      It crashed at 1,010.0 ms.
+
+    Server 12: nothing to recover
+      It crashed at 1,010.0 ms.
+
+    Racks
+      Rack  Servers  Dead  Copies held
+      a           4     0     160.0 MB
+      b           4     0     240.0 MB
+      c           4     4          0 B
+
+    Tables
+      t  open  10 rows on server 1
+
+    Writes: 10 acknowledged
+
+    """
+
+  with_tool(() => {
+    expect run_command("", input: script) == CommandResult { stdout: expected }
+  })
+}

@@ -2,7 +2,8 @@
 import settings
 import time
 import ./node/backup { Damage }
-import ./node/roster { NodeId, RackId }
+import ./node/racks { RackId }
+import ./node/roster { NodeId }
 import ./node/rows { RowId, TabletId, Value }
 import ./sim/cluster { Config, Rack }
 import ./sim/hardware { Hardware, Rate }

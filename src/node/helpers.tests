@@ -1,3 +1,4 @@
+import random
 import ./protocol { Message, Outbox }
 import ./roster { NodeId }
 import ./rows { Entry, RowId, TabletId }
@@ -26,4 +27,15 @@ pub fn some_division_fits(sizes: [Size], free: [Size]) -> Bool {
   }
 
   false
+}
+
+// Deals the servers into up to five racks, of uneven sizes and with their numbers mixed.
+pub fn random_members(edit rng: random.Rng, servers: Size) -> List<List<NodeId>> {
+  var members = List.filled(rng.between(1, 5), List<NodeId>())
+  for server in 1..=servers {
+    rack = rng.below(members.size)
+    members[rack].push(NodeId(server))
+  }
+
+  members.filter(rack => not rack.is_empty())
 }

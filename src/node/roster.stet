@@ -1,4 +1,5 @@
 // Who is alive, and who owns each tablet. The coordinator decides, and every server gets a copy.
+import ./racks { Racks }
 import ./rows { TabletId }
 
 // Servers are numbered from 1.
@@ -6,15 +7,13 @@ pub type NodeId = distinct Int
 
 pub const coordinator_id: NodeId = 0
 
-// Racks are numbered from 0, in the order first named.
-pub type RackId = Size
-
 pub type Roster {
   // This rises with each change, so that a roster that arrives late can be ignored.
   pub readonly epoch: Int = 0,
   pub readonly living: List<NodeId>,
   // The dead never return, even if they were only out of reach.
   pub readonly dead: Set<NodeId> = Set(),
+  pub readonly racks: Racks,
   owners: List<NodeId>,
   tablet_counts: Map<NodeId, Int>,
 }
@@ -26,10 +25,11 @@ pub type Roster {
   claim every server: NodeId { @living.count(each => each == server) <= 1 }
 
 // `owners` has the first owner of each tablet.
-pub fn Roster.new(servers: Size, take owners: List<NodeId>) -> Roster {
+pub fn Roster.new(servers: Size, take owners: List<NodeId>, take racks: Racks = Racks()) -> Roster {
   var tablet_counts = Map<NodeId, Int>()
   for owner in owners { tablet_counts.increment(owner) }
-  Roster { living: List.filled_by(servers, index => NodeId(index + 1)), owners, tablet_counts }
+  living = List.filled_by(servers, index => NodeId(index + 1))
+  Roster { living, racks, owners, tablet_counts }
 }
 
 pub fn Roster.owner(self, tablet: TabletId) -> NodeId { @owners[tablet] }

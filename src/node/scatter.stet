@@ -8,6 +8,7 @@ import ./plan { Plan, Tablet }
 import ./protocol { Outbox, Replica }
 import ./roster { NodeId, Roster }
 import ./rows { Entry, TabletId }
+import ./spread { spread }
 
 pub data Policy {
   copies: Size = 3,
@@ -132,7 +133,14 @@ fn ScatteredLog.scatter(edit self, number: Size, roster: Roster, edit out: Outbo
   if segment.holders.size >= @policy.copies { return }
 
   candidates = roster.living.filter(peer => peer != @owner and not segment.holders.has(peer))
-  for peer in @rng.sample(candidates, @policy.copies - segment.holders.size) {
+  lacking = @policy.copies - segment.holders.size
+  chosen = if roster.racks.count == 0 {
+    @rng.sample(candidates, lacking)
+  } else {
+    spread(roster.racks, segment.holders + [@owner], candidates, lacking, edit @rng)
+  }
+
+  for peer in chosen {
     segment.holders.push(peer)
     segment.awaited.push(peer)
     out.send(peer, :store(number, segment.replica))

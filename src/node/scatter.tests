@@ -1,4 +1,5 @@
-import ./helpers { Sent, entry, sent }
+import ./helpers { Sent, entry, random_members, sent }
+import ./racks { Racks }
 
 // The log of server 1, with two copies of each segment.
 type Bench { log: ScatteredLog, roster: Roster, out: Outbox = Outbox {} }
@@ -78,4 +79,30 @@ test "a server with no peers still takes writes" {
   var bench = Bench(1)
   bench.log.append(entry(0, 1, 10))
   expect bench.flush().is_empty() and bench.log.durable == 1
+}
+
+test "whoever dies, every segment and head has a holder in another rack if it can" (seed: u32) {
+  var rng = random.new(seed)
+  servers = rng.between(2, 10)
+  copies = rng.between(1, 4)
+  members = random_members(edit rng, servers)
+  home = members.first_where(rack => rack.has(1)) else panic("server 1 is in a rack")
+  var bench = Bench {
+    log: ScatteredLog(1, Policy { copies, segment_bytes: 100 }, random.stream(seed, 1)),
+    roster: Roster(servers, [1], Racks(members)),
+  }
+
+  for version in 1..servers {
+    bench.log.append(entry(0, version, 100))
+    _ = bench.flush()
+    peers = bench.roster.living.filter(peer => peer != 1)
+    for segment in bench.log.segments {
+      expect Set.of(segment.holders).intersection(Set.of(peers)).size == min(copies, peers.size)
+      expect segment.holders.any(peer => not home.has(peer))
+        == peers.any(peer => not home.has(peer))
+    }
+
+    for peer in rng.sample(peers, rng.between(1, 2)) { bench.roster.declare_dead(peer) }
+    bench.log.replace_dead_holders(bench.roster, edit bench.out)
+  }
 }

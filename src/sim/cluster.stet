@@ -4,7 +4,8 @@ import random
 import /src/node/backup { Damage }
 import /src/node/coordinator { Coordinator }
 import /src/node/protocol { Message, Outbox, SegmentId, Task }
-import /src/node/roster { NodeId, RackId, Roster, coordinator_id }
+import /src/node/racks { RackId, Racks }
+import /src/node/roster { NodeId, Roster, coordinator_id }
 import /src/node/rows { Entry, RowId, Value, total_bytes }
 import /src/node/scatter { Policy }
 import /src/node/server { Event, Server, WriteResult }
@@ -70,7 +71,8 @@ pub type Cluster {
 pub fn Cluster.new(config: Config) -> Cluster {
   require config.timeout >= 1ms
 
-  roster = Frozen.of(Roster(config.hardware.size, config.owners))
+  racks = Racks(config.racks.map(rack => rack.servers))
+  roster = Frozen.of(Roster(config.hardware.size, config.owners, racks))
   machines = roster.living.map(id => {
     hardware = config.hardware[Int(id) - 1]
     Machine {
