@@ -972,3 +972,74 @@ test "the copies that replace a lost rack's are spread evenly too" with scenario
     expect run_command("", input: script) == CommandResult { stdout: expected }
   })
 }
+
+test "a rack that's isolated for too long is taken for dead, and acknowledges nothing meanwhile"
+    with scenarios {
+  script = """
+    servers 3
+    latency 0ms
+    jitter 0ms
+    copies 2
+    rack a on 1..2
+    rack b on 3
+    table t on 1 tablets 1
+    write t 1 1MB
+    wait 1s
+    write t 1 2MB
+    isolate rack a for 1s
+    wait 2s
+    read t 1
+    """
+
+  expected = """
+    Server 1: recovered in 14.0 ms by 1 heir
+      It was taken for dead at 1,110.0 ms, while it was still running.
+      Its log has 1 segment, and none is missing.
+
+      Phase                              Time
+      noticing the crash               0.0 ms
+      finding the segments             0.0 ms
+      loading, sorting and replaying  14.0 ms
+      scattering new copies            0.0 ms
+
+      Bottleneck: disk on server 3
+      Device     Busiest   Busy for  Average
+      disk       server 3   10.0 ms  10.0 ms
+      processor  server 3    4.0 ms   4.0 ms
+
+      Heir      Tablets   Given  Had free  Ready after
+      server 3        1  1.0 MB   16.0 GB      14.0 ms
+
+    Server 2: nothing to recover
+      It was taken for dead at 1,110.0 ms, while it was still running.
+
+    Reads
+      at 3,010.0 ms  t 1  1.0 MB, version 1, on server 3
+
+    Racks
+      Rack  Servers  Dead  Copies held
+      a           2     2          0 B
+      b           1     0          0 B
+
+    Tables
+      t  open  1 row on server 3
+
+    Writes: 1 acknowledged, 1 never answered
+
+    """
+
+  with_tool(() => {
+    expect run_command("", input: script) == CommandResult { stdout: expected }
+  })
+}
+
+test "a range of servers is isolated without racks too, and each for its own time" with scenarios {
+  with_tool(() => {
+    played =
+      play_script("isolate 3 for 1s\nisolate 1..3 for 50ms\nread users 0\nwait 50ms\nread users 0")
+    expect played.stdout.contains("users 0  unavailable\n")
+    expect played.stdout.contains("users 0  1.0 kB, version 1, on server 1\n")
+    expect played.stdout.starts_with("Server 3: nothing to recover\n")
+    expect played.stdout.count("taken for dead") == 1
+  })
+}

@@ -34,7 +34,8 @@ fn Playback.perform(edit self, step: Step) {
     :settle => @cluster.settle()
     :crash(servers) => for server in servers.ids() { @cluster.crash(server) }
     :crash_rack(rack) => @cluster.crash_rack(rack)
-    :isolate(server, length) => @cluster.isolate(server, length)
+    :isolate(servers, length) => for server in servers.ids() { @cluster.isolate(server, length) }
+    :isolate_rack(rack, length) => @cluster.isolate_rack(rack, length)
     :damage(damage, target, owner, copies) => {
       number = match target {
         :head => @cluster.machine(owner).server.log_head()

@@ -37,7 +37,8 @@ pub type Action =
   | settle
   | crash(servers: Interval)
   | crash_rack(RackId)
-  | isolate(server: NodeId, length: Duration)
+  | isolate(servers: Interval, length: Duration)
+  | isolate_rack(rack: RackId, length: Duration)
   | damage(damage: Damage, target: Target, owner: NodeId, copies: Size)
 
 pub data Step { line: Int, action: Action }
@@ -174,8 +175,10 @@ fn Script.parse_action(self, words: [Str]) -> Action? {
     ["settle"] => :settle
     ["crash", servers] => :crash(@parse_servers(servers))
     ["crash", "rack", name] => :crash_rack(@find_rack(name))
-    ["isolate", server, "for", length] =>
-      :isolate(@parse_server(server), parse_duration(length, 0s))
+    ["isolate", servers, "for", length] =>
+      :isolate(@parse_servers(servers), parse_duration(length, 0s))
+    ["isolate", "rack", name, "for", length] =>
+      :isolate_rack(@find_rack(name), parse_duration(length, 0s))
     ["lose", ..] => @parse_damage(:lost, words[1..], max_servers)
     ["corrupt", ..] => @parse_damage(:corrupt, words[1..], max_servers)
     else => none

@@ -44,7 +44,8 @@ test action_of {
   "wait 5ms"                           => :wait(5ms)
   "settle"                             => :settle
   "crash 2..3"                         => :crash(Interval { first: 2, last: 3 })
-  "isolate 2 for 1s"                   => :isolate(2, 1s)
+  "isolate 2 for 1s"                   => :isolate(Interval { first: 2, last: 2 }, 1s)
+  "isolate 1..3 for 1s"                => :isolate(Interval { first: 1, last: 3 }, 1s)
   "lose head of 3"                     => :damage(:lost, :head, 3, max_servers)
   "corrupt 2 copies of segment 0 of 1" => :damage(:corrupt, :segment(0), 1, 2)
 }
@@ -77,6 +78,7 @@ test mistake_in {
   "rack a on 1..2\nrack b on 2..3"   => "4: server 2 is already in rack a"
   "rack a on 1\nrack b on 3\nsettle" => "4: server 2 is in no rack"
   "rack a on 1..3\ncrash rack b"     => "4: there's no rack b"
+  "isolate rack a for 1s"            => "3: there's no rack a"
   "crash rack a"                     => "3: there's no rack a"
   "settle\nrack a on 1..3"           => "4: `rack` has to come before the first action"
 }

@@ -91,7 +91,7 @@ pub fn Cluster.new(config: Config) -> Cluster {
     coordinator: Coordinator(roster.value, config.timeout),
     machines,
     racks: config.racks,
-    network: Network(config.conditions, random.stream(config.seed, 0)),
+    network: Network(config.conditions, random.stream(config.seed, 0), racks),
     tick_interval: config.timeout / heartbeats_per_timeout,
   }
 
@@ -142,6 +142,11 @@ pub fn Cluster.crash_rack(edit self, rack: RackId) {
 
 pub fn Cluster.isolate(edit self, server: NodeId, length: Duration) {
   @network.isolate(server, @now + length)
+  @schedule(@now + length, :end_of_isolation)
+}
+
+pub fn Cluster.isolate_rack(edit self, rack: RackId, length: Duration) {
+  @network.isolate_rack(rack, @now + length)
   @schedule(@now + length, :end_of_isolation)
 }
 

@@ -1,5 +1,6 @@
 // What happens to a packet on its way: it can be delayed, lost, doubled or cut off.
 import random
+import /src/node/racks { RackId, Racks }
 import /src/node/roster { NodeId }
 
 // Never 100, so that a packet that's sent again and again gets through in the end.
@@ -18,21 +19,42 @@ pub type Fate = arrives(times: List<Duration>) | lost(resend_at: Duration)
 pub type Network {
   conditions: Conditions,
   rng: random.Rng,
+  racks: Racks,
   isolated_until: Map<NodeId, Duration> = Map(),
+  rack_isolated_until: Map<RackId, Duration> = Map(),
 }
 
-pub fn Network.new(conditions: Conditions, take rng: random.Rng) -> Network {
-  Network { conditions, rng }
+pub fn Network.new(
+  conditions: Conditions,
+  take rng: random.Rng,
+  take racks: Racks = Racks(),
+) -> Network {
+  Network { conditions, rng, racks }
 }
 
 pub fn Network.isolate(edit self, node: NodeId, until: Duration) {
-  @isolated_until[node] = max(until, @reachable_from(node))
+  @isolated_until[node] = max(until, @alone_until(node))
 }
 
-pub fn Network.reachable_from(self, node: NodeId) -> Duration { @isolated_until.get(node) else 0s }
+pub fn Network.isolate_rack(edit self, rack: RackId, until: Duration) {
+  @rack_isolated_until[rack] = max(until, @rack_isolated_until.get(rack) else 0s)
+}
+
+// When the node can be reached from outside its rack, where the clients are.
+pub fn Network.reachable_from(self, node: NodeId) -> Duration {
+  rack = @racks.holding(node) else return @alone_until(node)
+  max(@alone_until(node), @rack_isolated_until.get(rack) else 0s)
+}
+
+fn Network.alone_until(self, node: NodeId) -> Duration { @isolated_until.get(node) else 0s }
 
 pub fn Network.carry(edit self, from: NodeId, to: NodeId, now: Duration) -> Fate {
-  healed_at = max(@reachable_from(from), @reachable_from(to))
+  healed_at = if @racks.holding(from) == @racks.holding(to) {
+    max(@alone_until(from), @alone_until(to))
+  } else {
+    max(@reachable_from(from), @reachable_from(to))
+  }
+
   if now < healed_at { return :lost(healed_at) }
   if @rng.below(100) < @conditions.loss {
     slowest_round_trip = (@conditions.latency + @conditions.jitter) * 2
