@@ -1043,3 +1043,93 @@ test "a range of servers is isolated without racks too, and each for its own tim
     expect played.stdout.count("taken for dead") == 1
   })
 }
+
+test "a rack's servers share its uplink, one whole message at a time" with scenarios {
+  script = """
+    servers 3
+    latency 0ms
+    jitter 0ms
+    copies 1
+    rack a on 1..2
+    rack b on 3
+    uplink 10MB/s on rack a
+    table t on 1
+    table u on 2
+    write t 1 5MB
+    write u 1 8MB
+    wait 1s
+    read t 1
+    read u 1
+    wait 315ms
+    read u 1
+    """
+
+  expected = """
+    No server died.
+
+    Reads
+      at 1,010.0 ms  t 1  5.0 MB, version 1, on server 1
+      at 1,010.0 ms  u 1  no such row, on server 2
+      at 1,325.0 ms  u 1  8.0 MB, version 1, on server 2
+
+    Racks
+      Rack  Servers  Dead  Copies held
+      a           2     0          0 B
+      b           1     0      13.0 MB
+
+    Tables
+      t  open  1 row on server 1
+      u  open  1 row on server 2
+
+    Writes: 2 acknowledged
+
+    """
+
+  with_tool(() => {
+    expect run_command("", input: script) == CommandResult { stdout: expected }
+  })
+}
+
+test "an isolated rack's servers reach each other, and over no uplink" with scenarios {
+  script = """
+    servers 2
+    latency 0ms
+    jitter 0ms
+    rack a on 1..2
+    uplink 1kB/s
+    table t on 1
+    write t 1 1MB
+    isolate rack a for 50ms
+    read t 1
+    wait 50ms
+    read t 1
+    wait 20ms
+    write t 2 1MB
+    isolate 1..2 for 50ms
+    wait 50ms
+    read t 2
+    """
+
+  expected = """
+    No server died.
+
+    Reads
+      at 10.0 ms   t 1  unavailable
+      at 60.0 ms   t 1  1.0 MB, version 1, on server 1
+      at 130.0 ms  t 2  no such row, on server 1
+
+    Racks
+      Rack  Servers  Dead  Copies held
+      a           2     0       2.0 MB
+
+    Tables
+      t  open  2 rows on server 1
+
+    Writes: 2 acknowledged
+
+    """
+
+  with_tool(() => {
+    expect run_command("", input: script) == CommandResult { stdout: expected }
+  })
+}

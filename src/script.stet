@@ -93,6 +93,11 @@ fn Script.set_up(edit self, words: [Str]) {
       @add_table(name, @parse_server(owner), parse_number(count, 1, max_tablets))
     }
     ["rack", name, "on", servers] => @add_to_rack(name, @parse_servers(servers))
+    ["uplink", speed] => @set_every_uplink(parse_rate(speed))
+    ["uplink", speed, "on", "rack", name] => {
+      rack = @find_rack(name)
+      @config.racks[rack].uplink = parse_rate(speed)
+    }
     ["copies", count] => @config.policy.copies = parse_number(count, 1, max_servers)
     ["heirs", count] => @config.policy.heirs = parse_number(count, 1, max_servers)
     ["segment", size] => @config.policy.segment_bytes = parse_transfer_size(size)
@@ -142,6 +147,10 @@ fn Script.add_table(edit self, name: Str, owner: NodeId, tablets: Size) {
 
 fn Script.add_to_rack(edit self, name: Str, servers: Interval) {
   check_name(name)
+  if @config.racks.any(each => each.uplink is not none) {
+    fail Mistake { message: "rack {name} has to get its servers before the first `uplink` line" }
+  }
+
   if not @config.racks.any(each => each.name == name) { @config.racks.push(Rack { name }) }
 
   rack = @find_rack(name)
@@ -152,6 +161,14 @@ fn Script.add_to_rack(edit self, name: Str, servers: Interval) {
 
     @config.racks[rack].servers.push_unique(server)
   }
+}
+
+fn Script.set_every_uplink(edit self, rate: Rate) {
+  if @config.racks.is_empty() {
+    fail Mistake { message: "`uplink` needs `rack` lines before it" }
+  }
+
+  for edit rack in @config.racks { rack.uplink = rate }
 }
 
 fn Script.rack_of(self, server: NodeId) -> RackId? {

@@ -56,31 +56,34 @@ fn mistake_in(lines: Str) -> Text {
 }
 
 test mistake_in {
-  "crash 4"                          => "3: expected a number from 1 to 3, not `4`"
-  "crash 0"                          => "3: expected a number from 1 to 3, not `0`"
-  "crash 3..2"                       => "3: expected a number from 3 to 3, not `2`"
-  "explode 1"                        => "3: `explode 1` isn't a setting or an action"
-  "lose segment 1"                   => "3: `lose segment 1` isn't a setting or an action"
-  "lose segment -1 of 1"             => "3: expected a segment's number, not `-1`"
-  "read u 1"                         => "3: there's no table `u`"
-  "table t on 2"                     => "3: there's already a table `t`"
-  "table t! on 2"                    => "3: expected a name of letters, digits, _ and -, not `t!`"
-  "write t 1 0B"                     => "3: expected a size such as 8MB, not `0B`"
-  "write t 1 2TB"                    => "3: expected at most 1TB, not `2TB`"
-  "delete t 0..10000000"             => "3: expected at most 10000000 keys, not `0..10000000`"
-  "disk 100/s"                       => "3: expected a speed such as 100MB/s, not `100/s`"
-  "loss 100%"                        => "3: expected a number from 0 to 99, not `100`"
-  "loss 5"                           => "3: expected a percentage such as 5%, not `5`"
-  "timeout 0s"                       => "3: expected a time from 1ms to 1h, not `0s`"
-  "settle\ncopies 2"                 => "4: `copies` has to come before the first action"
-  "rack a! on 1..3"                  => "3: expected a name of letters, digits, _ and -, not `a!`"
-  "rack a on 1..4"                   => "3: expected a number from 1 to 3, not `4`"
-  "rack a on 1..2\nrack b on 2..3"   => "4: server 2 is already in rack a"
-  "rack a on 1\nrack b on 3\nsettle" => "4: server 2 is in no rack"
-  "rack a on 1..3\ncrash rack b"     => "4: there's no rack b"
-  "isolate rack a for 1s"            => "3: there's no rack a"
-  "crash rack a"                     => "3: there's no rack a"
-  "settle\nrack a on 1..3"           => "4: `rack` has to come before the first action"
+  "crash 4"                           => "3: expected a number from 1 to 3, not `4`"
+  "crash 0"                           => "3: expected a number from 1 to 3, not `0`"
+  "crash 3..2"                        => "3: expected a number from 3 to 3, not `2`"
+  "explode 1"                         => "3: `explode 1` isn't a setting or an action"
+  "lose segment 1"                    => "3: `lose segment 1` isn't a setting or an action"
+  "lose segment -1 of 1"              => "3: expected a segment's number, not `-1`"
+  "read u 1"                          => "3: there's no table `u`"
+  "table t on 2"                      => "3: there's already a table `t`"
+  "table t! on 2"                     => "3: expected a name of letters, digits, _ and -, not `t!`"
+  "write t 1 0B"                      => "3: expected a size such as 8MB, not `0B`"
+  "write t 1 2TB"                     => "3: expected at most 1TB, not `2TB`"
+  "delete t 0..10000000"              => "3: expected at most 10000000 keys, not `0..10000000`"
+  "disk 100/s"                        => "3: expected a speed such as 100MB/s, not `100/s`"
+  "loss 100%"                         => "3: expected a number from 0 to 99, not `100`"
+  "loss 5"                            => "3: expected a percentage such as 5%, not `5`"
+  "timeout 0s"                        => "3: expected a time from 1ms to 1h, not `0s`"
+  "settle\ncopies 2"                  => "4: `copies` has to come before the first action"
+  "rack a! on 1..3"                   => "3: expected a name of letters, digits, _ and -, not `a!`"
+  "rack a on 1..4"                    => "3: expected a number from 1 to 3, not `4`"
+  "rack a on 1..2\nrack b on 2..3"    => "4: server 2 is already in rack a"
+  "rack a on 1\nrack b on 3\nsettle"  => "4: server 2 is in no rack"
+  "rack a on 1..3\ncrash rack b"      => "4: there's no rack b"
+  "isolate rack a for 1s"             => "3: there's no rack a"
+  "uplink 1GB/s"                      => "3: `uplink` needs `rack` lines before it"
+  "uplink 1GB/s on rack a"            => "3: there's no rack a"
+  "rack a on 1..3\nuplink 1GB/s on 1" => "4: `uplink 1GB/s on 1` isn't a setting or an action"
+  "crash rack a"                      => "3: there's no rack a"
+  "settle\nrack a on 1..3"            => "4: `rack` has to come before the first action"
 }
 
 expect parse("# nothing") fails ScriptError { line: 1, .. }
@@ -92,4 +95,21 @@ test "racks are in the order first named, and naming one again adds servers" {
   expect script.config.racks
     == [Rack { name: "b", servers: [4, 5, 1] }, Rack { name: "a", servers: [2, 3] }]
   expect script.steps[0].action == :crash_rack(1)
+}
+
+test "a rack line can't follow either kind of uplink line" {
+  uplink = each("uplink 1GB/s", "uplink 1GB/s on rack a")
+  name = each("a", "b")
+  expect mistake_in("rack a on 1..2\n{uplink}\nrack {name} on 3")
+    == "5: rack {name} has to get its servers before the first `uplink` line"
+}
+
+fn uplinks_after(lines: Str) -> List<Rate?> {
+  parse("servers 2\nrack a on 1\nrack b on 2\n{lines}").config.racks.map(rack => rack.uplink)
+}
+
+test uplinks_after {
+  "uplink 5B/s on rack b"              => [none, 5]
+  "uplink 7B/s\nuplink 5B/s on rack b" => [7, 5]
+  "uplink 5B/s on rack b\nuplink 7B/s" => [7, 7]
 }

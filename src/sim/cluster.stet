@@ -9,12 +9,13 @@ import /src/node/roster { NodeId, Roster, coordinator_id }
 import /src/node/rows { Entry, RowId, Value, total_bytes }
 import /src/node/scatter { Policy }
 import /src/node/server { Event, Server, WriteResult }
-import ./hardware { Device, Hardware, Part, Purpose }
+import ./hardware { Device, Direction, Hardware, Part, Purpose, Rate }
 import ./network { Conditions, Network }
 
 const heartbeats_per_timeout = 10
 
-pub data Rack { name: Text, servers: List<NodeId> = [] }
+// `uplink` is none if it has no limit.
+pub data Rack { name: Text, servers: List<NodeId> = [], uplink: Rate? = none }
 
 pub data Config {
   // One for each server.
@@ -42,6 +43,8 @@ data Packet { from: NodeId, to: NodeId, message: Message }
 type Happening =
   | resend(Packet)
   | left_link(Packet)
+  | left_rack(Packet)
+  | reached_rack(Packet)
   | reached_link(Packet)
   | delivery(Packet)
   | task_done(server: NodeId, task: Task)
@@ -55,6 +58,8 @@ pub type Cluster {
   pub readonly coordinator: Coordinator,
   pub readonly machines: List<Machine>,
   pub readonly racks: List<Rack>,
+  // Only those that have a limit.
+  pub readonly uplinks: Map<(RackId, Direction), Device>,
   // What clients were told of their writes.
   pub readonly results: Map<WriteResult, Int> = Map(),
   pub readonly acknowledged: List<Entry> = [],
@@ -91,6 +96,7 @@ pub fn Cluster.new(config: Config) -> Cluster {
     coordinator: Coordinator(roster.value, config.timeout),
     machines,
     racks: config.racks,
+    uplinks: build_uplinks(config.racks),
     network: Network(config.conditions, random.stream(config.seed, 0), racks),
     tick_interval: config.timeout / heartbeats_per_timeout,
   }
@@ -98,6 +104,16 @@ pub fn Cluster.new(config: Config) -> Cluster {
   cluster.step()
   cluster.settle()
   cluster
+}
+
+fn build_uplinks(racks: [Rack]) -> Map<(RackId, Direction), Device> {
+  var uplinks = Map<(RackId, Direction), Device>()
+  for id, rack in racks {
+    rate = rack.uplink else continue
+    for direction in Direction.all { uplinks[(id, direction)] = Device(rate) }
+  }
+
+  uplinks
 }
 
 pub fn Cluster.machine(self, id: NodeId) -> edit Machine { @machines[Int(id) - 1] }
@@ -213,11 +229,10 @@ fn Cluster.step(edit self) {
   if not next.happening.is_heartbeat() { @unfinished -= 1 }
   match take next.happening {
     :resend(packet) => @send(packet)
-    :left_link(packet) => @cross_network(packet)
-    :reached_link(packet) => if @is_running(packet.to) {
-      done_at = @occupy(packet.to, :link_in, @packet_purpose(packet), packet.payload())
-      @schedule(done_at, :delivery(packet))
-    }
+    :left_link(packet) => @leave_rack(packet)
+    :left_rack(packet) => @cross_network(packet)
+    :reached_rack(packet) => @enter_rack(packet)
+    :reached_link(packet) => @enter_link(packet)
     :delivery(packet) => @deliver(packet)
     :task_done(server, task) => @notify(server, :done(task))
     :end_of_isolation => {}
@@ -323,6 +338,12 @@ fn Cluster.send(edit self, take packet: Packet) {
   @schedule(@occupy(packet.from, :link_out, @packet_purpose(packet), bytes), :left_link(packet))
 }
 
+fn Cluster.leave_rack(edit self, take packet: Packet) {
+  if not @is_running(packet.from) { return }
+  done_at = @occupy_uplink(packet, :outward) else return @cross_network(packet)
+  @schedule(done_at, :left_rack(packet))
+}
+
 // A lost packet is sent again for as long as its sender runs, unless it's a heartbeat.
 fn Cluster.cross_network(edit self, take packet: Packet) {
   if not @is_running(packet.from) { return }
@@ -331,7 +352,29 @@ fn Cluster.cross_network(edit self, take packet: Packet) {
       @schedule(resend_at, :resend(packet))
     }
     :arrives(times) => for at in times {
-      @schedule(at, if packet.payload() == 0 { :delivery(packet) } else { :reached_link(packet) })
+      @schedule(at, if packet.payload() == 0 { :delivery(packet) } else { :reached_rack(packet) })
     }
   }
+}
+
+fn Cluster.enter_rack(edit self, take packet: Packet) {
+  if not @is_running(packet.to) { return }
+  done_at = @occupy_uplink(packet, :inward) else return @enter_link(packet)
+  @schedule(done_at, :reached_link(packet))
+}
+
+fn Cluster.enter_link(edit self, take packet: Packet) {
+  if not @is_running(packet.to) { return }
+  done_at = @occupy(packet.to, :link_in, @packet_purpose(packet), packet.payload())
+  @schedule(done_at, :delivery(packet))
+}
+
+// Returns when the packet will be through, or none if it stays in its rack or meets no limit.
+fn Cluster.occupy_uplink(edit self, packet: Packet, direction: Direction) -> Duration? {
+  from = try @coordinator.roster.racks.holding(packet.from)
+  to = try @coordinator.roster.racks.holding(packet.to)
+  uplink = (if direction == :outward { from } else { to }, direction)
+  if from == to or not @uplinks.has(uplink) { return none }
+  purpose = @packet_purpose(packet)
+  @uplinks[uplink].enqueue(purpose, packet.payload(), @now)
 }

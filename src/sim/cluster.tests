@@ -194,3 +194,75 @@ test "whatever a server sends to itself arrives at once, just once and over no l
     expect cluster.machine(2).device(link).busy_between(:other, cluster.now, 1h) == 0s
   }
 }
+
+// Servers 1 and 2 share a rack, and each has just begun to send 1,000 bytes to server 3 in another.
+// Those take 10 ms on a link, 1 s on the uplink out and 100 ms on the uplink in.
+fn sending_across() -> Cluster {
+  var cluster = Cluster(Config {
+    hardware: List.filled(3, Hardware { link: 100_000 }),
+    owners: [1, 2],
+    racks: [
+      Rack { name: "a", servers: [1, 2], uplink: 1000 },
+      Rack { name: "b", servers: [3], uplink: 10_000 },
+    ],
+    policy: Policy { copies: 1 },
+    conditions: Conditions { latency: 0s, jitter: 0s },
+  })
+
+  cluster.write(first_rows(2), :sized(1000))
+  cluster
+}
+
+fn Cluster.time_to_acknowledge(edit self) -> Duration {
+  (start, before) = (@now, @acknowledged.size)
+  while @acknowledged.size == before { @run_for(1ms) }
+  @now - start
+}
+
+fn Cluster.time_carrying_log_of(
+  self,
+  owner: NodeId,
+  rack: RackId,
+  direction: Direction,
+) -> Duration {
+  uplink = @uplinks[(rack, direction)]
+  uplink.busy_between(:log(owner), 0s, 1h) + uplink.busy_between(:other, 0s, 1h)
+}
+
+test "bytes between racks pass both links and both uplinks in turn" {
+  var cluster = sending_across()
+  expect cluster.time_to_acknowledge() == 1120ms
+  expect cluster.time_to_acknowledge() == 1s
+}
+
+test "what a crash catches on the sender's link never takes up the uplink" {
+  var cluster = sending_across()
+  cluster.run_for(5ms)
+  cluster.crash(1)
+  expect cluster.time_to_acknowledge() == 1115ms
+}
+
+test "what a crash catches on the uplink out keeps its turn, and goes no further" {
+  var cluster = sending_across()
+  cluster.run_for(500ms)
+  cluster.crash(1)
+  expect cluster.time_to_acknowledge() == 1620ms
+  expect cluster.time_carrying_log_of(1, 1, :inward) == 0s
+}
+
+test "an uplink takes nothing in for a server that has crashed" {
+  var cluster = sending_across()
+  cluster.run_for(500ms)
+  cluster.crash(3)
+  cluster.settle()
+  expect cluster.time_carrying_log_of(1, 1, :inward) == 0s
+}
+
+test "a message that an isolation stops has to pass the uplink again" {
+  var cluster = sending_across()
+  cluster.run_for(1s)
+  cluster.isolate_rack(each(0, 1), 50ms)
+  expect cluster.time_to_acknowledge() == 1120ms
+  expect cluster.time_to_acknowledge() == 1s
+  expect cluster.acknowledged.map(each => each.row.key) == [1, 0]
+}

@@ -1,4 +1,5 @@
-// A server's disk, processor and network link. Each does one piece of work at a time, in order.
+// A server's disk, processor and network link, and a rack's uplink. Each does one piece of work at
+// a time, in order.
 import /src/node/roster { NodeId }
 
 pub table Part | label: Str {
@@ -6,6 +7,12 @@ pub table Part | label: Str {
   processor    | "processor"
   link_out     | "network out"
   link_in      | "network in"
+}
+
+// Each direction of a rack's uplink is a device of its own.
+pub table Direction | label: Str {
+  outward           | "uplink out"
+  inward            | "uplink in"
 }
 
 // Bytes in a second.
