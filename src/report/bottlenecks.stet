@@ -1,11 +1,12 @@
 // What held a recovery up, going by how long each device had its work.
+import /src/node/racks { RackId }
 import /src/node/roster { NodeId }
 import /src/sim/cluster { Cluster }
-import /src/sim/hardware { Part }
+import /src/sim/hardware { Direction, Part }
 import ./layout { grid, time_text }
 
-// The busiest server's time on one kind of device, and the average of the servers that used theirs.
-data Usage { part: Part, busiest: NodeId, peak: Duration, average: Duration }
+// The longest time on one kind of device, and the average of the servers or racks that used theirs.
+data Usage { device: Text, busiest: Text, peak: Duration, average: Duration }
 
 // `noticing` is how long the crash went unnoticed, before the work ran from `start` to `end`.
 pub fn describe_bottlenecks(
@@ -15,21 +16,16 @@ pub fn describe_bottlenecks(
   start: Duration,
   end: Duration,
 ) -> Text {
-  usages = Part.all
-    .filter_map(part => measure(cluster, dead, part, start, end))
-    .sorted_by(usage => -usage.peak)
+  of_servers = Part.all.filter_map(part => measure(cluster, dead, part, start, end))
+  of_racks = Direction.all.filter_map(way => measure_uplinks(cluster, dead, way, start, end))
+  usages = (of_servers + of_racks).sorted_by(usage => -usage.peak)
   held_up = cluster.coordinator.time_held_up(dead)
   verdict = "  Bottleneck: {name_bottleneck(usages, noticing, held_up, end - start)}\n"
   if usages.is_empty() { return verdict }
 
   var rows: List<List<Text>> = [["Device", "Busiest", "Busy for", "Average"]]
   for usage in usages {
-    rows.push([
-      usage.part.label,
-      "server {usage.busiest}",
-      time_text(usage.peak),
-      time_text(usage.average),
-    ])
+    rows.push([usage.device, usage.busiest, time_text(usage.peak), time_text(usage.average)])
   }
 
   verdict + grid(rows, 2)
@@ -43,10 +39,42 @@ fn measure(cluster: Cluster, dead: NodeId, part: Part, start: Duration, end: Dur
     if busy > 0s { (machine.server.id, busy) } else { none }
   })
 
+  summarize(part.label, times, server => "server {server}")
+}
+
+fn measure_uplinks(
+  cluster: Cluster,
+  dead: NodeId,
+  direction: Direction,
+  start: Duration,
+  end: Duration,
+) -> Usage? {
+  var times = List<(RackId, Duration)>()
+  for id, rack in cluster.racks {
+    uplink = cluster.uplinks.get((id, direction)) else continue
+
+    // Nobody waits for an uplink once the last of its rack's servers is gone.
+    var until = start
+    for server in rack.servers { until = max(until, lasted_until(cluster, server, end)) }
+    busy = uplink.busy_between(:recovery(dead), start, until)
+    if busy > 0s { times.push((id, busy)) }
+  }
+
+  summarize(direction.label, times, id => "rack {cluster.racks[id].name}")
+}
+
+// When the server crashed or was taken for dead, or `end` if neither came before that.
+fn lasted_until(cluster: Cluster, server: NodeId, end: Duration) -> Duration {
+  declared_at = cluster.coordinator.declared_at.get(server) else end
+  min(min(cluster.machine(server).crashed_at else end, declared_at), end)
+}
+
+// In a tie, the first of `times` is the busiest.
+fn summarize<T: Copy>(device: Str, times: [(T, Duration)], name: fn(T) -> Text) -> Usage? {
   (busiest, peak) = try times.max_by(((_, busy)) => busy)
   var total = 0s
   for (_, busy) in times { total += busy }
-  Usage { part, busiest, peak, average: total / times.size }
+  Usage { device, busiest: name(busiest), peak, average: total / times.size }
 }
 
 // `usages` has the busiest first, and `held_up` is the time spent behind other recoveries.
@@ -62,7 +90,7 @@ fn name_bottleneck(
 
   longest_wait = max(noticing, max(held_up, waiting))
   if usages.first() is some(top) and top.peak >= longest_wait {
-    "{top.part.label} on server {top.busiest}"
+    "{top.device} on {top.busiest}"
   } else if noticing == longest_wait {
     "noticing the crash"
   } else if held_up == longest_wait {
@@ -73,7 +101,7 @@ fn name_bottleneck(
 }
 
 test "the bottleneck is the longest of the busiest device, the timeout and the waiting" {
-  usages = [Usage { part: :disk, busiest: 3, peak: 50ms, average: 10ms }]
+  usages = [Usage { device: "disk", busiest: "server 3", peak: 50ms, average: 10ms }]
   expect name_bottleneck(usages, 40ms, 0s, 60ms) == "disk on server 3"
   expect name_bottleneck(usages, 51ms, 0s, 60ms) == "noticing the crash"
   expect name_bottleneck(usages, 40ms, 0s, 101ms).starts_with("waiting for messages")

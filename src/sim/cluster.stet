@@ -274,6 +274,7 @@ fn Cluster.wait_for_log(edit self, heir: NodeId) {
   (purpose, now) = (@job_purpose(heir), @now)
   @machine(heir).device(:link_out).hold_up(purpose, :log(heir), now)
   for edit machine in @machines { machine.device(:link_in).hold_up(purpose, :log(heir), now) }
+  for _, edit uplink in @uplinks { uplink.hold_up(purpose, :log(heir), now) }
 }
 
 fn Cluster.carry_out(edit self, node: NodeId, take out: Outbox) {
