@@ -1,7 +1,7 @@
 // Random runs of the whole cluster, judged by what a client can see.
 import random
 import /src/node/backup { Damage }
-import /src/node/helpers { some_division_fits }
+import /src/node/helpers { random_members, some_division_fits }
 import /src/node/placement { place }
 import /src/node/plan { Share, Tablet }
 import /src/node/protocol { SegmentId }
@@ -9,8 +9,8 @@ import /src/node/recovery { Recovery }
 import /src/node/roster { NodeId }
 import /src/node/rows { Entry, RowId, Value }
 import /src/node/scatter { Policy }
-import ./cluster { Cluster, Config }
-import ./hardware { Hardware }
+import ./cluster { Cluster, Config, Rack }
+import ./hardware { Hardware, Rate }
 import ./network { Conditions }
 
 const all_rows: List<RowId> = List.filled_by(12, key => RowId { tablet: key % 6, key })
@@ -30,6 +30,13 @@ fn random_config(edit rng: random.Rng, memories: [Size], conditions: Conditions)
   policy = Policy { copies: rng.between(1, 3), segment_bytes: 300, heirs }
   owners = List.filled_by(6, _ => NodeId(rng.between(1, 2)))
   Config { hardware, owners, policy, conditions, seed: rng.below(1000) }
+}
+
+fn random_racks(edit rng: random.Rng, servers: Size) -> List<Rack> {
+  uplinks: List<Rate?> = [none, 5000, 100_000]
+  random_members(edit rng, servers).map(members => {
+    Rack { name: "with-{members[0]}", servers: members, uplink: pick(edit rng, uplinks) }
+  })
 }
 
 // Mostly picks a server that owns something.
@@ -138,10 +145,12 @@ test "whatever fails, an open table has every acknowledged write, and recoveries
     duplicates: 40,
   }
 
-  config = random_config(edit rng, [600, 2000, 100_000], conditions)
+  var config = random_config(edit rng, [600, 2000, 100_000], conditions)
+  if each(false, true) { config.racks = random_racks(edit rng, config.hardware.size) }
   var cluster = Cluster(config)
   for step in 0..30 {
     victim = pick_victim(edit rng, cluster)
+    rack = config.racks.find_where(each => each.servers.has(victim))
     match rng.below(20) {
       0 => cluster.crash(victim)
       1..=2 => cluster.isolate(victim, 1ms * rng.between(60, 130))
@@ -150,6 +159,11 @@ test "whatever fails, an open table has every acknowledged write, and recoveries
         _ = cluster.damage(segment, pick(edit rng, Damage.all), rng.between(1, 3))
       }
       4 => cluster.settle()
+      5 if rack is some(id) => if rng.chance(0.3) {
+        cluster.crash_rack(id)
+      } else {
+        cluster.isolate_rack(id, 1ms * rng.between(60, 200))
+      }
       else => {
         rows = rng.sample(all_rows, 4)
         value = value_at(edit rng, step)
@@ -267,5 +281,40 @@ test "no share ever waits for an heir that has no job" (seed: u32) {
         expect cluster.coordinator.inheriting_from(each.heir) is not none
       }
     }
+  }
+}
+
+// An isolation of about a timeout gets only some of a rack's servers taken for dead.
+test "losing one rack at any moment leaves no segment missing, and loses no write" (seed: u32) {
+  var rng = random.new(seed), attempted = List<(RowId, Value)>(), seen = List<Entry>()
+  var config =
+    random_config(edit rng, [1_000_000], Conditions { jitter: 8ms, loss: 5, duplicates: 30 })
+  config.racks = random_racks(edit rng, config.hardware.size)
+  var cluster = Cluster(config)
+
+  // Each rack but one is lost in turn, once the cluster has got over the one before.
+  racks: List<Size> = List.filled_by(config.racks.size, id => id)
+  for round, rack in rng.sample(racks, racks.size - 1) {
+    for step in 0..3 {
+      rows = rng.sample(all_rows, 5)
+      value = value_at(edit rng, round * 3 + step)
+      cluster.write(rows, value)
+      for row in rows { attempted.push((row, value)) }
+      cluster.run_for(1ms * rng.below(100))
+      check_reads(cluster, attempted, edit seen)
+    }
+
+    if rng.chance(0.5) {
+      cluster.crash_rack(rack)
+    } else {
+      cluster.isolate_rack(rack, pick(edit rng, [90ms, 100ms, 1s]))
+    }
+
+    // Whoever wasn't heard from in time has been taken for dead after one more timeout.
+    cluster.run_for(1s + config.timeout)
+    cluster.settle()
+    expect cluster.coordinator.recoveries.all((_, each) => each.is_open and each.missing.is_empty())
+    expect all_rows.all(row => cluster.read(row) is :answered(_, _))
+    check_reads(cluster, attempted, edit seen)
   }
 }
