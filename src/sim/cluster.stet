@@ -38,7 +38,19 @@ pub type Machine {
 
 pub fn Machine.device(self, part: Part) -> edit Device { @devices[Int(part)] }
 
-data Packet { from: NodeId, to: NodeId, message: Message }
+// `payload` is the bytes that take up each link and uplink on its way.
+data Packet { from: NodeId, to: NodeId, message: Message, payload: Size }
+
+// Only log entries take up a link. Other messages pass them, so a busy server doesn't look dead.
+fn Packet.new(from: NodeId, to: NodeId, take message: Message) -> Packet {
+  payload = match message {
+    :store(_, :sealed(entries)) => total_bytes(entries.value)
+    :piece(piece) => total_bytes(piece.entries)
+    else => 0
+  }
+
+  Packet { from, to, message, payload }
+}
 
 type Happening =
   | resend(Packet)
@@ -280,7 +292,7 @@ fn Cluster.wait_for_log(edit self, heir: NodeId) {
 fn Cluster.carry_out(edit self, node: NodeId, take out: Outbox) {
   for effect in take out.effects {
     match take effect {
-      :send(to, message) => @send(Packet { from: node, to, message })
+      :send(to, message) => @send(Packet(node, to, message))
       :work(task, bytes) => {
         part: Part = if task is :load(_) { :disk } else { :processor }
         @schedule(@occupy(node, part, @task_purpose(node, task), bytes), :task_done(node, task))
@@ -321,20 +333,11 @@ fn Cluster.job_purpose(self, heir: NodeId) -> Purpose {
   if @coordinator.inheriting_from(heir) is some(dead) { :recovery(dead) } else { :other }
 }
 
-// Only log entries take up a link. Other messages pass them, so a busy server doesn't look dead.
-fn Packet.payload(self) -> Size {
-  match @message {
-    :store(_, :sealed(entries)) => total_bytes(entries.value)
-    :piece(piece) => total_bytes(piece.entries)
-    else => 0
-  }
-}
-
 // What a server sends to itself never meets its link or the network.
 fn Cluster.send(edit self, take packet: Packet) {
   if not @is_running(packet.from) { return }
   if packet.to == packet.from { return @schedule(@now, :delivery(packet)) }
-  bytes = packet.payload()
+  bytes = packet.payload
   if bytes == 0 { return @cross_network(packet) }
   @schedule(@occupy(packet.from, :link_out, @packet_purpose(packet), bytes), :left_link(packet))
 }
@@ -353,7 +356,7 @@ fn Cluster.cross_network(edit self, take packet: Packet) {
       @schedule(resend_at, :resend(packet))
     }
     :arrives(times) => for at in times {
-      @schedule(at, if packet.payload() == 0 { :delivery(packet) } else { :reached_rack(packet) })
+      @schedule(at, if packet.payload == 0 { :delivery(packet) } else { :reached_rack(packet) })
     }
   }
 }
@@ -366,7 +369,7 @@ fn Cluster.enter_rack(edit self, take packet: Packet) {
 
 fn Cluster.enter_link(edit self, take packet: Packet) {
   if not @is_running(packet.to) { return }
-  done_at = @occupy(packet.to, :link_in, @packet_purpose(packet), packet.payload())
+  done_at = @occupy(packet.to, :link_in, @packet_purpose(packet), packet.payload)
   @schedule(done_at, :delivery(packet))
 }
 
@@ -377,5 +380,5 @@ fn Cluster.occupy_uplink(edit self, packet: Packet, direction: Direction) -> Dur
   uplink = (if direction == :outward { from } else { to }, direction)
   if from == to or not @uplinks.has(uplink) { return none }
   purpose = @packet_purpose(packet)
-  @uplinks[uplink].enqueue(purpose, packet.payload(), @now)
+  @uplinks[uplink].enqueue(purpose, packet.payload, @now)
 }

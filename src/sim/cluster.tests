@@ -187,7 +187,7 @@ test "whatever a server sends to itself arrives at once, just once and over no l
     :unreadable(1, 0),
   ]
 
-  cluster.send(Packet { from: 2, to: 2, message: messages[each(0..3)] })
+  cluster.send(Packet(2, 2, messages[each(0..3)]))
   due = cluster.agenda.unordered().filter(next => not next.happening.is_heartbeat())
   expect due is [next] and next.at == cluster.now and next.happening is :delivery(_)
   for link in [Part.link_out, :link_in] {
