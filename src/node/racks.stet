@@ -5,6 +5,7 @@ import ./roster { NodeId }
 pub type RackId = Size
 
 pub type Racks { pub readonly count: Size, by_server: List<RackId> }
+  claim every rack in @by_server { rack < @count }
 
 // `members` has each rack's servers. Either there are no racks, or each server is in exactly one.
 pub fn Racks.new(members: [List<NodeId>] = []) -> Racks {
@@ -18,6 +19,8 @@ pub fn Racks.new(members: [List<NodeId>] = []) -> Racks {
 
 // It's none for the coordinator, and for every node if there are no racks.
 pub fn Racks.holding(self, node: NodeId) -> RackId? {
+  claim if result is some(rack) { rack < @count }
+
   if Int(node) < 1 { none } else { @by_server.get(Int(node) - 1) }
 }
 

@@ -6,9 +6,10 @@
 import random
 import ./plan { Plan, Tablet }
 import ./protocol { Outbox, Replica }
+import ./racks { Racks }
 import ./roster { NodeId, Roster }
 import ./rows { Entry, TabletId }
-import ./spread { spread }
+import ./spread { copies_in, is_fair_choice, spread }
 
 pub data Policy {
   copies: Size = 3,
@@ -34,6 +35,19 @@ pub type ScatteredLog {
   pub readonly appended: Int = 0,
   pub readonly durable: Int = 0,
   pub readonly entries: ProofOnly<List<Entry>> = proof_only([]),
+}
+  claim every segment in @segments { segment.holders.size <= @policy.copies }
+
+// One of these servers lives, and would outlive the loss of the owner's rack.
+spec fn any_outside(servers: [NodeId], owner: NodeId, roster: Roster) -> Bool {
+  any server in servers {
+    not roster.dead.has(server) and roster.racks.holding(server) != roster.racks.holding(owner)
+  }
+}
+
+// The segment has a holder outside its owner's rack, unless no server lives there.
+spec fn is_safe(segment: Segment, owner: NodeId, roster: Roster) -> Bool {
+  any_outside(segment.holders, owner, roster) or not any_outside(roster.living, owner, roster)
 }
 
 pub fn ScatteredLog.new(owner: NodeId, policy: Policy, take rng: random.Rng) -> ScatteredLog {
@@ -90,6 +104,16 @@ pub fn ScatteredLog.confirm(edit self, holder: NodeId, number: Size, is_sealed: 
 
 // Makes new copies of the segments that dead peers held.
 pub fn ScatteredLog.replace_dead_holders(edit self, roster: Roster, edit out: Outbox) {
+  // Whoever has died, no segment is left with holders in its owner's rack alone.
+  claim @segments.size == old @segments.size
+  claim every number in 0..@segments.size {
+    if (old @segments)[number].holders.any(
+      peer => roster.racks.holding(peer) != roster.racks.holding(@owner)
+    ) {
+      is_safe(@segments[number], @owner, roster)
+    }
+  }
+
   for number in 0..@segments.size {
     @segments[number].holders.retain(peer => not roster.dead.has(peer))
     @segments[number].awaited.retain(peer => not roster.dead.has(peer))
@@ -113,6 +137,9 @@ fn ScatteredLog.cut_segment(edit self) -> List<Entry> {
 }
 
 fn ScatteredLog.open_head(edit self, roster: Roster, edit out: Outbox) {
+  claim @segments.size == old @segments.size + 1
+  claim if @policy.copies >= 1 { is_safe(@segments[@segments.size - 1], @owner, roster) }
+
   peers = roster.living.size - 1
   heirs = max(min(@policy.heirs else peers, peers), 1)
   plan = Plan(@tablet_bytes.map((id, bytes) => Tablet { id, bytes }), heirs)
@@ -129,6 +156,18 @@ fn ScatteredLog.seal(edit self, number: Size, entries: Frozen<List<Entry>>, edit
 
 // Adds holders until the segment has all of its copies, or every living peer has one.
 fn ScatteredLog.scatter(edit self, number: Size, roster: Roster, edit out: Outbox) {
+  proved require number < @segments.size
+    and every peer in @segments[number].holders { not roster.dead.has(peer) }
+  claim if (old @segments)[number].holders.size < @policy.copies
+      or is_safe((old @segments)[number], @owner, roster) {
+    is_safe(@segments[number], @owner, roster)
+  }
+
+  claim @segments.size == old @segments.size
+  claim every other in 0..@segments.size {
+    other == number or identical(@segments[other], (old @segments)[other])
+  }
+
   edit segment = @segments[number]
   if segment.holders.size >= @policy.copies { return }
 
@@ -140,9 +179,38 @@ fn ScatteredLog.scatter(edit self, number: Size, roster: Roster, edit out: Outbo
     spread(roster.racks, segment.holders + [@owner], candidates, lacking, edit @rng)
   }
 
-  for peer in chosen {
+  prove any_outside(segment.holders, @owner, roster)
+      or not any_outside(roster.living, @owner, roster)
+      or any_outside(chosen, @owner, roster) by {
+    if roster.racks.count != 0 and not chosen.is_empty() {
+      prove chosen[..0] == []
+      prove is_fair_choice(roster.racks, segment.holders + [@owner], candidates, chosen[0])
+      first_copy_leaves_the_rack(roster.racks, @owner, segment.holders, candidates, chosen[0])
+    }
+  }
+
+  spec before = segment.holders
+  for done, peer in chosen {
+    invariant segment.holders == before + chosen[..done]
+
     segment.holders.push(peer)
     segment.awaited.push(peer)
     out.send(peer, :store(number, segment.replica))
   }
+}
+
+proof fn first_copy_leaves_the_rack(
+  racks: Racks,
+  owner: NodeId,
+  holders: [NodeId],
+  candidates: [NodeId],
+  peer: NodeId,
+) {
+  require is_fair_choice(racks, holders + [owner], candidates, peer)
+  claim if racks.holding(peer) == racks.holding(owner)
+      and every holder in holders { racks.holding(holder) == racks.holding(owner) } {
+    every other in candidates { racks.holding(other) == racks.holding(owner) }
+  }
+
+  prove copies_in(racks, racks.holding(owner), holders + [owner]) > 0
 }
