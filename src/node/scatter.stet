@@ -183,8 +183,6 @@ fn ScatteredLog.scatter(edit self, number: Size, roster: Roster, edit out: Outbo
       or not any_outside(roster.living, @owner, roster)
       or any_outside(chosen, @owner, roster) by {
     if roster.racks.count != 0 and not chosen.is_empty() {
-      prove chosen[..0] == []
-      prove is_fair_choice(roster.racks, segment.holders + [@owner], candidates, chosen[0])
       first_copy_leaves_the_rack(roster.racks, @owner, segment.holders, candidates, chosen[0])
     }
   }
@@ -211,6 +209,4 @@ proof fn first_copy_leaves_the_rack(
       and every holder in holders { racks.holding(holder) == racks.holding(owner) } {
     every other in candidates { racks.holding(other) == racks.holding(owner) }
   }
-
-  prove copies_in(racks, racks.holding(owner), holders + [owner]) > 0
 }

@@ -138,8 +138,6 @@ proof fn emptiest_is_fair(
 
   claim is_fair_choice(racks, keepers + chosen, candidates, peer)
 
-  prove every other in candidates { (keepers + chosen).has(other) or left.has(other) }
-  prove every other in left { copies_in(racks, racks.holding(other), left) > 0 }
   prove every other in left {
     racks.holding(other) is some(rack)
       and tallies[rack].candidates > 0
