@@ -51,3 +51,15 @@ timeout 60 "$PROGRAM" script > out || code=$?
 [ "$code" = 1 ] || { echo "searches in vain: exited with $code"; exit 1; }
 [ "$(grep -c ': recovered in' out)" = 10 ]
 [ "$(grep -c 'for lack of memory' out)" = 50 ]
+
+# Neither few racks nor many may multiply with the number of copies.
+for racks in 2 1000; do
+  awk -v racks="$racks" 'BEGIN {
+    print "servers 1000\ncopies 400"
+    for (s = 1; s <= 1000; s++) print "rack r" s % racks " on " s
+    print "uplink 100GB/s\ntable t on 1\nwrite t 1..100 1MB\nsettle\ncrash rack r1"
+  }' > script
+
+  timeout 60 "$PROGRAM" script > out || { echo "$racks racks: exited with $?"; exit 1; }
+  grep -qF 'Server 1: recovered' out
+done
