@@ -28,7 +28,7 @@ with 0 if every table ends up open, 1 if any doesn't, 2 for a bad script and 3 i
 ## Scripts
 
 A script has one setting or action on each line, and `#` starts a comment. `servers` comes first, and
-settings come before actions. There are four in [examples/](examples).
+settings come before actions. There are five in [examples/](examples).
 
 | Setting | Default | Meaning |
 |-|-|-|
@@ -41,6 +41,8 @@ settings come before actions. There are four in [examples/](examples).
 | `disk 20MB/s` | 100MB/s | Loading segments |
 | `processor 1GB/s` | 500MB/s | Sorting and replaying entries |
 | `link 125MB/s` | 1GB/s | The network, in each direction |
+| `rack east on 1..4` | no racks | Puts servers in a [rack](#racks). Repeating the name adds more |
+| `uplink 1GB/s` | no limit | Every rack's uplink, in each direction. Add `on rack east` to set just one. Later lines win |
 | `latency 1ms`, `jitter 2ms` | 50us, 20us | A message's delay, and the most that's added at random |
 | `loss 5%`, `duplicates 5%` | 0% | Messages that are lost or doubled, up to 99% |
 | `timeout 1s` | 100ms | The silence after which a server is taken for dead |
@@ -52,8 +54,9 @@ settings come before actions. There are four in [examples/](examples).
 | `read users 7` | Adds the row, as it is now, to the report |
 | `wait 30ms` | Lets time pass. Only this and `settle` do, so writes need one before a crash |
 | `settle` | Waits until all writes and recoveries have ended. Every script ends with it implied |
-| `crash 1`, `crash 2..4` | Stops servers for good |
-| `isolate 1 for 200ms` | Cuts a running server off |
+| `crash 1`, `crash 2..4`, `crash rack east` | Stops servers for good |
+| `isolate 1 for 200ms`, `isolate 2..4 for 50ms` | Cuts each of those servers off alone. Isolations that overlap each last their own time |
+| `isolate rack east for 50ms` | Cuts a rack off from all outside it, even the coordinator and clients. Its servers still reach each other |
 | `lose segment 4 of 1`, `lose head of 1` | Removes every copy of a segment of server 1's log. Segments count from 0 |
 | `corrupt 2 copies of segment 4 of 1` | Leaves copies that fail when they're read. `lose` takes a count too, and takes good copies first |
 
@@ -71,13 +74,64 @@ plan, so a server with both very many segments and very many tablets is slow too
 and 10,000 tablets take about 8 s. A recovery with more than 12 waiting tablets that only just fails
 to fit is placed again whenever any job ends, so dozens of those on 1,000 servers can take minutes.
 
+## Racks
+
+Servers fail a rack at a time, and a rack shares one uplink. If a script has any racks, every server is
+in exactly one, and the `rack` lines come before any `uplink` line. The coordinator and clients are in
+none. [examples/lost-rack.txt](examples/lost-rack.txt) loses a rack:
+
+    servers 12
+    rack east on 1..4
+    rack west on 5..8
+    rack north on 9..12
+    uplink 1GB/s
+    uplink 100MB/s on rack north
+    copies 2
+    table users on 1
+    table orders on 2
+
+    write users 1..100000 4kB
+    write orders 1..20000 10kB
+    settle
+
+    crash rack east
+
+Both tables open again. These are parts of its report.
+
+    Server 1: recovered in 4,379.2 ms by 8 heirs
+
+      Bottleneck: uplink in on rack north
+      Device       Busiest       Busy for     Average
+      uplink in    rack north  4,019.7 ms  2,201.8 ms
+      uplink out   rack north  3,839.6 ms  2,112.8 ms
+      disk         server 12     640.0 ms    500.0 ms
+
+    Racks
+      Rack   Servers  Dead  Copies held
+      east         4     4          0 B
+      west         4     0     544.0 MB
+      north        4     0     656.0 MB
+
+- **Copies.** Each goes to a random peer in one of the racks that have the fewest copies of that segment
+  so far, where the owner counts as one. A rack with no living peer left to take one is passed over.
+  So even with `copies 1`, losing one rack and nothing else loses no acknowledged write. Heirs are
+  chosen, and holders asked, without regard to racks.
+- **Uplinks.** Log bytes that go between racks pass the sender's link, its rack's uplink out, the
+  network, the receiver's rack's uplink in and the receiver's link. Each direction carries one whole
+  message at a time, in order of arrival. Traffic inside a rack never touches an uplink, and nor do
+  heartbeats or other messages that take no link time. An uplink with no limit isn't reported.
+- **The report.** An uplink's average is over the racks that used theirs. In a tie, uplinks come after
+  the servers' devices, out before in, and the rack that was named first is the busiest. "Copies held"
+  is the bytes of the good copies that a rack's living servers hold, at the end, of living servers' logs.
+
 ## How it works
 
 The nodes' rules are in [src/node](src/node). They use no clock or network of their own, and
 [src/sim](src/sim) feeds them events.
 
-1. Each server scatters its log's segments over random peers (`scatter`). The log always ends in a
-   *head*, an empty segment that marks the end and carries the plan for dividing the tables (`plan`).
+1. Each server scatters its log's segments over random peers (`scatter`), evenly over any racks
+   (`spread`). The log always ends in a *head*, an empty segment that marks the end and carries the
+   plan for dividing the tables (`plan`).
 2. A coordinator declares a silent server dead (`coordinator`). Each peer stops taking that server's
    segments and lists those it has. The log is whole if a head and all below it turn up (`census`).
 3. The plan's shares are fitted to the free memory of the survivors, its *heirs* (`placement`).
@@ -108,6 +162,11 @@ is outside the proofs.
   or with exactly one living heir, however heirs decline or die and recoveries overlap. At the opening
   each goes to that heir, and no other tablet moves. Every dead server that owns a tablet has a
   recovery, and a server loses tablets only after its death, and all at once.
+- **Racks.** If an owner knows of a living server in another rack, each new segment or head is given
+  a living holder outside the owner's rack. One that had a holder outside has a living one there again
+  once dead holders are replaced. Of the peers that are offered for a segment, as many are chosen as
+  it lacks, or all, and none twice. Each is in a rack that then has the fewest copies, among those with
+  such a peer left.
 
 Checked at run time: the rows that a replay keeps fit in what was reserved for them, and a division
 that the search proposes leaves nothing over. Its shares are measured by the same proved code as a
@@ -125,9 +184,14 @@ The rest is only tested:
 - **That the search misses no division,** and that it's skipped only when it would fail again. Small
   cases and the ends of random runs are compared with a trial of every division, and cases of twelve
   tablets are built around one that fits.
+- **That losing a rack loses nothing.** Random runs crash or isolate one in the middle of writes. That
+  each server is in the rack that the script says, that every living peer without a copy is offered,
+  and that the choice among them is even are only tested too.
+- **Uplinks.** Random runs hold each one's busy time to exactly the bytes that left or entered its rack,
+  and the bytes that got through to its speed. How the report shows them is tested by examples.
 - **A tablet's stated size,** from the log through the plan to the job.
 - **Times and bottlenecks.** Random recoveries hold each printed phase, device time and bottleneck
-  against limits that are worked out from bytes and speeds alone. Those runs have one crash, no lost
-  messages and quiet clients. With clients writing or recoveries overlapping, random runs only rule
-  out some wrong bottlenecks.
+  against limits that are worked out from bytes and speeds alone. Those runs have one crash, no racks,
+  no lost messages and quiet clients. With clients writing or recoveries overlapping, random runs only
+  rule out some wrong bottlenecks.
 - The simulated hardware and network, the script reader and the rest of the report.

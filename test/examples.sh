@@ -37,3 +37,9 @@ shows 'while it was still running'
 shows 'Server 4 died before its share could open.'
 shows 'Server 5: recovered'
 shows '99,990 rows'
+
+play 0 lost-rack
+shows 'Server 1: recovered in 4,379.2 ms by 8 heirs'
+shows 'Server 2: recovered'
+shows 'Bottleneck: uplink in on rack north'
+shows 'west         4     0     544.0 MB'
