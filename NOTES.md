@@ -1,10 +1,9 @@
 # Notes
 
 ## Open questions about the spec
-1. Which is random when a copy is placed, the rack or the peer? Here every peer in the racks with the
-   fewest copies is equally likely, so a small rack's servers aren't favored over a large one's.
-2. What becomes of a message that's in an uplink when its sender crashes? Here it keeps its turn, so
-   others still wait behind it. On the way out it then goes no further, as on the sender's own link.
+1. Should `local` equal to `copies` keep every copy in the owner's rack? The ticket allows that setting,
+   but losing the rack would then lose acknowledged writes, against rule 9. Here rule 9 wins: while
+   another rack has a living server, one copy goes outside, so `local 3` with `copies 3` acts as `local 2`.
 
 ## Rules that must always hold
 1. Recovered tables open only when every segment of the log is accounted for.
@@ -22,6 +21,9 @@
    acknowledged write.
 10. An uplink is never busy with bytes that stay inside its rack, and no bytes get past it faster than
     its speed.
+11. `local` changes where copies go, and never how many there are. No peer holds two of one segment.
+12. A script with racks gives the same report with `local 0` as with no `local` line, for every seed,
+    and both place copies by the even spread alone.
 
 ## Other rules that a user would notice
 - The coordinator never crashes. It keeps no record of any log or plan.
@@ -33,6 +35,9 @@
   that's never answered may or may not survive a crash.
 - A segment is sealed when it's full or no more writes are waiting. A larger row gets one to itself.
 - With fewer living peers than `copies`, each peer gets a copy. The last server goes on with none.
+- When a copy goes to the racks with the fewest, every peer in the tied racks is equally likely, so a
+  small rack's servers aren't favored over a large one's.
+- A segment's local copies are chosen, and so sent, before its others.
 - A server makes new copies of what a dead peer held. It doesn't notice lost or corrupt copies, and
   nobody makes new copies of a dead server's segments.
 - A corrupt segment is noticed only when it's loaded, so it isn't named if there's already a gap, or
@@ -60,9 +65,12 @@
   running servers taken for dead.
 - Loss and isolation stop a message on the network, after the sender's link and uplink. Sending it
   again takes their time again. One that has crossed the network arrives even if an isolation begins.
+- A message in an uplink keeps its turn when its sender crashes, so others still wait behind it. On the
+  way out it then goes no further, as on the sender's own link.
 - An uplink takes in no new message from a server that has crashed, or for one.
 - Naming a server twice for the same rack is no mistake. If several are in no rack, the message names
   the first, and gives the last `rack` line.
+- Only the last `local` line is held against the last `copies` line. Even `local 0` needs racks.
 - A rack's "Dead" includes servers that were taken for dead while they were still running.
 - Servers send ten heartbeats in each `timeout`. `settle` ends on one, and the first action comes
   once every server has started its log.
