@@ -9,10 +9,12 @@ import ./protocol { Outbox, Replica }
 import ./racks { Racks }
 import ./roster { NodeId, Roster }
 import ./rows { Entry, TabletId }
-import ./spread { copies_in, is_fair_choice, spread }
+import ./spread { copies_in, choose_holders, is_fair_choice }
 
 pub data Policy {
   copies: Size = 3,
+  // How many of those stay in the owner's rack, if there are racks.
+  local: Size = 0,
   segment_bytes: Size = 8_000_000,
   // The most shares that a plan may have. With none, it has one for each peer.
   heirs: Size? = none,
@@ -176,7 +178,9 @@ fn ScatteredLog.scatter(edit self, number: Size, roster: Roster, edit out: Outbo
   chosen = if roster.racks.count == 0 {
     @rng.sample(candidates, lacking)
   } else {
-    spread(roster.racks, segment.holders + [@owner], candidates, lacking, edit @rng)
+    // One copy is always left to be spread, or losing the owner's rack would lose the segment.
+    local = min(@policy.local, @policy.copies - 1)
+    choose_holders(roster.racks, @owner, segment.holders, candidates, lacking, local, edit @rng)
   }
 
   prove any_outside(segment.holders, @owner, roster)

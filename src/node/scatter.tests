@@ -85,10 +85,11 @@ test "whoever dies, every segment and head has a holder in another rack if it ca
   var rng = random.new(seed)
   servers = rng.between(2, 10)
   copies = rng.between(1, 4)
+  local = if each(false, true) { rng.between(1, copies) } else { 0 }
   members = random_members(edit rng, servers)
   home = members.first_where(rack => rack.has(1)) else panic("server 1 is in a rack")
   var bench = Bench {
-    log: ScatteredLog(1, Policy { copies, segment_bytes: 100 }, random.stream(seed, 1)),
+    log: ScatteredLog(1, Policy { copies, local, segment_bytes: 100 }, random.stream(seed, 1)),
     roster: Roster(servers, [1], Racks(members)),
   }
 
@@ -100,6 +101,11 @@ test "whoever dies, every segment and head has a holder in another rack if it ca
       expect Set.of(segment.holders).intersection(Set.of(peers)).size == min(copies, peers.size)
       expect segment.holders.any(peer => not home.has(peer))
         == peers.any(peer => not home.has(peer))
+
+      // It has no peer twice, and all the local copies that leave one to go outside.
+      expect segment.holders.size == min(copies, peers.size)
+      expect segment.holders.count(peer => home.has(peer))
+        >= min(min(local, copies - 1), peers.count(peer => home.has(peer)))
     }
 
     for peer in rng.sample(peers, rng.between(1, 2)) { bench.roster.declare_dead(peer) }

@@ -1,4 +1,5 @@
-// Chooses the peers for a segment's copies, so that they're spread evenly over the racks.
+// Chooses the peers for a segment's copies: any local ones in the owner's rack, and the others
+// spread evenly over the racks.
 import random
 import ./racks { RackId, Racks }
 import ./roster { NodeId }
@@ -24,10 +25,32 @@ pub spec fn is_fair_choice(
   }
 }
 
+// Chooses `count` of the candidates, or all of them if there are fewer. They come from the owner's
+// rack until it has `local` holders or no candidate left, and the others are spread.
+pub fn choose_holders(
+  racks: Racks,
+  owner: NodeId,
+  holders: [NodeId],
+  candidates: [NodeId],
+  count: Size,
+  local: Size,
+  edit rng: random.Rng,
+) -> List<NodeId> {
+  home = racks.holding(owner)
+  lacking = local - holders.count(peer => racks.holding(peer) == home)
+  if lacking <= 0 {
+    return spread(racks, holders + [owner], candidates, count, edit rng)
+  }
+
+  near = rng.sample(candidates.filter(peer => racks.holding(peer) == home), min(lacking, count))
+  others = candidates.filter(peer => not near.has(peer))
+  near + spread(racks, holders + [owner] + near, others, count - near.size, edit rng)
+}
+
 // Chooses `count` of the candidates, or all of them if there are fewer. `keepers` has the segment's
 // owner and its holders so far. Each copy goes to a rack that has the fewest, and all the
 // candidates in those racks are equally likely.
-pub fn spread(
+fn spread(
   racks: Racks,
   keepers: [NodeId],
   candidates: [NodeId],
