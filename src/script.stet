@@ -51,11 +51,12 @@ type Mistake { message: Text }
 
 pub fn parse(text: Str) -> Script {
   var script = Script { config: Config { hardware: [], owners: [] } }
-  var last_rack_line: Int? = none
+  var last_rack_line: Int? = none, last_local_line: Int? = none
   for index, line in text.lines() {
     words = line.cut('#').0.words().list()
     if words.is_empty() { continue }
     if words[0] == "rack" { last_rack_line = index + 1 }
+    if words[0] == "local" { last_local_line = index + 1 }
     script.add_line(index + 1, words) catch mistake {
       fail ScriptError { line: index + 1, message: mistake.message }
     }
@@ -67,6 +68,10 @@ pub fn parse(text: Str) -> Script {
 
   if last_rack_line is some(line) and script.first_in_no_rack() is some(server) {
     fail ScriptError { line, message: "server {server} is in no rack" }
+  }
+
+  if last_local_line is some(line) and script.local_mistake() is some(message) {
+    fail ScriptError { line, message }
   }
 
   script
@@ -99,6 +104,7 @@ fn Script.set_up(edit self, words: [Str]) {
       @config.racks[rack].uplink = parse_rate(speed)
     }
     ["copies", count] => @config.policy.copies = parse_number(count, 1, max_servers)
+    ["local", count] => @config.policy.local = parse_number(count, 0, Size.largest())
     ["heirs", count] => @config.policy.heirs = parse_number(count, 1, max_servers)
     ["segment", size] => @config.policy.segment_bytes = parse_transfer_size(size)
     ["latency", length] => @config.conditions.latency = parse_duration(length, 0s)
@@ -177,6 +183,14 @@ fn Script.rack_of(self, server: NodeId) -> RackId? {
 
 fn Script.first_in_no_rack(self) -> NodeId? {
   @all_servers().ids().first_where(server => @rack_of(server) is none)
+}
+
+// A `local` line may come before the lines that it depends on, so this waits for the whole script.
+fn Script.local_mistake(self) -> Text? {
+  if @config.racks.is_empty() { return "`local` needs racks" }
+  policy = @config.policy
+  if policy.local <= policy.copies { return none }
+  "`local {policy.local}` is more than `copies {policy.copies}`"
 }
 
 fn Script.all_servers(self) -> Interval { Interval { first: 1, last: @config.hardware.size } }

@@ -113,3 +113,25 @@ test uplinks_after {
   "uplink 7B/s\nuplink 5B/s on rack b" => [7, 5]
   "uplink 5B/s on rack b\nuplink 7B/s" => [7, 7]
 }
+
+fn local_after(lines: Str) -> Size { parse("servers 2\n{lines}").config.policy.local }
+
+test local_after {
+  "rack a on 1..2"                                 => 0
+  "local 3\nrack a on 1..2"                        => 3
+  "rack a on 1..2\nuplink 1GB/s\nlocal 2\nlocal 0" => 0
+  "rack a on 1..2\nlocal 5\ncopies 1\ncopies 5"    => 5
+  "rack a on 1..2\nlocal 5000\nlocal 1"            => 1
+}
+
+test "a mistake about `local` gives the last `local` line" {
+  racks = "rack a on 1..3"
+  expect mistake_in("local 0") == "3: `local` needs racks"
+  expect mistake_in("local 1\nlocal 2\ncopies 2") == "4: `local` needs racks"
+  expect mistake_in("{racks}\nlocal 4") == "4: `local 4` is more than `copies 3`"
+  expect mistake_in("copies 1\nlocal 2\n{racks}") == "4: `local 2` is more than `copies 1`"
+  expect mistake_in("{racks}\nlocal 1\nsettle\nlocal 1")
+    == "6: `local` has to come before the first action"
+  expect mistake_in("{racks}\nlocal -1").starts_with("4: expected a number from 0 to ")
+  expect mistake_in("{racks}\nlocal 1 on 2") == "4: `local 1 on 2` isn't a setting or an action"
+}
