@@ -146,7 +146,9 @@ test "whatever fails, an open table has every acknowledged write, and recoveries
   }
 
   var config = random_config(edit rng, [600, 2000, 100_000], conditions)
-  if each(false, true) { config.racks = random_racks(edit rng, config.hardware.size) }
+  (has_racks, has_local) = each((false, false), (true, false), (true, true))
+  if has_racks { config.racks = random_racks(edit rng, config.hardware.size) }
+  if has_local { config.policy.local = rng.between(1, config.policy.copies) }
   var cluster = Cluster(config)
   for step in 0..30 {
     victim = pick_victim(edit rng, cluster)
@@ -290,6 +292,7 @@ test "losing one rack at any moment leaves no segment missing, and loses no writ
   var config =
     random_config(edit rng, [1_000_000], Conditions { jitter: 8ms, loss: 5, duplicates: 30 })
   config.racks = random_racks(edit rng, config.hardware.size)
+  if each(false, true) { config.policy.local = rng.between(1, config.policy.copies) }
   var cluster = Cluster(config)
 
   // Each rack but one is lost in turn, once the cluster has got over the one before.
@@ -317,4 +320,34 @@ test "losing one rack at any moment leaves no segment missing, and loses no writ
     expect all_rows.all(row => cluster.read(row) is :answered(_, _))
     check_reads(cluster, attempted, edit seen)
   }
+}
+
+// Each owner's log takes as much of its memory as one copy of it holds.
+test "as servers die, `local` moves copies to the owner's rack and keeps their number" (seed: u32) {
+  var rng = random.new(seed)
+  var config = random_config(edit rng, [1_000_000], Conditions { jitter: 8ms, duplicates: 30 })
+  config.racks = random_racks(edit rng, config.hardware.size)
+  config.policy.local = rng.between(1, config.policy.copies)
+  var cluster = Cluster(config)
+  for _ in 1..config.hardware.size {
+    cluster.write(all_rows, :sized(100))
+    cluster.settle()
+    cluster.crash(pick_victim(edit rng, cluster))
+    cluster.settle()
+
+    living = cluster.coordinator.roster.living
+    for owner in living {
+      home = config.racks.first_where(rack => rack.servers.has(owner)) else panic("it has a rack")
+      peers = living.filter(peer => peer != owner)
+      near = peers.filter(peer => home.servers.has(peer))
+      logged = cluster.machine(owner).server.memory.logged
+      wanted_near = min(config.policy.local, config.policy.copies - 1)
+      expect bytes_held(cluster, peers, owner) == logged * min(config.policy.copies, peers.size)
+      expect bytes_held(cluster, near, owner) >= logged * min(wanted_near, near.size)
+    }
+  }
+}
+
+fn bytes_held(cluster: Cluster, peers: [NodeId], owner: NodeId) -> Int {
+  peers.sum(peer => Int(cluster.machine(peer).server.good_bytes_held(each => each == owner)))
 }
