@@ -6,10 +6,9 @@
 import random
 import ./plan { Plan, Tablet }
 import ./protocol { Outbox, Replica }
-import ./racks { Racks }
 import ./roster { NodeId, Roster }
 import ./rows { Entry, TabletId }
-import ./spread { copies_in, choose_holders, is_fair_choice }
+import ./spread { choose_holders }
 
 pub data Policy {
   copies: Size = 3,
@@ -39,6 +38,12 @@ pub type ScatteredLog {
   pub readonly entries: ProofOnly<List<Entry>> = proof_only([]),
 }
   claim every segment in @segments { segment.holders.size <= @policy.copies }
+  claim every segment in @segments { are_distinct_peers(segment.holders, @owner) }
+
+// No server is there twice, and the owner isn't there at all.
+spec fn are_distinct_peers(holders: [NodeId], owner: NodeId) -> Bool {
+  not holders.has(owner) and holders.all_distinct(peer => peer)
+}
 
 // One of these servers lives, and would outlive the loss of the owner's rack.
 spec fn any_outside(servers: [NodeId], owner: NodeId, roster: Roster) -> Bool {
@@ -165,6 +170,13 @@ fn ScatteredLog.scatter(edit self, number: Size, roster: Roster, edit out: Outbo
     is_safe(@segments[number], @owner, roster)
   }
 
+  // The number of copies doesn't depend on racks, or on `local`.
+  spec had = (old @segments)[number].holders
+  claim @segments[number].holders.size == min(
+    @policy.copies,
+    had.size + roster.living.count(peer => peer != @owner and not had.has(peer)),
+  )
+
   claim @segments.size == old @segments.size
   claim every other in 0..@segments.size {
     other == number or identical(@segments[other], (old @segments)[other])
@@ -184,13 +196,12 @@ fn ScatteredLog.scatter(edit self, number: Size, roster: Roster, edit out: Outbo
   }
 
   prove any_outside(segment.holders, @owner, roster)
-      or not any_outside(roster.living, @owner, roster)
-      or any_outside(chosen, @owner, roster) by {
-    if roster.racks.count != 0 and not chosen.is_empty() {
-      first_copy_leaves_the_rack(roster.racks, @owner, segment.holders, candidates, chosen[0])
-    }
-  }
+    or not any_outside(roster.living, @owner, roster)
+    or any_outside(chosen, @owner, roster)
 
+  proof counted_once_is_distinct(candidates)
+  prove chosen.all_distinct(peer => peer) and every peer in chosen { candidates.has(peer) }
+  prove are_distinct_peers(segment.holders + chosen, @owner)
   spec before = segment.holders
   for done, peer in chosen {
     invariant segment.holders == before + chosen[..done]
@@ -201,16 +212,7 @@ fn ScatteredLog.scatter(edit self, number: Size, roster: Roster, edit out: Outbo
   }
 }
 
-proof fn first_copy_leaves_the_rack(
-  racks: Racks,
-  owner: NodeId,
-  holders: [NodeId],
-  candidates: [NodeId],
-  peer: NodeId,
-) {
-  require is_fair_choice(racks, holders + [owner], candidates, peer)
-  claim if racks.holding(peer) == racks.holding(owner)
-      and every holder in holders { racks.holding(holder) == racks.holding(owner) } {
-    every other in candidates { racks.holding(other) == racks.holding(owner) }
-  }
+proof fn counted_once_is_distinct(peers: [NodeId]) {
+  require every peer in peers { peers.count(each => each == peer) == 1 }
+  claim peers.all_distinct(peer => peer)
 }

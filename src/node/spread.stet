@@ -11,6 +11,10 @@ pub spec fn copies_in(racks: Racks, rack: RackId?, keepers: [NodeId]) -> Int {
   keepers.count(server => racks.holding(server) == rack)
 }
 
+spec fn all_in(racks: Racks, rack: RackId?, servers: [NodeId]) -> Bool {
+  every server in servers { racks.holding(server) == rack }
+}
+
 // The peer has no copy yet, and no other candidate without one is in a rack that has fewer.
 pub spec fn is_fair_choice(
   racks: Racks,
@@ -25,6 +29,25 @@ pub spec fn is_fair_choice(
   }
 }
 
+// While the owner's rack has fewer than `local` holders, and a candidate without a copy, the peer
+// is one of those. Otherwise it's a fair choice, where the owner and its local holders count too.
+pub spec fn is_next_choice(
+  racks: Racks,
+  owner: NodeId,
+  holders: [NodeId],
+  candidates: [NodeId],
+  local: Int,
+  peer: NodeId,
+) -> Bool {
+  home = racks.holding(owner)
+  if copies_in(racks, home, holders) < local
+      and any other in candidates { racks.holding(other) == home and not holders.has(other) } {
+    candidates.has(peer) and not holders.has(peer) and racks.holding(peer) == home
+  } else {
+    is_fair_choice(racks, holders + [owner], candidates, peer)
+  }
+}
+
 // Chooses `count` of the candidates, or all of them if there are fewer. They come from the owner's
 // rack until it has `local` holders or no candidate left, and the others are spread.
 pub fn choose_holders(
@@ -36,15 +59,140 @@ pub fn choose_holders(
   local: Size,
   edit rng: random.Rng,
 ) -> List<NodeId> {
+  proved require every peer in candidates {
+    peer != owner and not holders.has(peer) and candidates.count(each => each == peer) == 1
+  }
+
+  claim result.size == min(count, candidates.size)
+  claim every at in 0..result.size {
+    is_next_choice(racks, owner, holders + result[..at], candidates, local, result[at])
+  }
+
+  claim result.all_distinct(peer => peer) and every peer in result { candidates.has(peer) }
+
+  // Unless every copy is to be local, they don't all end up in the owner's rack if one could leave
+  // it.
+  claim if count >= 1
+      and local < holders.size + count
+      and all_in(racks, racks.holding(owner), holders + result) {
+    all_in(racks, racks.holding(owner), candidates)
+  }
+
   home = racks.holding(owner)
   lacking = local - holders.count(peer => racks.holding(peer) == home)
   if lacking <= 0 {
     return spread(racks, holders + [owner], candidates, count, edit rng)
   }
 
-  near = rng.sample(candidates.filter(peer => racks.holding(peer) == home), min(lacking, count))
-  others = candidates.filter(peer => not near.has(peer))
-  near + spread(racks, holders + [owner] + near, others, count - near.size, edit rng)
+  near = sample_rack(racks, home, candidates, min(lacking, count), edit rng)
+  others = without(candidates, near)
+  rest = spread(racks, holders + near + [owner], others, count - near.size, edit rng)
+  spec chosen = near + rest
+  prove every at in 0..chosen.size {
+    is_next_choice(racks, owner, holders + chosen[..at], candidates, local, chosen[at])
+  } by {
+    if at < near.size {
+      prove chosen[..at] == near[..at]
+      near_is_next(racks, owner, holders, candidates, local, near, at)
+    } else {
+      prove holders + chosen[..at] == holders + near + rest[..at - near.size]
+      rest_is_next(
+        racks,
+        owner,
+        holders + near,
+        candidates,
+        others,
+        local,
+        rest[..at - near.size],
+        rest[at - near.size],
+      )
+    }
+  }
+
+  prove if count >= 1 and local < holders.size + count and all_in(racks, home, holders + chosen) {
+    all_in(racks, home, candidates)
+  } by {
+    prove all_in(racks, home, holders) and near.size < count
+    prove all_in(racks, home, holders + near + [owner])
+    if not rest.is_empty() { prove chosen.has(rest[0]) }
+    prove all_in(racks, home, others)
+  }
+
+  near + rest
+}
+
+proof fn near_is_next(
+  racks: Racks,
+  owner: NodeId,
+  holders: [NodeId],
+  candidates: [NodeId],
+  local: Int,
+  near: [NodeId],
+  at: Int,
+) {
+  require 0 <= at < near.size, copies_in(racks, racks.holding(owner), holders) + near.size <= local
+  require near.all_distinct(peer => peer)
+  require every peer in near {
+    candidates.has(peer) and not holders.has(peer) and racks.holding(peer) == racks.holding(owner)
+  }
+
+  claim is_next_choice(racks, owner, holders + near[..at], candidates, local, near[at])
+}
+
+proof fn rest_is_next(
+  racks: Racks,
+  owner: NodeId,
+  holders: [NodeId],
+  candidates: [NodeId],
+  others: [NodeId],
+  local: Int,
+  earlier: [NodeId],
+  peer: NodeId,
+) {
+  require every each in candidates { holders.has(each) or others.has(each) }
+  require every each in others { candidates.has(each) }
+  require copies_in(racks, racks.holding(owner), holders) >= local or every each in candidates {
+    racks.holding(each) != racks.holding(owner) or holders.has(each)
+  }
+
+  require is_fair_choice(racks, holders + [owner] + earlier, others, peer)
+  claim is_next_choice(racks, owner, holders + earlier, candidates, local, peer)
+}
+
+// Chooses `count` of the candidates in one rack, or all of those if there are fewer.
+fn sample_rack(
+  racks: Racks,
+  rack: RackId?,
+  candidates: [NodeId],
+  count: Size,
+  edit rng: random.Rng,
+) -> List<NodeId> {
+  proved require every peer in candidates { candidates.count(each => each == peer) == 1 }
+  claim result.size <= count and result.all_distinct(peer => peer)
+  claim every peer in result { candidates.has(peer) and racks.holding(peer) == rack }
+  claim copies_in(racks, rack, result) == result.size
+  claim result.size == count
+    or every peer in candidates { racks.holding(peer) != rack or result.has(peer) }
+
+  in_rack = candidates.filter(peer => racks.holding(peer) == rack)
+  chosen = rng.sample(in_rack, count)
+  prove in_rack.all_distinct(peer => peer)
+  prove chosen.all_distinct(peer => peer)
+  proof pigeonhole(chosen, peer => peer, in_rack)
+  chosen
+}
+
+fn without(candidates: [NodeId], chosen: [NodeId]) -> List<NodeId> {
+  proved require every peer in candidates { candidates.count(each => each == peer) == 1 }
+  proved require chosen.all_distinct(peer => peer) and every peer in chosen { candidates.has(peer) }
+  claim result.size == candidates.size - chosen.size
+  claim every peer in candidates { chosen.has(peer) or result.has(peer) }
+  claim every peer in result {
+    candidates.has(peer) and not chosen.has(peer) and result.count(each => each == peer) == 1
+  }
+
+  prove is_permutation(candidates.filter(peer => chosen.has(peer)), chosen)
+  candidates.filter(peer => not chosen.has(peer))
 }
 
 // Chooses `count` of the candidates, or all of them if there are fewer. `keepers` has the segment's
@@ -64,6 +212,13 @@ fn spread(
   claim result.size == min(count, candidates.size)
   claim every at in 0..result.size {
     is_fair_choice(racks, keepers + result[..at], candidates, result[at])
+  }
+
+  // The first copy leaves a rack that has all the keepers, if it can.
+  claim if not keepers.is_empty()
+      and not result.is_empty()
+      and all_in(racks, racks.holding(result[0]), keepers) {
+    all_in(racks, racks.holding(result[0]), candidates)
   }
 
   var tallies = List.filled(racks.count, Tally {})
