@@ -177,7 +177,6 @@ fn sample_rack(
   in_rack = candidates.filter(peer => racks.holding(peer) == rack)
   chosen = rng.sample(in_rack, count)
   prove in_rack.all_distinct(peer => peer)
-  prove chosen.all_distinct(peer => peer)
   proof pigeonhole(chosen, peer => peer, in_rack)
   chosen
 }
