@@ -52,14 +52,15 @@ timeout 60 "$PROGRAM" script > out || code=$?
 [ "$(grep -c ': recovered in' out)" = 10 ]
 [ "$(grep -c 'for lack of memory' out)" = 50 ]
 
-# Neither few racks nor many may multiply with the number of copies.
-for racks in 2 1000; do
-  awk -v racks="$racks" 'BEGIN {
-    print "servers 1000\ncopies 400"
+# Neither few racks nor many may multiply with the number of copies, local or not.
+for layout in '2 0' '1000 0' '2 400'; do
+  set -- $layout
+  awk -v racks="$1" -v near="$2" 'BEGIN {
+    print "servers 1000\ncopies 400\nlocal " near
     for (s = 1; s <= 1000; s++) print "rack r" s % racks " on " s
     print "uplink 100GB/s\ntable t on 1\nwrite t 1..100 1MB\nsettle\ncrash rack r1"
   }' > script
 
-  timeout 60 "$PROGRAM" script > out || { echo "$racks racks: exited with $?"; exit 1; }
+  timeout 60 "$PROGRAM" script > out || { echo "$1 racks, local $2: exited with $?"; exit 1; }
   grep -qF 'Server 1: recovered' out
 done
