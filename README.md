@@ -28,7 +28,7 @@ with 0 if every table ends up open, 1 if any doesn't, 2 for a bad script and 3 i
 ## Scripts
 
 A script has one setting or action on each line, and `#` starts a comment. `servers` comes first, and
-settings come before actions. There are five in [examples/](examples).
+settings come before actions. There are six in [examples/](examples).
 
 | Setting | Default | Meaning |
 |-|-|-|
@@ -42,6 +42,7 @@ settings come before actions. There are five in [examples/](examples).
 | `processor 1GB/s` | 500MB/s | Sorting and replaying entries |
 | `link 125MB/s` | 1GB/s | The network, in each direction |
 | `rack east on 1..4` | no racks | Puts servers in a [rack](#racks). Repeating the name adds more |
+| `local 2` | 0 | How many of a segment's `copies` [stay in its owner's rack](#local-copies). Later lines win |
 | `uplink 1GB/s` | no limit | Every rack's uplink, in each direction. Add `on rack east` to set just one. Later lines win |
 | `latency 1ms`, `jitter 2ms` | 50us, 20us | A message's delay, and the most that's added at random |
 | `loss 5%`, `duplicates 5%` | 0% | Messages that are lost or doubled, up to 99% |
@@ -112,10 +113,10 @@ Both tables open again. These are parts of its report.
       west         4     0     544.0 MB
       north        4     0     656.0 MB
 
-- **Copies.** Each goes to a random peer in one of the racks that have the fewest copies of that segment
-  so far, where the owner counts as one. A rack with no living peer left to take one is passed over.
-  So even with `copies 1`, losing one rack and nothing else loses no acknowledged write. Heirs are
-  chosen, and holders asked, without regard to racks.
+- **Copies.** Unless it's [local](#local-copies), each goes to a random peer in one of the racks that have
+  the fewest copies of that segment so far, where the owner counts as one. A rack with no living peer
+  left to take one is passed over. So even with `copies 1`, losing one rack and nothing else loses no
+  acknowledged write. Heirs are chosen, and holders asked, without regard to racks.
 - **Uplinks.** Log bytes that go between racks pass the sender's link, its rack's uplink out, the
   network, the receiver's rack's uplink in and the receiver's link. Each direction carries one whole
   message at a time, in order of arrival. Traffic inside a rack never touches an uplink, and nor do
@@ -124,14 +125,35 @@ Both tables open again. These are parts of its report.
   the servers' devices, out before in, and the rack that was named first is the busiest. "Copies held"
   is the bytes of the good copies that a rack's living servers hold, at the end, of living servers' logs.
 
+### Local copies
+
+With four racks or more, all three copies of a segment cross its owner's uplink. `local 2` keeps two of
+them on peers in the owner's rack. They're part of `copies`, and the owner isn't one of them.
+[examples/local-copies.txt](examples/local-copies.txt) recovers 8 GB on 100 servers in ten racks:
+
+| | Recovered in | Scattering new copies |
+|-|-|-|
+| `local 0` | 3,845.6 ms | 2,821.3 ms |
+| `local 2` | 2,054.4 ms | 1,011.8 ms |
+
+- While the owner's rack has fewer holders of a segment than `local`, the next copy goes to a random
+  living peer there that has none. If there's no such peer, it's spread like the others, and the local
+  ones count toward their rack. This goes for heads too, for copies that replace a dead peer's, and for
+  an heir's new segments, whose owner is the heir.
+- **One copy always leaves the rack,** while a server lives in another. So with `copies 3`, `local 3` acts
+  as `local 2`, and with `copies 1`, `local 1` changes nothing. Losing one rack and nothing else still
+  loses no write, but it may leave just one copy of a segment.
+- `local` may stand anywhere among the settings. A script is bad if it has a `local` line and no racks,
+  or if its `local` is more than its `copies`. The message gives the last `local` line.
+
 ## How it works
 
 The nodes' rules are in [src/node](src/node). They use no clock or network of their own, and
 [src/sim](src/sim) feeds them events.
 
-1. Each server scatters its log's segments over random peers (`scatter`), evenly over any racks
-   (`spread`). The log always ends in a *head*, an empty segment that marks the end and carries the
-   plan for dividing the tables (`plan`).
+1. Each server scatters its log's segments over random peers (`scatter`), evenly over any racks but
+   for the local copies (`spread`). The log always ends in a *head*, an empty segment that marks the end
+   and carries the plan for dividing the tables (`plan`).
 2. A coordinator declares a silent server dead (`coordinator`). Each peer stops taking that server's
    segments and lists those it has. The log is whole if a head and all below it turn up (`census`).
 3. The plan's shares are fitted to the free memory of the survivors, its *heirs* (`placement`).
@@ -164,9 +186,13 @@ is outside the proofs.
   recovery, and a server loses tablets only after its death, and all at once.
 - **Racks.** If an owner knows of a living server in another rack, each new segment or head is given
   a living holder outside the owner's rack. One that had a holder outside has a living one there again
-  once dead holders are replaced. Of the peers that are offered for a segment, as many are chosen as
-  it lacks, or all, and none twice. Each is in a rack that then has the fewest copies, among those with
-  such a peer left.
+  once dead holders are replaced. Both hold whatever `local` is. Of the peers that are offered for a
+  segment, each one that's chosen is in the owner's rack while that has fewer holders than were asked
+  for there, and such a peer left. Any other is in a rack that then has the fewest copies, among those
+  with such a peer left.
+- **The number of copies.** Whenever a segment's holders are chosen or topped up, it ends with `copies`
+  of them, or with every peer that its owner takes for living, whatever the racks and `local` are. No
+  peer is its holder twice, and its owner never is.
 
 Checked at run time: the rows that a replay keeps fit in what was reserved for them, and a division
 that the search proposes leaves nothing over. Its shares are measured by the same proved code as a
@@ -184,9 +210,11 @@ The rest is only tested:
 - **That the search misses no division,** and that it's skipped only when it would fail again. Small
   cases and the ends of random runs are compared with a trial of every division, and cases of twelve
   tablets are built around one that fits.
-- **That losing a rack loses nothing.** Random runs crash or isolate one in the middle of writes. That
-  each server is in the rack that the script says, that every living peer without a copy is offered,
-  and that the choice among them is even are only tested too.
+- **That losing a rack loses nothing.** Random runs crash or isolate one in the middle of writes, with
+  and without local copies. That each server is in the rack that the script says, that every living
+  peer without a copy is offered, that the choice among them is even, and that the right number of
+  local copies is asked for are only tested too.
+- **That `local 0` changes nothing.** It makes the same random draws as spreading alone.
 - **Uplinks.** Random runs hold each one's busy time to exactly the bytes that left or entered its rack,
   and the bytes that got through to its speed. How the report shows them is tested by examples.
 - **A tablet's stated size,** from the log through the plan to the job.

@@ -43,3 +43,11 @@ shows 'Server 1: recovered in 4,379.2 ms by 8 heirs'
 shows 'Server 2: recovered'
 shows 'Bottleneck: uplink in on rack north'
 shows 'west         4     0     544.0 MB'
+
+play 0 local-copies
+shows 'Server 1: recovered in 2,054.4 ms by 99 heirs'
+shows 'scattering new copies           1,011.8 ms'
+
+grep -v '^local' "$examples/local-copies.txt" | "$PROGRAM" > out
+shows 'Server 1: recovered in 3,845.6 ms by 99 heirs'
+shows 'scattering new copies           2,821.3 ms'
