@@ -164,16 +164,16 @@ The nodes' rules are in [src/node](src/node). They use no clock or network of th
 
 ## What's proved, and what isn't
 
-These are proved, each of one node's own decisions, for whatever messages it gets. A call that panics
-is outside the proofs.
+These are proved, each of one node's own decisions, for whatever messages it gets. In them, a server is
+"living" until that node takes it for dead. A call that panics is outside the proofs.
 
-- **Every segment.** The census takes the lowest listed head that no listed segment comes after, and
-  finds it whenever there is one. It yields a plan exactly when peers listed every segment below that
-  head. No share is placed before then, and every job names holders for each of those segments. A
-  peer lists just the sealed segments that it has and hasn't lost, and the piece that it sends for a
-  fetch has all of that segment's entries for the share, and no others. A replay yields rows only if it
-  took in a piece of every segment of its job. A recovery opens exactly when it has the plan, nothing is
-  missing or unplaced, and every heir is recorded as ready.
+- **Every segment.** A dead server's log is taken to end at the lowest head that a peer listed, with no
+  listed segment beyond it. It counts as whole exactly when there's such a head, and peers listed every
+  segment below it. No share is placed before then. A peer lists just the sealed segments that it has and
+  hasn't lost. Any piece of a segment that it sends an heir has all the entries for that heir's share,
+  and no others. An heir is told of holders for every segment, and its replay yields rows only if it took
+  in a piece of each. Tables open only when the log is whole, nothing is missing or unplaced, and every
+  heir is recorded as ready.
 - **The highest version.** After any replay, each row holds its highest-versioned entry, write or
   deletion. The same entries give the same rows in any order, and with any repeats.
 - **Free bytes.** The coordinator places more on a survivor only if all of that survivor's waiting and
@@ -184,15 +184,15 @@ is outside the proofs.
   or with exactly one living heir, however heirs decline or die and recoveries overlap. At the opening
   each goes to that heir, and no other tablet moves. Every dead server that owns a tablet has a
   recovery, and a server loses tablets only after its death, and all at once.
-- **Racks.** If an owner knows of a living server in another rack, each new segment or head is given
-  a living holder outside the owner's rack. One that had a holder outside has a living one there again
-  once dead holders are replaced. Both hold whatever `local` is. Of the peers that are offered for a
-  segment, each one that's chosen is in the owner's rack while that has fewer holders than were asked
-  for there, and such a peer left. Any other is in a rack that then has the fewest copies, among those
-  with such a peer left.
-- **The number of copies.** Whenever a segment's holders are chosen or topped up, it ends with `copies`
-  of them, or with every peer that its owner takes for living, whatever the racks and `local` are. No
-  peer is its holder twice, and its owner never is.
+- **A holder outside the rack.** While a server lives in another rack, each new segment or head is given
+  a living holder outside its owner's rack, whatever `local` is. If a segment had such a holder, it has
+  a living one again once dead holders are replaced.
+- **Choosing holders.** They're chosen from the owner's rack until it has the local ones, and then each
+  from a rack with the fewest copies. A rack with no peer left to choose is passed over. This is proved
+  of the routine that chooses. That it's given the right peers and the right `local` is only tested.
+- **The number of holders.** When a segment's holders are chosen or topped up, it ends with `copies` of
+  them, or with every living peer if there are fewer, whatever the racks and `local` are. No peer is its
+  holder twice, and its owner never is.
 
 Checked at run time: the rows that a replay keeps fit in what was reserved for them, and a division
 that the search proposes leaves nothing over. Its shares are measured by the same proved code as a
@@ -204,16 +204,22 @@ The rest is only tested:
   recoveries end. Random runs try those with crashes, isolation, damaged copies and lost, doubled and
   reordered messages. This includes that the census hears from every living peer, that a job names the
   right holders, that a reported figure is true, that an heir which is recorded as ready has
-  replayed that share and made it durable, and that a new write's version is above its row's last.
+  replayed that share and made it durable, that reads give the replayed rows, and that a new write's
+  version is above its row's last.
+- **That the head really marks the end of the log,** with no acknowledged write beyond it, and that
+  peers list the heads that they hold.
+- **That holders get their copies.** The proofs are about whom an owner chooses. They don't say that each
+  holder is sent its copy, that a write waits for all of them, or that every segment is topped up after
+  a peer dies.
 - **That a recovery goes ahead when it can.** The proofs say when a share may be placed, offered and
-  accepted, and not that it is. The reason that's reported for a failure is only tested too.
+  accepted, and when tables may open, but not that any of it happens. The reason that's reported for a
+  failure is only tested too.
 - **That the search misses no division,** and that it's skipped only when it would fail again. Small
   cases and the ends of random runs are compared with a trial of every division, and cases of twelve
   tablets are built around one that fits.
 - **That losing a rack loses nothing.** Random runs crash or isolate one in the middle of writes, with
-  and without local copies. That each server is in the rack that the script says, that every living
-  peer without a copy is offered, that the choice among them is even, and that the right number of
-  local copies is asked for are only tested too.
+  and without local copies. That each server is in the rack that the script says, and that the
+  choice among peers is even, are only tested too.
 - **That `local 0` changes nothing.** It makes the same random draws as spreading alone.
 - **Uplinks.** Random runs hold each one's busy time to exactly the bytes that left or entered its rack,
   and the bytes that got through to its speed. How the report shows them is tested by examples.
