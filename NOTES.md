@@ -1,9 +1,7 @@
 # Notes
 
 ## Open questions about the spec
-1. Should `local` equal to `copies` keep every copy in the owner's rack? The ticket allows that setting,
-   but losing the rack would then lose acknowledged writes, against rule 9. Here rule 9 wins: while
-   another rack has a living server, one copy goes outside, so `local 3` with `copies 3` acts as `local 2`.
+None.
 
 ## Rules that must always hold
 1. Recovered tables open only when every segment of the log is accounted for.
@@ -15,10 +13,11 @@
 6. A recovery ends: the tables open, or the report says which segments or how much room it lacks,
    or that no server is left.
 7. A link is never busy with bytes that stay on one server.
-8. With at most 12 waiting tablets that hold bytes, memory is blamed only if no division of them fits.
+8. If at most 12 of one recovery's waiting tablets hold bytes, memory is blamed only if no division of
+   them fits in the room that other recoveries leave, including failed ones.
 9. While another rack has a living server, every segment is given a holder outside its owner's rack.
    So losing one whole rack and nothing else, at any moment, leaves no segment missing and loses no
-   acknowledged write.
+   acknowledged write. Even with `local` equal to `copies`, one copy leaves the rack.
 10. An uplink is never busy with bytes that stay inside its rack, and no bytes get past it faster than
     its speed.
 11. `local` changes where copies go, and never how many there are. No peer holds two of one segment.
@@ -67,7 +66,7 @@
   again takes their time again. One that has crossed the network arrives even if an isolation begins.
 - A message in an uplink keeps its turn when its sender crashes, so others still wait behind it. On the
   way out it then goes no further, as on the sender's own link.
-- An uplink takes in no new message from a server that has crashed, or for one.
+- An uplink turns away new messages only from or for crashed servers in its own rack.
 - Naming a server twice for the same rack is no mistake. If several are in no rack, the message names
   the first, and gives the last `rack` line.
 - Only the last `local` line is held against the last `copies` line. Even `local 0` needs racks.

@@ -65,8 +65,8 @@ What a server sends to itself arrives at once, and just once. It takes no link t
 `jitter`, `loss`, `duplicates` and `isolate` don't touch it.
 
 Tablets are placed greedily. If that fails, and at most 12 of a recovery's waiting tablets hold any
-bytes, they're placed whenever some division fits. With more than 12, a recovery can fail for lack of
-memory though one does.
+bytes, they're placed whenever some division fits in the room that other recoveries leave, even failed
+ones. With more than 12, a recovery can fail for lack of memory though one does.
 
 A row or a segment is at most 1TB, a time at most 1h, and a line has at most ten million keys. That
 many rows on 1,000 servers take about 30 s and 6 GB to simulate. Every heartbeat is simulated, so raise

@@ -1546,3 +1546,29 @@ test "every copy is local once no server lives in another rack" with scenarios {
     expect played.stdout.contains("a           3     0     120.0 kB\n")
   })
 }
+
+// Table b would fit on server 3, but that keeps 8 MB of table a, which will never open.
+test "a recovery has only the room that others leave, even those that failed" with scenarios {
+  script = """
+    servers 5
+    memory 6MB on 2
+    memory 10MB on 3..4
+    memory 1MB on 5
+    table a on 1
+    table b on 2
+    write a 1..2 8MB
+    write b 1 6MB
+    settle
+    crash 1
+    wait 150ms
+    crash 4
+    settle
+    crash 2
+    """
+
+  with_tool(() => {
+    report = run_command("", input: script).stdout
+    expect report.starts_with("Server 1: NOT RECOVERED, for lack of memory\n")
+    expect report.contains("Server 2: NOT RECOVERED, for lack of memory\n")
+  })
+}

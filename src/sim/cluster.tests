@@ -258,6 +258,24 @@ test "an uplink takes nothing in for a server that has crashed" {
   expect cluster.time_carrying_log_of(1, 1, :inward) == 0s
 }
 
+test "an uplink still takes a message for a crashed server in another rack" {
+  var cluster = sending_across()
+  cluster.run_for(5ms)
+  cluster.crash(3)
+  cluster.settle()
+  expect cluster.time_carrying_log_of(1, 0, :outward) == 1s
+}
+
+test "an uplink still takes a message from a crashed server in another rack" {
+  var cluster = sending_across()
+  cluster.run_for(1s)
+  cluster.network = Network(Conditions { latency: 20ms, jitter: 0s }, random.new(1))
+  cluster.run_for(15ms)
+  cluster.crash(1)
+  cluster.settle()
+  expect cluster.time_carrying_log_of(1, 1, :inward) == 100ms
+}
+
 test "a message that an isolation stops has to pass the uplink again" {
   var cluster = sending_across()
   cluster.run_for(1s)
