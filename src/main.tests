@@ -1572,3 +1572,97 @@ test "a recovery has only the room that others leave, even those that failed" wi
     expect report.contains("Server 2: NOT RECOVERED, for lack of memory\n")
   })
 }
+
+test "disks that work one after another aren't taken for slow messages" with scenarios {
+  script = """
+    servers 4
+    latency 0ms
+    jitter 0ms
+    disk 10MB/s
+    heirs 1
+    table t on 1
+    write t 1..8 1MB
+    settle
+    corrupt 2 copies of segment 0 of 1
+    crash 1
+    """
+
+  expected = """
+    Server 1: recovered in 2,572.0 ms by 1 heir
+      It crashed at 50.0 ms.
+      Its log has 1 segment, and none is missing.
+
+      Phase                                 Time
+      noticing the crash                100.0 ms
+      finding the segments                0.0 ms
+      loading, sorting and replaying  2,448.0 ms
+      scattering new copies              24.0 ms
+
+      Bottleneck: disk on server 2
+      Device       Busiest   Busy for   Average
+      disk         server 2  800.0 ms  800.0 ms
+      processor    server 2   16.0 ms   16.0 ms
+      network out  server 2   16.0 ms   12.0 ms
+      network in   server 2    8.0 ms    8.0 ms
+
+      Heir      Tablets   Given  Had free  Ready after
+      server 2      256  8.0 MB   16.0 GB   2,572.0 ms
+
+    Tables
+      t  open  8 rows on server 2
+
+    Writes: 8 acknowledged
+
+    """
+
+  with_tool(() => {
+    expect run_command("", input: script) == CommandResult { stdout: expected }
+  })
+}
+
+test "links that work one after another aren't taken for slow messages" with scenarios {
+  script = """
+    servers 3
+    latency 0ms
+    jitter 0ms
+    link 10MB/s
+    heirs 1
+    memory 32GB on 3
+    table t on 1
+    write t 1..8 1MB
+    settle
+    crash 1
+    """
+
+  expected = """
+    Server 1: recovered in 3,412.0 ms by 1 heir
+      It crashed at 2,410.0 ms.
+      Its log has 1 segment, and none is missing.
+
+      Phase                                 Time
+      noticing the crash                100.0 ms
+      finding the segments                0.0 ms
+      loading, sorting and replaying  1,712.0 ms
+      scattering new copies           1,600.0 ms
+
+      Bottleneck: network out on server 2
+      Device       Busiest   Busy for   Average
+      network out  server 2  800.0 ms  800.0 ms
+      network in   server 2  800.0 ms  800.0 ms
+      disk         server 2   80.0 ms   80.0 ms
+      processor    server 2   16.0 ms   16.0 ms
+
+      Heir      Tablets   Given  Had free  Ready after
+      server 3      256  8.0 MB   32.0 GB   3,412.0 ms
+
+    Tables
+      t  open  8 rows on server 3
+
+    Writes: 8 acknowledged
+
+    """
+
+  with_tool(() => {
+    expect run_command("", input: script) == CommandResult { stdout: expected }
+  })
+}
