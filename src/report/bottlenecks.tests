@@ -1,9 +1,11 @@
-// Random recoveries on busy clusters, judged by what can't have held them up.
+// Random recoveries on busy clusters, judged by what did and what can't have held them up.
 import random
+import /src/node/helpers { random_members }
+import /src/node/protocol { SegmentId }
 import /src/node/rows { RowId }
 import /src/node/scatter { Policy }
-import /src/sim/cluster { Config }
-import /src/sim/hardware { Hardware }
+import /src/sim/cluster { Config, Rack }
+import /src/sim/hardware { Device, Hardware, Rate }
 import /src/sim/network { Conditions }
 import ./deaths { describe_death }
 
@@ -109,4 +111,115 @@ test "another recovery isn't blamed if there's none" (seed: u32) {
   cluster.crash(2)
   cluster.settle()
   expect not describe_death(cluster, 1).contains("another recovery")
+}
+
+// At each of these speeds, a segment takes a whole number of milliseconds.
+const speeds: List<Rate> = [20_000, 100_000, 1_000_000]
+
+fn any_speed(edit rng: random.Rng) -> Rate { speeds[rng.below(speeds.size)] }
+
+// Any kind of device may be the slow one, and half of the clusters have racks.
+fn uneven_config(edit rng: random.Rng) -> Config {
+  var config = random_config(edit rng)
+  for edit hardware in config.hardware {
+    hardware = Hardware {
+      disk: any_speed(edit rng),
+      processor: any_speed(edit rng),
+      link: any_speed(edit rng),
+    }
+  }
+
+  if rng.chance(0.5) {
+    config.racks = random_members(edit rng, config.hardware.size).map(members => {
+      Rack { name: "with-{members[0]}", servers: members, uplink: any_speed(edit rng) }
+    })
+  }
+
+  config
+}
+
+test "messages that take no time are never blamed for the recovery from one crash" (seed: u32) {
+  var rng = random.new(seed)
+  var config = uneven_config(edit rng)
+  config.timeout = 10ms  // So even a short wait would be named.
+  config.conditions.duplicates = each(0, 30)
+  var cluster = Cluster(config)
+  cluster.fill(1, rng.between(1, 3))
+  _ = cluster.damage(SegmentId { owner: 1, number: 0 }, :corrupt, rng.below(config.policy.copies))
+  cluster.crash(1)
+  for _ in 0..rng.below(4) {
+    cluster.write([row_of(rng.between(2, config.hardware.size), 0)], :sized(rng.between(1, 9000)))
+    cluster.run_for(1ms * rng.below(100))
+  }
+
+  cluster.settle()
+  expect cluster.coordinator.recoveries[1].is_open
+  expect not describe_death(cluster, 1).contains("waiting for messages")
+}
+
+// The devices of the living servers, and the uplinks of the racks in which one of those runs.
+fn Cluster.devices_in_use(self) -> List<(Text, Device)> {
+  living = @coordinator.roster.living
+  var devices = List<(Text, Device)>()
+  for server in living {
+    for part in Part.all {
+      devices.push(("{part.label} on server {server}", @machine(server).device(part)))
+    }
+  }
+
+  for (id, direction), uplink in @uplinks {
+    rack = @racks[id]
+    if rack.servers.any(server => living.has(server) and @machine(server).crashed_at is none) {
+      devices.push(("{direction.label} on rack {rack.name}", uplink))
+    }
+  }
+
+  devices
+}
+
+const for_heirs = "waiting for heirs that were busy with another recovery"
+const for_messages = "waiting for messages, or for other failures to be noticed"
+
+// All that server 1's recovery spends the coming millisecond on.
+fn Cluster.pursuits(self) -> List<Text> {
+  recovery = @coordinator.recoveries.get(1) else return ["noticing the crash"]
+  var pursuits = @devices_in_use()
+    .filter(((_, device)) => device.busy_between(:recovery(1), @now, @now + 1ms) > 0s)
+    .map(((name, _)) => name)
+  if recovery.assignments.any(each => {
+    each.progress is :queued and @coordinator.inheriting_from(each.heir) != 1
+  }) {
+    pursuits.push(for_heirs)
+  }
+
+  if pursuits.is_empty() { [for_messages] } else { pursuits }
+}
+
+// Server 2 may die too, before server 1 or in the middle of its recovery. Every heir has room.
+test "the bottleneck is what a look at every millisecond finds most often" (seed: u32) {
+  var rng = random.new(seed)
+  var config = uneven_config(edit rng)
+  config.policy.copies = rng.between(2, 3)
+  config.conditions.latency = 1ms * rng.below(25)
+  config.timeout = 30ms
+  var cluster = Cluster(config)
+  for server in 1..=2 { cluster.fill(server, rng.between(1, 3)) }
+
+  var spent = Map<Text, Int>(), step = -rng.below(20)
+  second_crash = if rng.chance(0.5) { step } else { rng.below(400) }
+  while cluster.coordinator.recoveries.get(1)?.is_open != true {
+    if step == second_crash { cluster.crash(2) }
+    if step >= 0 {
+      cluster.crash(1)
+      for pursuit in cluster.pursuits() { spent.increment(pursuit) }
+    }
+
+    cluster.run_for(1ms)
+    step += 1
+  }
+
+  report = describe_death(cluster, 1)
+  longest = spent.filter((_, count) => count == spent.values().max()).keys()
+  expect longest.any(pursuit => report.contains("Bottleneck: {pursuit}\n"))
+  expect report.contains(for_messages) == (longest == [for_messages])
 }

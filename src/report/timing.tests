@@ -1,5 +1,6 @@
 // Holds the printed times and bottleneck of random recoveries against what the hardware allows.
-// The limits come from bytes and speeds alone, and not from the simulated devices.
+// The limits come from bytes and speeds alone. Only the time in which no device is busy comes from
+// the simulated devices.
 import random
 import /src/node/roster { NodeId }
 import /src/node/rows { RowId }
@@ -277,12 +278,25 @@ test "each kind of device is busy for as long as its bytes take" (seed: u32) {
   }
 }
 
+// Halves the time until, in each part, either no device is busy or one is busy throughout.
+fn Run.idle_between(self, start: Duration, end: Duration) -> Duration {
+  busy = @longest(server => {
+    machine = @cluster.machine(server)
+    Part.all.map(part => machine.device(part).busy_between(:recovery(1), start, end)).max()
+      else panic("a server has devices")
+  })
+
+  if busy == 0s or busy == end - start { return end - start - busy }
+  middle = start + (end - start) / 2
+  @idle_between(start, middle) + @idle_between(middle, end)
+}
+
 test "nothing took longer than what's named as the bottleneck" (seed: u32) {
   run = Run(seed)
   noticing = run.printed_time("noticing the crash")
   peaks = Part.all.map(part => if run.has_row(part) { run.printed_time(part.label) } else { 0s })
-  var waiting = run.printed_time("Server 1: recovered in") - noticing
-  for peak in peaks { waiting -= peak }
+  coordinator = run.cluster.coordinator
+  waiting = run.idle_between(coordinator.declared_at[1], coordinator.recoveries[1].changed_at)
 
   verdict = run.printed("Bottleneck:")
   named = if Part.all.first_where(each => verdict.starts_with(each.label)) is some(part) {
