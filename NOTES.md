@@ -23,6 +23,8 @@ None.
 11. `local` changes where copies go, and never how many there are. No peer holds two of one segment.
 12. A script with racks gives the same report with `local 0` as with no `local` line, for every seed,
     and both place copies by the even spread alone.
+13. If messages take no time, none is lost, nobody is isolated and one server crashes, waiting for
+    messages is never the bottleneck.
 
 ## Other rules that a user would notice
 - The coordinator never crashes. It keeps no record of any log or plan.
@@ -58,7 +60,8 @@ None.
 - An heir takes one share at a time, so recoveries that overlap wait for each other. It's offered
   its next share as soon as it ends a job, even while other heirs work.
 - The bottleneck is the longest of the devices' times, noticing the crash, waiting for other
-  recoveries, and the time that's left when that wait and each kind of device are taken off.
+  recoveries, and waiting for messages. That's the time, after the death is noticed, in which no device
+  is busy for the recovery and it isn't waiting for another. A tie goes to the first in that order.
 - Clients reach servers at once. Storing a copy takes link time but no disk time, as if buffered.
 - A lost message is sent again while its sender runs. A lost heartbeat isn't, so heavy loss gets
   running servers taken for dead.

@@ -226,6 +226,7 @@ The rest is only tested:
 - **A tablet's stated size,** from the log through the plan to the job.
 - **Times and bottlenecks.** Random recoveries hold each printed phase, device time and bottleneck
   against limits that are worked out from bytes and speeds alone. Those runs have one crash, no racks,
-  no lost messages and quiet clients. With clients writing or recoveries overlapping, random runs only
-  rule out some wrong bottlenecks.
+  no lost messages and quiet clients. Others, with racks or a second crash, hold the bottleneck against
+  a look at every device in every millisecond. With clients writing, random runs only rule out some wrong
+  bottlenecks, such as messages that take no time.
 - The simulated hardware and network, the script reader and the rest of the report.

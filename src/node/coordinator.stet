@@ -4,11 +4,12 @@ import ./protocol { JobId, Message, Outbox }
 import ./recovery { Recovery, Survivor, due_to, is_given, room_of }
 import ./roster { NodeId, Roster }
 import ./rows { TabletId }
+import ./spans { Span }
 
 data Running { job: JobId, dead: NodeId }
 
-// How long other recoveries have held one up, not counting the wait that began at `since`.
-data Delay { total: Duration = 0s, since: Duration? = none }
+// When other recoveries have held one up, not counting the wait that began at `since`.
+data Delay { spans: List<Span> = [], since: Duration? = none }
 
 pub type Coordinator {
   pub readonly roster: Roster,
@@ -140,7 +141,9 @@ pub fn Coordinator.receive(
 // The dead server whose share this heir is working on.
 pub fn Coordinator.inheriting_from(self, heir: NodeId) -> NodeId? { @running.get(heir)?.dead }
 
-pub fn Coordinator.time_held_up(self, dead: NodeId) -> Duration { @delays.get(dead)?.total else 0s }
+pub fn Coordinator.when_held_up(self, dead: NodeId) -> List<Span> {
+  @delays.get(dead)?.spans else []
+}
 
 // Reports can arrive out of order, but the figure never rises, so the lowest is the latest.
 fn Coordinator.note_free(edit self, server: NodeId, free: Size) {
@@ -314,8 +317,11 @@ fn Coordinator.offer_jobs(edit self, dead: NodeId, edit out: Outbox) {
 fn Coordinator.time_delay(edit self, dead: NodeId, now: Duration) {
   is_held_up = @is_held_up(@recoveries[dead])
   edit delay = @delays.get_or_insert(dead, Delay {})
-  if delay.since is some(since) { delay.total += now - since }
-  delay.since = if is_held_up { now } else { none }
+  if is_held_up {
+    delay.since = delay.since else now
+  } else if delay.since.take() is some(start) {
+    delay.spans.push(Span { start, end: now })
+  }
 }
 
 // A share waits for an heir that has another recovery's job, or for room that only such a job could

@@ -154,5 +154,7 @@ test "a recovery is held up while its heir, or the room that it needs, is with a
     coordinator.receive(4, :outcome(JobId(job), :ready(1s, 100), 90), 1s + 2s * job, edit out)
   }
 
-  expect [1, 2, 3].map(dead => coordinator.time_held_up(NodeId(dead))) == [0s, 2s, 4s]
+  expect coordinator.when_held_up(1).is_empty()
+  expect coordinator.when_held_up(2) == [Span { start: 1s, end: 3s }]
+  expect coordinator.when_held_up(3) == [Span { start: 1s, end: 5s }]
 }

@@ -1,12 +1,14 @@
 // What held a recovery up, going by how long each device had its work.
 import /src/node/racks { RackId }
 import /src/node/roster { NodeId }
+import /src/node/spans { Span, time_covered }
 import /src/sim/cluster { Cluster }
 import /src/sim/hardware { Direction, Part }
 import ./layout { grid, time_text }
 
 // The longest time on one kind of device, and the average of the servers or racks that used theirs.
-data Usage { device: Text, busiest: Text, peak: Duration, average: Duration }
+// `spans` has the times of them all.
+data Usage { device: Text, busiest: Text, peak: Duration, average: Duration, spans: List<Span> }
 
 // `noticing` is how long the crash went unnoticed, before the work ran from `start` to `end`.
 pub fn describe_bottlenecks(
@@ -19,8 +21,9 @@ pub fn describe_bottlenecks(
   of_servers = Part.all.filter_map(part => measure(cluster, dead, part, start, end))
   of_racks = Direction.all.filter_map(way => measure_uplinks(cluster, dead, way, start, end))
   usages = (of_servers + of_racks).sorted_by(usage => -usage.peak)
-  held_up = cluster.coordinator.time_held_up(dead)
-  verdict = "  Bottleneck: {name_bottleneck(usages, noticing, held_up, end - start)}\n"
+  held_up = cluster.coordinator.when_held_up(dead)
+  waiting = end - start - time_covered(usages.flat_map(usage => usage.spans) + held_up)
+  verdict = "  Bottleneck: {name_bottleneck(usages, noticing, time_covered(held_up), waiting)}\n"
   if usages.is_empty() { return verdict }
 
   var rows: List<List<Text>> = [["Device", "Busiest", "Busy for", "Average"]]
@@ -35,8 +38,8 @@ fn measure(cluster: Cluster, dead: NodeId, part: Part, start: Duration, end: Dur
   times = cluster.machines.filter_map(machine => {
     // Nobody waits for a server that has been taken for dead, even if it goes on working.
     until = min(cluster.coordinator.declared_at.get(machine.server.id) else end, end)
-    busy = machine.device(part).busy_between(:recovery(dead), start, until)
-    if busy > 0s { (machine.server.id, busy) } else { none }
+    busy = machine.device(part).spans_between(:recovery(dead), start, until)
+    if busy.is_empty() { none } else { (machine.server.id, busy) }
   })
 
   summarize(part.label, times, server => "server {server}")
@@ -49,15 +52,15 @@ fn measure_uplinks(
   start: Duration,
   end: Duration,
 ) -> Usage? {
-  var times = List<(RackId, Duration)>()
+  var times = List<(RackId, List<Span>)>()
   for id, rack in cluster.racks {
     uplink = cluster.uplinks.get((id, direction)) else continue
 
     // Nobody waits for an uplink once the last of its rack's servers is gone.
     var until = start
     for server in rack.servers { until = max(until, lasted_until(cluster, server, end)) }
-    busy = uplink.busy_between(:recovery(dead), start, until)
-    if busy > 0s { times.push((id, busy)) }
+    busy = uplink.spans_between(:recovery(dead), start, until)
+    if not busy.is_empty() { times.push((id, busy)) }
   }
 
   summarize(direction.label, times, id => "rack {cluster.racks[id].name}")
@@ -70,24 +73,23 @@ fn lasted_until(cluster: Cluster, server: NodeId, end: Duration) -> Duration {
 }
 
 // In a tie, the first of `times` is the busiest.
-fn summarize<T: Copy>(device: Str, times: [(T, Duration)], name: fn(T) -> Text) -> Usage? {
-  (busiest, peak) = try times.max_by(((_, busy)) => busy)
+fn summarize<T: Copy>(device: Str, times: [(T, List<Span>)], name: fn(T) -> Text) -> Usage? {
+  lengths = times.map(((user, busy)) => (user, time_covered(busy)))
+  (busiest, peak) = try lengths.max_by(((_, length)) => length)
   var total = 0s
-  for (_, busy) in times { total += busy }
-  Usage { device, busiest: name(busiest), peak, average: total / times.size }
+  for (_, length) in lengths { total += length }
+  spans = times.flat_map(((_, busy)) => busy)
+  Usage { device, busiest: name(busiest), peak, average: total / times.size, spans }
 }
 
-// `usages` has the busiest first, and `held_up` is the time spent behind other recoveries.
+// `usages` has the busiest first. `held_up` is the time spent behind other recoveries, and
+// `waiting` is the time spent neither there nor on any device.
 fn name_bottleneck(
   usages: [Usage],
   noticing: Duration,
   held_up: Duration,
-  working: Duration,
+  waiting: Duration,
 ) -> Text {
-  // This much time isn't explained even if the busiest devices never worked at the same time.
-  var waiting = working - held_up
-  for usage in usages { waiting -= usage.peak }
-
   longest_wait = max(noticing, max(held_up, waiting))
   if usages.first() is some(top) and top.peak >= longest_wait {
     "{top.device} on {top.busiest}"
@@ -101,10 +103,10 @@ fn name_bottleneck(
 }
 
 test "the bottleneck is the longest of the busiest device, the timeout and the waiting" {
-  usages = [Usage { device: "disk", busiest: "server 3", peak: 50ms, average: 10ms }]
-  expect name_bottleneck(usages, 40ms, 0s, 60ms) == "disk on server 3"
-  expect name_bottleneck(usages, 51ms, 0s, 60ms) == "noticing the crash"
-  expect name_bottleneck(usages, 40ms, 0s, 101ms).starts_with("waiting for messages")
-  expect name_bottleneck(usages, 40ms, 50ms, 150ms) == "disk on server 3"
-  expect name_bottleneck(usages, 40ms, 51ms, 150ms).starts_with("waiting for heirs")
+  usages = [Usage { device: "disk", busiest: "server 3", peak: 50ms, average: 10ms, spans: [] }]
+  expect name_bottleneck(usages, 40ms, 0s, 10ms) == "disk on server 3"
+  expect name_bottleneck(usages, 51ms, 0s, 10ms) == "noticing the crash"
+  expect name_bottleneck(usages, 40ms, 0s, 51ms).starts_with("waiting for messages")
+  expect name_bottleneck(usages, 40ms, 50ms, 50ms) == "disk on server 3"
+  expect name_bottleneck(usages, 40ms, 51ms, 49ms).starts_with("waiting for heirs")
 }

@@ -1,6 +1,7 @@
 // A server's disk, processor and network link, and a rack's uplink. Each does one piece of work at
 // a time, in order.
 import /src/node/roster { NodeId }
+import /src/node/spans { Span, time_covered }
 
 pub table Part | label: Str {
   disk         | "disk"
@@ -32,8 +33,6 @@ pub fn Hardware.rate(self, part: Part) -> Rate {
     :link_out | :link_in => @link
   }
 }
-
-data Span { start: Duration, end: Duration }
 
 // What a piece of work is for. `log` is a new segment that no recovery waits for yet.
 pub type Purpose = recovery(dead: NodeId) | log(owner: NodeId) | other
@@ -80,15 +79,17 @@ pub fn Device.stop(edit self, now: Duration) {
   }
 }
 
-// How long work for this purpose was being done here, or was waiting behind other work.
-pub fn Device.busy_between(self, purpose: Purpose, start: Duration, end: Duration) -> Duration {
-  spans = @busy.get(purpose) else return 0s
-  var total = 0s
-  for span in spans {
-    total += max(min(span.end, end) - max(span.start, start), 0s)
-  }
+// When work for this purpose was being done here, or was waiting behind other work.
+pub fn Device.spans_between(self, purpose: Purpose, start: Duration, end: Duration) -> List<Span> {
+  spans = @busy.get(purpose) else return []
+  spans.filter_map(span => {
+    inside = Span { start: max(span.start, start), end: min(span.end, end) }
+    if inside.start < inside.end { inside } else { none }
+  })
+}
 
-  total
+pub fn Device.busy_between(self, purpose: Purpose, start: Duration, end: Duration) -> Duration {
+  time_covered(@spans_between(purpose, start, end))
 }
 
 test "work waits its turn, and only the time inside a window counts" {
