@@ -1666,3 +1666,102 @@ test "links that work one after another aren't taken for slow messages" with sce
     expect run_command("", input: script) == CommandResult { stdout: expected }
   })
 }
+
+test "a recovery is timed from when its server was cut off, and isolations that overlap are one"
+    with scenarios {
+  script = """
+    servers 3
+    latency 0ms
+    jitter 0ms
+    timeout 1s
+    table t on 1 tablets 1
+    write t 1 1MB
+    settle
+    isolate 1 for 50ms
+    wait 500ms
+    isolate 1 for 300ms
+    wait 200ms
+    isolate 1 for 5s
+    """
+
+  expected = """
+    Server 1: recovered in 1,016.0 ms by 1 heir
+      It was cut off at 700.0 ms.
+      It was taken for dead at 1,700.0 ms, while it was still running.
+      Its log has 1 segment, and none is missing.
+
+      Phase                                 Time
+      noticing the crash              1,000.0 ms
+      finding the segments                0.0 ms
+      loading, sorting and replaying     14.0 ms
+      scattering new copies               2.0 ms
+
+      Bottleneck: noticing the crash
+      Device       Busiest   Busy for  Average
+      disk         server 2   10.0 ms  10.0 ms
+      processor    server 2    4.0 ms   4.0 ms
+      network out  server 2    1.0 ms   1.0 ms
+      network in   server 3    1.0 ms   1.0 ms
+
+      Heir      Tablets   Given  Had free  Ready after
+      server 2        1  1.0 MB   16.0 GB   1,016.0 ms
+
+    Tables
+      t  open  1 row on server 2
+
+    Writes: 1 acknowledged
+
+    """
+
+  with_tool(() => {
+    expect run_command("", input: script) == CommandResult { stdout: expected }
+  })
+}
+
+test "a server that crashes while it's cut off is timed from then, and real waiting is named"
+    with scenarios {
+  script = """
+    servers 3
+    latency 40ms
+    jitter 0ms
+    table t on 1 tablets 1
+    write t 1 1MB
+    settle
+    isolate 1 for 1s
+    wait 30ms
+    crash 1
+    """
+
+  expected = """
+    Server 1: recovered in 476.0 ms by 1 heir
+      It was cut off at 250.0 ms.
+      It crashed at 280.0 ms.
+      Its log has 1 segment, and none is missing.
+
+      Phase                               Time
+      noticing the crash              140.0 ms
+      finding the segments             80.0 ms
+      loading, sorting and replaying   54.0 ms
+      scattering new copies           202.0 ms
+
+      Bottleneck: waiting for messages, or for other failures to be noticed
+      Device       Busiest   Busy for  Average
+      disk         server 2   10.0 ms  10.0 ms
+      processor    server 2    4.0 ms   4.0 ms
+      network out  server 2    1.0 ms   1.0 ms
+      network in   server 3    1.0 ms   1.0 ms
+
+      Heir      Tablets   Given  Had free  Ready after
+      server 2        1  1.0 MB   16.0 GB     476.0 ms
+
+    Tables
+      t  open  1 row on server 2
+
+    Writes: 1 acknowledged
+
+    """
+
+  with_tool(() => {
+    expect run_command("", input: script) == CommandResult { stdout: expected }
+  })
+}
