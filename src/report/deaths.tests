@@ -1,6 +1,6 @@
 import random
 import /src/node/rows { RowId }
-import /src/sim/cluster { Config }
+import /src/sim/cluster { Config, Rack }
 import /src/sim/hardware { Hardware }
 import /src/sim/network { Conditions }
 
@@ -68,4 +68,63 @@ test "what's reported of a recovery that opened stands, whoever dies later" (see
 
   cluster.settle()
   expect describe_death(cluster, 1) == reported
+}
+
+// The first line of the report that begins with `label` ends with this time.
+fn shows_time(report: Str, label: Str, time: Duration) -> Bool {
+  line = report.lines().first_where(each => each.trim().starts_with(label)) else return false
+  line.ends_with(" {time_text(time)}")
+}
+
+// Time goes in steps of 5 ms, and `is_cut` says in which of them server 1 is isolated. Isolations
+// begin between heartbeats, so never just as it's taken for dead. They go on after its death.
+test "a death during an isolation is timed from when the table went out of reach" (seed: u32) {
+  var rng = random.new(seed), is_cut = List.filled(100, false)
+  var cluster = Cluster(Config {
+    hardware: List.filled(4, Hardware {}),
+    owners: [1],
+    racks: [Rack { name: "a", servers: [1, 2] }, Rack { name: "b", servers: [3, 4] }],
+    conditions: Conditions { latency: 0s, jitter: 0s },
+  })
+
+  cluster.write([RowId { tablet: 0, key: 0 }], :sized(1_000_000))
+  cluster.run_for(50ms - cluster.now)
+  crash_step = rng.between(10, 69)
+  for step in 10..70 {
+    if step % 2 == 1 and rng.chance(0.4) {
+      (target, steps) = (rng.below(3), rng.below(16))
+      match target {
+        0 => cluster.isolate_rack(0, 5ms * steps)
+        else => cluster.isolate(NodeId(target), 5ms * steps)
+      }
+
+      if target != 2 {
+        for edit cut in is_cut[step..step + steps] { cut = true }
+      }
+    }
+
+    if step == crash_step { cluster.crash(1) }
+    cluster.run_for(5ms)
+  }
+
+  cluster.settle()
+  declared_at = cluster.coordinator.declared_at[1]
+  died = min(crash_step, declared_at / 5ms)
+  var first = died
+  while is_cut[died] and is_cut[first - 1] { first -= 1 }
+
+  start = 5ms * first
+  report = describe_death(cluster, 1)
+  expect report.contains("cut off") == is_cut[died]
+  if is_cut[died] {
+    expect report.lines()[1] == "  It was cut off at {time_text(start)}."
+  }
+
+  expect report.lines()[1 + Int(is_cut[died])].contains(" at {time_text(5ms * died)}")
+
+  recovery = cluster.coordinator.recoveries[1]
+  whole = recovery.changed_at - start
+  expect report.starts_with("Server 1: recovered in {time_text(whole)} by")
+  expect shows_time(report, "noticing the crash", declared_at - start)
+  expect shows_time(report, "server {recovery.assignments[0].heir}", whole)
 }
