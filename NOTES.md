@@ -1,7 +1,10 @@
 # Notes
 
 ## Open questions about the spec
-None.
+1. Should a death count as cut off if its isolation has just ended? The silence can still get the server
+   taken for dead: with no latency, `isolate 1 for 100ms` does so at the very moment that it ends. The
+   ticket asks for a server that's isolated when it dies, so this one is timed from its death, and still
+   seems to recover faster than a crashed one. So does one that's taken for dead through `loss`.
 
 ## Rules that must always hold
 1. Recovered tables open only when every segment of the log is accounted for.

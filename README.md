@@ -22,6 +22,11 @@ The first of those reports begins like this, and goes on to each heir's share an
 
       Bottleneck: disk on server 2
 
+A recovery is timed from when its server crashed or was taken for dead, whichever came first. If the
+server was isolated then, alone or with its rack, the report adds a line like "It was cut off at
+700.0 ms." The recovery time, "noticing the crash" and "Ready after" count from that moment, when the
+isolation began. Isolations that overlap or touch count as one.
+
 With no file, it reads standard input. The same script and seed always give the same report. It exits
 with 0 if every table ends up open, 1 if any doesn't, 2 for a bad script and 3 if it can't print.
 

@@ -270,8 +270,7 @@ test "a slow device stops counting once its server is taken for dead" with scena
   })
 }
 
-test "a recovery is timed from when its server was taken for dead, if the crash came later"
-    with scenarios {
+test "a crash changes nothing once its server has been taken for dead" with scenarios {
   with_tool(() => {
     isolated = play_script("isolate 1 for 1s")
     expect play_script("isolate 1 for 1s\nwait 150ms\ncrash 1") == isolated
@@ -992,25 +991,27 @@ test "a rack that's isolated for too long is taken for dead, and acknowledges no
     """
 
   expected = """
-    Server 1: recovered in 14.0 ms by 1 heir
+    Server 1: recovered in 114.0 ms by 1 heir
+      It was cut off at 1,010.0 ms.
       It was taken for dead at 1,110.0 ms, while it was still running.
       Its log has 1 segment, and none is missing.
 
-      Phase                              Time
-      noticing the crash               0.0 ms
-      finding the segments             0.0 ms
-      loading, sorting and replaying  14.0 ms
-      scattering new copies            0.0 ms
+      Phase                               Time
+      noticing the crash              100.0 ms
+      finding the segments              0.0 ms
+      loading, sorting and replaying   14.0 ms
+      scattering new copies             0.0 ms
 
-      Bottleneck: disk on server 3
+      Bottleneck: noticing the crash
       Device     Busiest   Busy for  Average
       disk       server 3   10.0 ms  10.0 ms
       processor  server 3    4.0 ms   4.0 ms
 
       Heir      Tablets   Given  Had free  Ready after
-      server 3        1  1.0 MB   16.0 GB      14.0 ms
+      server 3        1  1.0 MB   16.0 GB     114.0 ms
 
     Server 2: nothing to recover
+      It was cut off at 1,010.0 ms.
       It was taken for dead at 1,110.0 ms, while it was still running.
 
     Reads
@@ -1763,5 +1764,20 @@ test "a server that crashes while it's cut off is timed from then, and real wait
 
   with_tool(() => {
     expect run_command("", input: script) == CommandResult { stdout: expected }
+  })
+}
+
+test "a server was cut off only if an isolation had begun, and not ended, when it died"
+    with scenarios {
+  (actions, second_line) = each(
+    ("isolate 1 for 50ms\ncrash 1", "It was cut off at 60.0 ms."),
+    ("crash 1\nisolate 1 for 50ms", "It crashed at 60.0 ms."),
+    ("isolate 1 for 50ms\nwait 50ms\ncrash 1", "It crashed at 110.0 ms."),
+    ("isolate 1 for 110ms\nwait 110ms\nisolate 1 for 1s", "It was cut off at 60.0 ms."),
+    ("lose head of 1\nisolate 1 for 1s", "It was cut off at 60.0 ms."),
+  )
+
+  with_tool(() => {
+    expect play_script(actions).stdout.lines()[1].trim() == second_line
   })
 }

@@ -10,7 +10,8 @@ import ./layout { grid, time_text }
 // `spans` has the times of them all.
 data Usage { device: Text, busiest: Text, peak: Duration, average: Duration, spans: List<Span> }
 
-// `noticing` is how long the crash went unnoticed, before the work ran from `start` to `end`.
+// `noticing` is how long the crash or isolation went unnoticed, before the work ran from `start` to
+// `end`.
 pub fn describe_bottlenecks(
   cluster: Cluster,
   dead: NodeId,
@@ -58,18 +59,12 @@ fn measure_uplinks(
 
     // Nobody waits for an uplink once the last of its rack's servers is gone.
     var until = start
-    for server in rack.servers { until = max(until, lasted_until(cluster, server, end)) }
-    busy = uplink.spans_between(:recovery(dead), start, until)
+    for server in rack.servers { until = max(until, cluster.died_at(server) else end) }
+    busy = uplink.spans_between(:recovery(dead), start, min(until, end))
     if not busy.is_empty() { times.push((id, busy)) }
   }
 
   summarize(direction.label, times, id => "rack {cluster.racks[id].name}")
-}
-
-// When the server crashed or was taken for dead, or `end` if neither came before that.
-fn lasted_until(cluster: Cluster, server: NodeId, end: Duration) -> Duration {
-  declared_at = cluster.coordinator.declared_at.get(server) else end
-  min(min(cluster.machine(server).crashed_at else end, declared_at), end)
 }
 
 // In a tie, the first of `times` is the busiest.

@@ -8,14 +8,9 @@ import ./layout { grid, numbered, size_text, time_text }
 
 pub fn describe_death(cluster: Cluster, dead: NodeId) -> Text {
   declared_at = cluster.coordinator.declared_at[dead]
-  crashed_at = cluster.machine(dead).crashed_at
-  start = min(crashed_at else declared_at, declared_at)
-  cause: Text = if crashed_at == start {
-    "  It crashed at {time_text(start)}.\n"
-  } else {
-    "  It was taken for dead at {time_text(start)}, while it was still running.\n"
-  }
-
+  died_at = cluster.died_at(dead) else panic("it has been taken for dead")
+  start = cluster.cut_off_at(dead) else died_at
+  cause = describe_cause(cluster, dead, died_at)
   recovery = cluster.coordinator.recoveries.get(dead)
     else return "Server {dead}: nothing to recover\n{cause}"
 
@@ -45,6 +40,17 @@ pub fn describe_death(cluster: Cluster, dead: NodeId) -> Text {
   ]
 
   parts.join("\n")
+}
+
+fn describe_cause(cluster: Cluster, dead: NodeId, died_at: Duration) -> Text {
+  death: Text = if cluster.machine(dead).crashed_at == died_at {
+    "  It crashed at {time_text(died_at)}.\n"
+  } else {
+    "  It was taken for dead at {time_text(died_at)}, while it was still running.\n"
+  }
+
+  cut_off_at = cluster.cut_off_at(dead) else return death
+  "  It was cut off at {time_text(cut_off_at)}.\n{death}"
 }
 
 fn describe_log(census: Census, missing: Set<Size>) -> Text {

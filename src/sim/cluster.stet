@@ -9,6 +9,7 @@ import /src/node/roster { NodeId, Roster, coordinator_id }
 import /src/node/rows { Entry, RowId, Value, total_bytes }
 import /src/node/scatter { Policy }
 import /src/node/server { Event, Server, WriteResult }
+import /src/node/spans { Span }
 import ./hardware { Device, Direction, Hardware, Part, Purpose, Rate }
 import ./network { Conditions, Network }
 
@@ -33,6 +34,8 @@ pub data Config {
 pub type Machine {
   pub readonly server: Server,
   pub readonly crashed_at: Duration? = none,
+  // The last that began while it lived, alone or with its rack. Any that overlap or touch are one.
+  isolation: Span? = none,
   devices: List<Device>,
 }
 
@@ -170,12 +173,37 @@ pub fn Cluster.crash_rack(edit self, rack: RackId) {
 
 pub fn Cluster.isolate(edit self, server: NodeId, length: Duration) {
   @network.isolate(server, @now + length)
+  @note_isolation(server, length)
   @schedule(@now + length, :end_of_isolation)
 }
 
 pub fn Cluster.isolate_rack(edit self, rack: RackId, length: Duration) {
   @network.isolate_rack(rack, @now + length)
+  for server in copy @racks[rack].servers { @note_isolation(server, length) }
   @schedule(@now + length, :end_of_isolation)
+}
+
+fn Cluster.note_isolation(edit self, server: NodeId, length: Duration) {
+  (new, is_alive) = (Span { start: @now, end: @now + length }, @died_at(server) is none)
+  edit machine = @machine(server)
+  if edit machine.isolation is some(last) and last.end >= new.start {
+    last.end = max(last.end, new.end)
+  } else if is_alive {
+    machine.isolation = new
+  }
+}
+
+// When the server crashed or was taken for dead, whichever came first.
+pub fn Cluster.died_at(self, server: NodeId) -> Duration? {
+  crashed_at = @machine(server).crashed_at
+  declared_at = @coordinator.declared_at.get(server) else return crashed_at
+  min(crashed_at else declared_at, declared_at)
+}
+
+// If the server was isolated when it died, this is when that isolation began.
+pub fn Cluster.cut_off_at(self, server: NodeId) -> Duration? {
+  isolation = try @machine(server).isolation
+  if try @died_at(server) < isolation.end { isolation.start } else { none }
 }
 
 // Damages up to `copies` of a segment's copies on running peers, and returns how many. The good
