@@ -1781,3 +1781,67 @@ test "a server was cut off only if an isolation had begun, and not ended, when i
     expect play_script(actions).stdout.lines()[1].trim() == second_line
   })
 }
+
+test "a corrupt segment is named beside one that was lost" with scenarios {
+  script = """
+    servers 4
+    latency 0ms
+    jitter 0ms
+    segment 1MB
+    table t on 1
+    write t 1..6 1MB
+    settle
+    lose segment 1 of 1
+    corrupt segment 3 of 1
+    corrupt 2 copies of segment 4 of 1
+    crash 1
+    """
+
+  expected = """
+    Server 1: NOT RECOVERED, because its log is incomplete
+      It crashed at 40.0 ms.
+      Its log has 6 segments.
+      Missing: segments 1, 3.
+
+    Tables
+      t  closed  not recovered from server 1
+
+    Writes: 6 acknowledged
+
+    """
+
+  with_tool(() => {
+    expect run_command("", input: script) == CommandResult { exit_code: 1, stdout: expected }
+  })
+}
+
+test "memory isn't blamed if a segment has no good copy" with scenarios {
+  script = """
+    servers 4
+    latency 0ms
+    jitter 0ms
+    memory 1MB on 2..4
+    table t on 1
+    write t 1..8 1MB
+    settle
+    corrupt segment 0 of 1
+    crash 1
+    """
+
+  expected = """
+    Server 1: NOT RECOVERED, because its log is incomplete
+      It crashed at 50.0 ms.
+      Its log has 1 segment.
+      Missing: segment 0.
+
+    Tables
+      t  closed  not recovered from server 1
+
+    Writes: 8 acknowledged
+
+    """
+
+  with_tool(() => {
+    expect run_command("", input: script) == CommandResult { exit_code: 1, stdout: expected }
+  })
+}
