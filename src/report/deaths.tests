@@ -1,5 +1,8 @@
 import random
+import /src/node/backup { Damage }
+import /src/node/protocol { SegmentId }
 import /src/node/rows { RowId }
+import /src/node/scatter { Policy }
 import /src/sim/cluster { Config, Rack }
 import /src/sim/hardware { Hardware }
 import /src/sim/network { Conditions }
@@ -127,4 +130,60 @@ test "a death during an isolation is timed from when the table went out of reach
   expect report.starts_with("Server 1: recovered in {time_text(whole)} by")
   expect shows_time(report, "noticing the crash", declared_at - start)
   expect shows_time(report, "server {recovery.assignments[0].heir}", whole)
+}
+
+fn Cluster.good_bytes_of(self, owner: NodeId) -> i128 {
+  @coordinator.roster.living.sum(peer => @machine(peer).server.good_bytes_held(id => id == owner))
+}
+
+// The survivors have a good copy of a segment if corrupting it would cost them any good bytes.
+fn Cluster.could_read(self, segment: SegmentId) -> Bool {
+  var spoiled = copy self
+  _ = spoiled.damage(segment, :corrupt, @machines.size)
+  spoiled.good_bytes_of(segment.owner) < @good_bytes_of(segment.owner)
+}
+
+// Server 1 may die in the middle of a write, and survivors may have no room. Copies are damaged and
+// their holders die, before the recovery, during it and after it has failed.
+test "a failed recovery names every segment that no survivor could read" (seed: u32) {
+  var rng = random.new(seed)
+  var hardware = List.filled(5, Hardware { memory: each(50, 10_000), disk: 5000, link: 5000 })
+  hardware[0].memory = 10_000
+  var cluster = Cluster(Config {
+    hardware,
+    owners: [1, 1, 1],
+    policy: Policy { copies: rng.between(1, 3), segment_bytes: 100 },
+    seed: rng.below(1000),
+  })
+
+  cluster.write(List.filled_by(4, key => RowId { tablet: key % 3, key }), :sized(100))
+  cluster.run_for(1ms * rng.below(400))
+  crash_step = rng.below(4)
+  for step in 0..6 {
+    if step == crash_step { cluster.crash(1) }
+    match rng.below(8) {
+      0 => cluster.crash(NodeId(rng.between(2, 5)))
+      1 => cluster.isolate(NodeId(rng.between(2, 5)), 150ms)
+      2..=4 => {
+        segment = SegmentId { owner: 1, number: rng.below(5) }
+        _ = cluster.damage(segment, Damage.all[rng.below(2)], rng.between(1, 3))
+      }
+      else => cluster.run_for(1ms * rng.below(300))
+    }
+  }
+
+  cluster.settle()
+  report = describe_death(cluster, 1)
+  recovery = cluster.coordinator.recoveries[1]
+  census = recovery.findings?.census else panic("the census has ended")
+  missing = List.filled_by(census.holders.size, number => number).filter(number => {
+    not recovery.is_open
+      and (recovery.missing.has(number) or not cluster.could_read(SegmentId { owner: 1, number }))
+  })
+
+  is_whole = missing.is_empty() and census.head is not none
+  expect report.contains("none is missing") == is_whole
+  expect report.contains("because its log is incomplete") == not is_whole
+  expect report.contains("Missing: segment") == not missing.is_empty()
+  expect missing.is_empty() or report.contains("  Missing: {numbered("segment", missing)}.\n")
 }
