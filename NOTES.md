@@ -28,6 +28,7 @@
     and both place copies by the even spread alone.
 13. If messages take no time, none is lost, nobody is isolated and one server crashes, waiting for
     messages is never the bottleneck.
+14. A report never says "none is missing" of an unrecovered log with a segment that no survivor could read.
 
 ## Other rules that a user would notice
 - The coordinator never crashes. It keeps no record of any log or plan.
@@ -44,8 +45,9 @@
 - A segment's local copies are chosen, and so sent, before its others.
 - A server makes new copies of what a dead peer held. It doesn't notice lost or corrupt copies, and
   nobody makes new copies of a dead server's segments.
-- A corrupt segment is noticed only when it's loaded, so it isn't named if there's already a gap, or
-  no room for a replay. A segment whose holders all die is missing if a share still needs it.
+- A recovery notices a corrupt copy only when it loads it. It fails for a segment whose holders all die
+  only if a share still needs that segment.
+- A copy that's damaged after it was loaded still serves the recovery, but isn't a good one to the report.
 - Logs are never cleaned. Every write takes memory for good, and a deletion takes 32 bytes. An heir
   keeps only each row's winning entry, and keeps it even if the recovery then fails.
 - Versions count up for each server, and not for each row.

@@ -27,6 +27,10 @@ server was isolated then, alone or with its rack, the report adds a line like "I
 700.0 ms." The recovery time, "noticing the crash" and "Ready after" count from that moment, when the
 isolation began. Isolations that overlap or touch count as one.
 
+If a server isn't recovered, "Missing" names the segments that its recovery couldn't get, and every other
+in its log's stated count of which no living server has a good copy when the script ends. If it names
+any, the reason is that the log is incomplete, even if memory is short too.
+
 With no file, it reads standard input. The same script and seed always give the same report. It exits
 with 0 if every table ends up open, 1 if any doesn't, 2 for a bad script and 3 if it can't print.
 
@@ -218,7 +222,7 @@ The rest is only tested:
   a peer dies.
 - **That a recovery goes ahead when it can.** The proofs say when a share may be placed, offered and
   accepted, and when tables may open, but not that any of it happens. The reason that's reported for a
-  failure is only tested too.
+  failure is only tested too, and so are the segments that are named as missing.
 - **That the search misses no division,** and that it's skipped only when it would fail again. Small
   cases and the ends of random runs are compared with a trial of every division, and cases of twelve
   tablets are built around one that fits.

@@ -143,6 +143,10 @@ pub fn Backup.discard(edit self, is_recovered: fn(NodeId) -> Bool) {
   @held.retain((segment, _) => not is_recovered(segment.owner))
 }
 
+pub fn Backup.has_good_copy(self, segment: SegmentId) -> Bool {
+  @held.get(segment) is some(held) and held.replica is :sealed(_) and held.damage is none
+}
+
 // The bytes of the undamaged copies of those owners' logs. A head has none.
 pub fn Backup.good_bytes(self, is_counted: fn(NodeId) -> Bool) -> i128 {
   var bytes: i128 = 0

@@ -94,6 +94,8 @@ pub fn Server.sealing(self) -> Size? { @log.sealing() }
 // It has replayed a share, and its job now waits for its log.
 pub fn Server.is_logging_share(self) -> Bool { @inheritance is :logging(_, _, _) }
 
+pub fn Server.has_good_copy(self, segment: SegmentId) -> Bool { @backup.has_good_copy(segment) }
+
 // The bytes of this server's good copies of those owners' logs.
 pub fn Server.good_bytes_held(self, is_counted: fn(NodeId) -> Bool) -> i128 {
   @backup.good_bytes(is_counted)

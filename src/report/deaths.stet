@@ -1,5 +1,6 @@
 // The report's section on one dead server.
 import /src/node/census { Census }
+import /src/node/protocol { SegmentId }
 import /src/node/recovery { Findings, Recovery, Setback }
 import /src/node/roster { NodeId }
 import /src/sim/cluster { Cluster }
@@ -16,8 +17,9 @@ pub fn describe_death(cluster: Cluster, dead: NodeId) -> Text {
 
   findings = recovery.findings else panic("every census has ended in a settled cluster")
   setbacks = recovery.setbacks.map(describe_setback).join("")
-  story = "{cause}{describe_log(findings.census, recovery.missing)}{setbacks}"
-  if findings.census.head is none or not recovery.missing.is_empty() {
+  missing = missing_segments(cluster, recovery, findings.census)
+  story = "{cause}{describe_log(findings.census, missing)}{setbacks}"
+  if findings.census.head is none or not missing.is_empty() {
     return "Server {dead}: NOT RECOVERED, because its log is incomplete\n{story}"
   }
 
@@ -51,6 +53,23 @@ fn describe_cause(cluster: Cluster, dead: NodeId, died_at: Duration) -> Text {
 
   cut_off_at = cluster.cut_off_at(dead) else return death
   "  It was cut off at {time_text(cut_off_at)}.\n{death}"
+}
+
+// A recovery that fails stops looking, so this adds the segments that it would have missed later.
+// No peer takes a copy of a dead server's segment after the census, so that has all of the holders.
+fn missing_segments(cluster: Cluster, recovery: Recovery, census: Census) -> Set<Size> {
+  if recovery.is_open { return Set() }
+
+  var missing = copy recovery.missing
+  for number, holders in census.holders {
+    segment = SegmentId { owner: recovery.dead, number }
+    living = holders.filter(holder => not cluster.coordinator.roster.dead.has(holder))
+    if not living.any(holder => cluster.machine(holder).server.has_good_copy(segment)) {
+      missing.add(number)
+    }
+  }
+
+  missing
 }
 
 fn describe_log(census: Census, missing: Set<Size>) -> Text {

@@ -1,6 +1,5 @@
 import random
 import /src/node/backup { Damage }
-import /src/node/protocol { SegmentId }
 import /src/node/rows { RowId }
 import /src/node/scatter { Policy }
 import /src/sim/cluster { Config, Rack }
