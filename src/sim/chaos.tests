@@ -181,6 +181,11 @@ test "whatever fails, an open table has every acknowledged write, and recoveries
   cluster.settle()
   check_reads(cluster, attempted, edit seen)
   check_ending(cluster, config)
+
+  // Every write has ended too, though a server that was taken for dead may still have work queued.
+  answered = cluster.acknowledged.size
+  cluster.run_for(1s)
+  expect cluster.acknowledged.size == answered
 }
 
 // An heir declines only if the coordinator overrated its room, and without writes nothing excuses

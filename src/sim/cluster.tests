@@ -250,6 +250,17 @@ test "what a crash catches on the uplink out keeps its turn, and goes no further
   expect cluster.time_carrying_log_of(1, 1, :inward) == 0s
 }
 
+// Server 1's message is first in the uplink, and server 2's is second.
+test "settling waits for a dead server's turn in its uplink only if a living one comes after it" {
+  (dead, settled_after) = each((1, 2120ms), (2, 1120ms))
+  var cluster = sending_across()
+  start = cluster.now
+  cluster.run_for(500ms)
+  if each(true, false) { cluster.crash(NodeId(dead)) } else { cluster.isolate(NodeId(dead), 150ms) }
+  cluster.settle()
+  expect cluster.acknowledged.size == 1 and cluster.now - start == settled_after
+}
+
 test "an uplink takes nothing in for a server that has crashed" {
   var cluster = sending_across()
   cluster.run_for(500ms)
