@@ -29,6 +29,7 @@
 13. If messages take no time, none is lost, nobody is isolated and one server crashes, waiting for
     messages is never the bottleneck.
 14. A report never says "none is missing" of an unrecovered log with a segment that no survivor could read.
+15. After `settle`, every write and recovery has ended.
 
 ## Other rules that a user would notice
 - The coordinator never crashes. It keeps no record of any log or plan.
@@ -79,5 +80,7 @@
   the first, and gives the last `rack` line.
 - Only the last `local` line is held against the last `copies` line. Even `local 0` needs racks.
 - A rack's "Dead" includes servers that were taken for dead while they were still running.
+- `settle` skips the messages both from and for a dead server in its own rack's uplink. It waits for those
+  that are on the network, on a living server's link or in another rack's uplink.
 - Servers send ten heartbeats in each `timeout`. `settle` ends on one, and the first action comes
   once every server has started its log.

@@ -63,12 +63,16 @@ settings come before actions. There are six in [examples/](examples).
 | `write users 1..500 4kB`, `delete users 7` | Starts writing or deleting rows. A row has only a size and a version |
 | `read users 7` | Adds the row, as it is now, to the report |
 | `wait 30ms` | Lets time pass. Only this and `settle` do, so writes need one before a crash |
-| `settle` | Waits until all writes and recoveries have ended. Every script ends with it implied |
+| `settle` | Waits until all writes, recoveries and isolations have ended. Every script ends with it implied |
 | `crash 1`, `crash 2..4`, `crash rack east` | Stops servers for good |
 | `isolate 1 for 200ms`, `isolate 2..4 for 50ms` | Cuts each of those servers off alone. Isolations that overlap each last their own time |
 | `isolate rack east for 50ms` | Cuts a rack off from all outside it, even the coordinator and clients. Its servers still reach each other |
 | `lose segment 4 of 1`, `lose head of 1` | Removes every copy of a segment of server 1's log. Segments count from 0 |
 | `corrupt 2 copies of segment 4 of 1` | Leaves copies that fail when they're read. `lose` takes a count too, and takes good copies first |
+
+`settle` waits for every isolation to end, even a dead server's. It doesn't wait for a dead server's
+disk, processor or link, nor for its messages in its own rack's uplink, whether it crashed or was taken
+for dead. Those messages still keep their turn.
 
 What a server sends to itself arrives at once, and just once. It takes no link time, and `latency`,
 `jitter`, `loss`, `duplicates` and `isolate` don't touch it.
@@ -215,6 +219,8 @@ The rest is only tested:
   right holders, that a reported figure is true, that an heir which is recorded as ready has
   replayed that share and made it durable, that reads give the replayed rows, and that a new write's
   version is above its row's last.
+- **When `settle` returns.** Random runs check that no write or recovery outlasts it, and that it doesn't
+  wait for a dead rack's hardware.
 - **That the head really marks the end of the log,** with no acknowledged write beyond it, and that
   peers list the heads that they hold.
 - **That holders get their copies.** The proofs are about whom an owner chooses. They don't say that each

@@ -64,3 +64,8 @@ for layout in '2 0' '1000 0' '2 400'; do
   timeout 60 "$PROGRAM" script > out || { echo "$1 racks, local $2: exited with $?"; exit 1; }
   grep -qF 'Server 1: recovered' out
 done
+
+# A dead server's link has days of work left, and none of those heartbeats may be simulated.
+printf 'servers 1000\nlink 100B/s on 1\ntable t on 1\nwrite t 1..8 1MB\nwait 1ms\ncrash 1\n' > script
+timeout 60 "$PROGRAM" script > out || { echo "a dead server's link: exited with $?"; exit 1; }
+grep -qF 'Server 1: recovered' out

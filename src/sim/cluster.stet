@@ -81,8 +81,8 @@ pub type Cluster {
   network: Network,
   agenda: Heap<Scheduled> = Heap(),
   scheduled: Int = 0,
-  // How much of the agenda isn't heartbeats.
-  unfinished: Int = 0,
+  // How much of the agenda each node has to finish, by its id. Heartbeats don't count.
+  unfinished: List<Int>,
   tick_interval: Duration,
   next_tick: Duration = 0s,
 }
@@ -113,6 +113,7 @@ pub fn Cluster.new(config: Config) -> Cluster {
     racks: config.racks,
     uplinks: build_uplinks(config.racks),
     network: Network(config.conditions, random.stream(config.seed, 0), racks),
+    unfinished: List.filled(machines.size + 1, 0),
     tick_interval: config.timeout / heartbeats_per_timeout,
   }
 
@@ -229,11 +230,17 @@ pub fn Cluster.run_for(edit self, length: Duration) {
   @now = end
 }
 
-// Runs until every crash has been noticed, and nothing but heartbeats is left to happen.
+// Runs until every crash has been noticed, and nothing is left to happen but heartbeats and the
+// work of dead servers. That work stays on the agenda, where it keeps its turn.
 pub fn Cluster.settle(edit self) {
-  while @unfinished > 0 or not @coordinator.roster.living.all(server => @is_running(server)) {
+  while not (@is_at_rest(coordinator_id)
+      and @coordinator.roster.living.all(id => @is_at_rest(id))) {
     @run_for(@next_tick - @now)
   }
+}
+
+fn Cluster.is_at_rest(self, node: NodeId) -> Bool {
+  @is_running(node) and @unfinished[Int(node)] == 0
 }
 
 fn Cluster.is_running(self, node: NodeId) -> Bool {
@@ -253,8 +260,20 @@ fn Happening.is_heartbeat(self) -> Bool {
   self is :delivery(packet) and packet.message is :heartbeat
 }
 
+// The server whose disk, processor or link has this work, or whose message is in its own rack's
+// uplink. The network and isolations count as the coordinator's, since that never dies.
+fn Happening.worker(self) -> NodeId {
+  match self {
+    :task_done(server, _) => server
+    :left_link(packet) | :left_rack(packet) => packet.from
+    :reached_link(packet) => packet.to
+    :delivery(packet) => if packet.payload > 0 { packet.to } else { coordinator_id }
+    :resend(_) | :reached_rack(_) | :end_of_isolation => coordinator_id
+  }
+}
+
 fn Cluster.schedule(edit self, at: Duration, take happening: Happening) {
-  if not happening.is_heartbeat() { @unfinished += 1 }
+  if not happening.is_heartbeat() { @unfinished[Int(happening.worker())] += 1 }
   @scheduled += 1
   @agenda.push(Scheduled { at, order: @scheduled, happening }, is_earlier)
 }
@@ -266,7 +285,7 @@ fn Cluster.step(edit self) {
   if @now == @next_tick { return @tick() }
 
   next = @agenda.pop(is_earlier) else panic("something comes before the next tick")
-  if not next.happening.is_heartbeat() { @unfinished -= 1 }
+  if not next.happening.is_heartbeat() { @unfinished[Int(next.happening.worker())] -= 1 }
   match take next.happening {
     :resend(packet) => @send(packet)
     :left_link(packet) => @leave_rack(packet)
