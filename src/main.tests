@@ -1937,3 +1937,42 @@ test "`settle` doesn't wait for a server that's taken for dead, or for a lost ra
     expect report.contains("at {settled_at} ms  t 1  1.0 MB, version 1, on server 3\n")
   })
 }
+
+test "a failure for lack of memory says what's waiting, what's free and which table is at fault"
+    with scenarios {
+  script = """
+    servers 4
+    latency 0ms
+    jitter 0ms
+    memory 10MB on 2..4
+    table small on 1
+    table big on 1
+    table other on 2
+    write small 1 1MB
+    write big 1 11MB
+    write other 1 4MB
+    settle
+    crash 1
+    """
+
+  expected = """
+    Server 1: NOT RECOVERED, for lack of memory
+      It crashed at 60.0 ms.
+      Its log has 2 segments, and none is missing.
+      No room was found for 11.0 MB, in 1 tablet.
+      Waiting for room: 12.0 MB. The largest tablet has 11.0 MB, in table big.
+      Free on survivors: 26.0 MB. The most on one is 10.0 MB.
+
+    Tables
+      small  closed  not recovered from server 1
+      big    closed  not recovered from server 1
+      other  open    1 row on server 2
+
+    Writes: 3 acknowledged
+
+    """
+
+  with_tool(() => {
+    expect run_command("", input: script) == CommandResult { exit_code: 1, stdout: expected }
+  })
+}
