@@ -29,7 +29,15 @@ isolation began. Isolations that overlap or touch count as one.
 
 If a server isn't recovered, "Missing" names the segments that its recovery couldn't get, and every other
 in its log's stated count of which no living server has a good copy when the script ends. If it names
-any, the reason is that the log is incomplete, even if memory is short too.
+any, the reason is that the log is incomplete, even if memory is short too. A failure for lack of
+memory shows whether there's too little in all, or a tablet that's too large:
+
+      No room was found for 11.0 MB, in 1 tablet.
+      Waiting for room: 12.0 MB. The largest tablet has 11.0 MB, in table big.
+      Free on survivors: 26.0 MB. The most on one is 10.0 MB.
+
+"Waiting" is all of that recovery's tablets that have no heir. If several are the largest, the table
+that was declared first is named. "Free" is what living servers have when the script ends.
 
 With no file, it reads standard input. The same script and seed always give the same report. It exits
 with 0 if every table ends up open, 1 if any doesn't, 2 for a bad script and 3 if it can't print.

@@ -604,6 +604,8 @@ test "tablets that fit in no division stay closed, though there's room for their
       It crashed at 550.0 ms.
       Its log has 3 segments, and none is missing.
       No room was found for 60.0 MB, in 1 tablet.
+      Waiting for room: 180.0 MB. The largest tablet has 60.0 MB, in table t.
+      Free on survivors: 208.0 MB. The most on one is 109.0 MB.
 
     Tables
       t  closed  not recovered from server 1
@@ -705,6 +707,8 @@ test "the room that's lacking is counted once the other recoveries have ended" w
       It crashed at 330.0 ms.
       Its log has 2 segments, and none is missing.
       No room was found for 50.0 MB, in 1 tablet.
+      Waiting for room: 100.0 MB. The largest tablet has 50.0 MB, in table b.
+      Free on survivors: 80.0 MB. The most on one is 80.0 MB.
 
     Tables
       a  open    1 row on server 3

@@ -155,6 +155,9 @@ pub fn Recovery.try_census(edit self, roster: Roster, now: Duration) {
 
 pub fn Recovery.needs_heirs(self) -> Bool { not @unplaced.is_empty() and @missing.is_empty() }
 
+// The tablets that have no heir.
+pub fn Recovery.waiting(self) -> Share { Share { tablets: tablets_in(@unplaced) } }
+
 // The last try failed, and so would one with these rooms, which have the largest first.
 pub fn Recovery.still_lacks_room(self, rooms: [Size]) -> Bool {
   not @leftover.tablets.is_empty() and (@is_ruled_out(rooms) or not might_fit(@unplaced, rooms))

@@ -7,7 +7,7 @@ import /src/node/scatter { Policy }
 import /src/sim/cluster { Config, Rack }
 import /src/sim/hardware { Device, Hardware, Rate }
 import /src/sim/network { Conditions }
-import ./deaths { describe_death }
+import ./sections { section_on }
 
 const tablets_each = 4
 
@@ -33,7 +33,7 @@ fn Cluster.fill(edit self, server: Int, segments: Size) {
 }
 
 fn device_rows(cluster: Cluster) -> List<Text> {
-  describe_death(cluster, 1)
+  section_on(cluster, 1)
     .lines()
     .filter(line => Part.all.any(part => line.trim().starts_with(part.label)))
     .map(line => "{line}")
@@ -72,7 +72,7 @@ test "messages that take no time aren't blamed for the wait behind a large write
   cluster.write([row_of(writer, 0)], :sized(200_000))
   cluster.settle()
   expect cluster.coordinator.recoveries[1].is_open
-  expect not describe_death(cluster, 1).contains("waiting for messages")
+  expect not section_on(cluster, 1).contains("waiting for messages")
 }
 
 // With little memory, a recovery may also wait for room that another's replay will give back.
@@ -92,7 +92,7 @@ test "messages that take no time aren't blamed when servers die together" (seed:
   for server in 1..=rng.between(2, 3) { cluster.crash(NodeId(server)) }
   cluster.settle()
   for dead in cluster.coordinator.roster.dead {
-    expect not describe_death(cluster, dead).contains("waiting for messages")
+    expect not section_on(cluster, dead).contains("waiting for messages")
   }
 }
 
@@ -110,7 +110,7 @@ test "another recovery isn't blamed if there's none" (seed: u32) {
   cluster.run_for(115ms)
   cluster.crash(2)
   cluster.settle()
-  expect not describe_death(cluster, 1).contains("another recovery")
+  expect not section_on(cluster, 1).contains("another recovery")
 }
 
 // At each of these speeds, a segment takes a whole number of milliseconds.
@@ -154,7 +154,7 @@ test "messages that take no time are never blamed for the recovery from one cras
 
   cluster.settle()
   expect cluster.coordinator.recoveries[1].is_open
-  expect not describe_death(cluster, 1).contains("waiting for messages")
+  expect not section_on(cluster, 1).contains("waiting for messages")
 }
 
 // The devices of the living servers, and the uplinks of the racks in which one of those runs.
@@ -218,7 +218,7 @@ test "the bottleneck is what a look at every millisecond finds most often" (seed
     step += 1
   }
 
-  report = describe_death(cluster, 1)
+  report = section_on(cluster, 1)
   longest = spent.filter((_, count) => count == spent.values().max()).keys()
   expect longest.any(pursuit => report.contains("Bottleneck: {pursuit}\n"))
   expect report.contains(for_messages) == (longest == [for_messages])

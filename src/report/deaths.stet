@@ -3,11 +3,12 @@ import /src/node/census { Census }
 import /src/node/protocol { SegmentId }
 import /src/node/recovery { Findings, Recovery, Setback }
 import /src/node/roster { NodeId }
+import /src/script { Table }
 import /src/sim/cluster { Cluster }
 import ./bottlenecks { describe_bottlenecks }
 import ./layout { grid, numbered, size_text, time_text }
 
-pub fn describe_death(cluster: Cluster, dead: NodeId) -> Text {
+pub fn describe_death(cluster: Cluster, tables: [Table], dead: NodeId) -> Text {
   declared_at = cluster.coordinator.declared_at[dead]
   died_at = cluster.died_at(dead) else panic("it has been taken for dead")
   start = cluster.cut_off_at(dead) else died_at
@@ -29,8 +30,7 @@ pub fn describe_death(cluster: Cluster, dead: NodeId) -> Text {
 
   if not recovery.is_open {
     return "Server {dead}: NOT RECOVERED, for lack of memory\n{story}"
-      + "  No room was found for {size_text(recovery.leftover.bytes())}, "
-      + "in {recovery.leftover.tablets.size.with_noun("tablet", "tablets")}.\n"
+      + describe_shortage(cluster, tables, recovery)
   }
 
   heirs = Set.of(recovery.assignments.map(each => each.heir)).size.with_noun("heir", "heirs")
@@ -93,6 +93,23 @@ fn describe_setback(setback: Setback) -> Text {
     :declined(heir) => "  Server {heir} declined its share, since it no longer had the room.\n"
     :heir_died(heir) => "  Server {heir} died before its share could open.\n"
   }
+}
+
+// Tablets are numbered in the order that their tables were declared.
+fn describe_shortage(cluster: Cluster, tables: [Table], recovery: Recovery) -> Text {
+  waiting = recovery.waiting()
+  largest = waiting.tablets.min_by(tablet => (-tablet.bytes, tablet.id))
+    else panic("what found no room is still waiting")
+  at_fault = tables[tables.partition_point(each => each.first_tablet <= largest.id) - 1]
+  free = cluster.coordinator.roster.living.map(id => cluster.machine(id).server.memory.free())
+  most = free.max() else panic("memory is blamed only while a server lives")
+
+  "  No room was found for {size_text(recovery.leftover.bytes())}, "
+    + "in {recovery.leftover.tablets.size.with_noun("tablet", "tablets")}.\n"
+    + "  Waiting for room: {size_text(waiting.bytes())}. "
+    + "The largest tablet has {size_text(largest.bytes)}, in table {at_fault.name}.\n"
+    + "  Free on survivors: {size_text(free.sum(room => i128(room)))}. "
+    + "The most on one is {size_text(most)}.\n"
 }
 
 // A phase ends when the last heir is through it, so the phases add up to the whole.

@@ -5,6 +5,7 @@ import /src/node/scatter { Policy }
 import /src/sim/cluster { Config, Rack }
 import /src/sim/hardware { Hardware }
 import /src/sim/network { Conditions }
+import ./sections { section_on }
 
 // Server 1 has tablets 0 to 5, and each other server has one. No figure is rounded below 1,000.
 test "the report says what each heir really had free when its replay began" (seed: u32) {
@@ -57,7 +58,7 @@ test "what's reported of a recovery that opened stands, whoever dies later" (see
   cluster.settle()
   cluster.crash(1)
   cluster.settle()
-  reported = describe_death(cluster, 1)
+  reported = section_on(cluster, 1)
   expect reported.starts_with("Server 1: recovered in")
 
   var survivors = copy cluster.coordinator.roster.living
@@ -65,11 +66,11 @@ test "what's reported of a recovery that opened stands, whoever dies later" (see
   for server in survivors {
     cluster.crash(server)
     cluster.run_for(1ms * rng.below(200))
-    expect describe_death(cluster, 1) == reported
+    expect section_on(cluster, 1) == reported
   }
 
   cluster.settle()
-  expect describe_death(cluster, 1) == reported
+  expect section_on(cluster, 1) == reported
 }
 
 // The first line of the report that begins with `label` ends with this time.
@@ -116,7 +117,7 @@ test "a death during an isolation is timed from when the table went out of reach
   while is_cut[died] and is_cut[first - 1] { first -= 1 }
 
   start = 5ms * first
-  report = describe_death(cluster, 1)
+  report = section_on(cluster, 1)
   expect report.contains("cut off") == is_cut[died]
   if is_cut[died] {
     expect report.lines()[1] == "  It was cut off at {time_text(start)}."
@@ -172,7 +173,7 @@ test "a failed recovery names every segment that no survivor could read" (seed: 
   }
 
   cluster.settle()
-  report = describe_death(cluster, 1)
+  report = section_on(cluster, 1)
   recovery = cluster.coordinator.recoveries[1]
   census = recovery.findings?.census else panic("the census has ended")
   missing = List.filled_by(census.holders.size, number => number).filter(number => {

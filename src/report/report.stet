@@ -11,7 +11,7 @@ import ./racks { describe_racks }
 
 pub fn render(playback: Playback, tables: [Table]) -> Text {
   cluster = playback.cluster
-  var sections = cluster.coordinator.roster.dead.map(dead => describe_death(cluster, dead))
+  var sections = cluster.coordinator.roster.dead.map(dead => describe_death(cluster, tables, dead))
   if sections.is_empty() { sections.push("No server died.\n") }
   if not playback.reads.is_empty() {
     sections.push("Reads\n" + grid(playback.reads.map(read_row), 3))

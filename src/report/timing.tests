@@ -8,7 +8,7 @@ import /src/node/scatter { Policy }
 import /src/sim/cluster { Cluster, Config }
 import /src/sim/hardware { Hardware, Part }
 import /src/sim/network { Conditions }
-import ./deaths { describe_death }
+import ./sections { section_on }
 
 // With these sizes and speeds, every time is a whole number of the report's tenths of a
 // millisecond.
@@ -61,7 +61,7 @@ fn Run.new(seed: u32) -> Run {
   cluster.run_for(100us * rng.below(300))
   cluster.crash(1)
   cluster.settle()
-  Run { config, rows, report: describe_death(cluster, 1), cluster }
+  Run { config, rows, report: section_on(cluster, 1), cluster }
 }
 
 // What follows `label` on the report's line that begins with it.
