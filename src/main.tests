@@ -1980,3 +1980,30 @@ test "a failure for lack of memory says what's waiting, what's free and which ta
     expect run_command("", input: script) == CommandResult { exit_code: 1, stdout: expected }
   })
 }
+
+// Server 2's link sends a piece every 10 ms for a second, and each is 20 ms on the network.
+test "`settle` doesn't follow a dead server's messages as they leave its link one by one"
+    with scenarios {
+  script = """
+    servers 3
+    latency 20ms
+    jitter 0ms
+    segment 1kB
+    link 100kB/s on 2
+    memory 1kB on 2
+    table t on 1
+    write t 1..200 1kB
+    settle
+    crash 1
+    wait 250ms
+    isolate 2 for 150ms
+    settle
+    read t 1
+    """
+
+  with_tool(() => {
+    report = run_command("", input: script).stdout
+    expect report.starts_with("Server 1: recovered in 451.0 ms by 1 heir\n  It crashed at 18,050.0")
+    expect report.contains("at 18,530.0 ms  t 1  1.0 kB, version 1, on server 3\n")
+  })
+}
