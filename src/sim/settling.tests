@@ -65,3 +65,34 @@ test "settling ends with the last recovery or isolation, whatever the dead had t
   expect cluster.acknowledged.count(entry => entry.row.tablet == 3) == 2
   expect last <= cluster.now <= last + heartbeat
 }
+
+// Server 2 is cut off while its link or its uplink sends an heir a piece every few milliseconds.
+// The last messages of the living take a round trip at most.
+test "settling doesn't follow what a server still sends after it's taken for dead" (seed: u32) {
+  var rng = random.new(seed), hardware = List.filled(3, Hardware {})
+  (slow, latency) = (Rate(1000 * rng.between(5, 30)), 1ms * rng.below(30))
+  is_link_slow = each(true, false)
+  hardware[1] = Hardware { memory: 1, link: if is_link_slow { slow } else { 1_000_000_000 } }
+  var cluster = Cluster(Config {
+    hardware,
+    owners: [1, 1, 1, 1],
+    racks: [
+      Rack { name: "sound", servers: [1, 3] },
+      Rack { name: "doomed", servers: [2], uplink: if is_link_slow { none } else { slow } },
+    ],
+    policy: Policy { segment_bytes: 100 },
+    conditions: Conditions { latency, jitter: 0s },
+  })
+
+  for _ in 0..20 { cluster.write(all_rows, :sized(100)) }
+  cluster.settle()
+  cluster.crash(1)
+  cluster.run_for(1ms * rng.between(150, 300))
+  healed_at = cluster.now + 150ms
+  cluster.isolate(2, 150ms)
+  cluster.settle()
+
+  recovery = cluster.coordinator.recoveries[1]
+  last = max(healed_at, recovery.changed_at)
+  expect recovery.is_open and last <= cluster.now <= last + latency * 2 + heartbeat
+}
