@@ -81,6 +81,7 @@
 - Only the last `local` line is held against the last `copies` line. Even `local 0` needs racks.
 - A rack's "Dead" includes servers that were taken for dead while they were still running.
 - `settle` skips the messages both from and for a dead server in its own rack's uplink. It waits for those
-  that are on the network, on a living server's link or in another rack's uplink.
+  that are on the network, on a living server's link or in another rack's uplink, except for log bytes that
+  reached the network only after their sender was taken for dead.
 - Servers send ten heartbeats in each `timeout`. `settle` ends on one, and the first action comes
   once every server has started its log.

@@ -41,8 +41,9 @@ pub type Machine {
 
 pub fn Machine.device(self, part: Part) -> edit Device { @devices[Int(part)] }
 
-// `payload` is the bytes that take up each link and uplink on its way.
-data Packet { from: NodeId, to: NodeId, message: Message, payload: Size }
+// `payload` is the bytes that take up each link and uplink on its way. It `is_late` if those
+// reached the network only after its sender was taken for dead.
+data Packet { from: NodeId, to: NodeId, message: Message, payload: Size, is_late: Bool = false }
 
 // Only log entries take up a link. Other messages pass them, so a busy server doesn't look dead.
 fn Packet.new(from: NodeId, to: NodeId, take message: Message) -> Packet {
@@ -266,6 +267,9 @@ fn Happening.worker(self) -> NodeId {
   match self {
     :task_done(server, _) => server
     :left_link(packet) | :left_rack(packet) => packet.from
+    // To wait for one late packet after another would be to wait for their dead sender's link.
+    :resend(packet) | :reached_rack(packet) | :reached_link(packet) | :delivery(packet)
+      if packet.is_late => packet.from
     :reached_link(packet) => packet.to
     :delivery(packet) => if packet.payload > 0 { packet.to } else { coordinator_id }
     :resend(_) | :reached_rack(_) | :end_of_isolation => coordinator_id
@@ -398,6 +402,7 @@ fn Cluster.leave_rack(edit self, take packet: Packet) {
 // A lost packet is sent again for as long as its sender runs, unless it's a heartbeat.
 fn Cluster.cross_network(edit self, take packet: Packet) {
   if not @is_running(packet.from) { return }
+  packet.is_late = packet.payload > 0 and @coordinator.roster.dead.has(packet.from)
   match @network.carry(packet.from, packet.to, @now) {
     :lost(resend_at) => if packet.message is not :heartbeat {
       @schedule(resend_at, :resend(packet))
