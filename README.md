@@ -236,7 +236,7 @@ The rest is only tested:
   a peer dies.
 - **That a recovery goes ahead when it can.** The proofs say when a share may be placed, offered and
   accepted, and when tables may open, but not that any of it happens. The reason that's reported for a
-  failure is only tested too, and so are the segments that are named as missing.
+  failure is only tested too, and so are the missing segments and the figures for room that come with it.
 - **That the search misses no division,** and that it's skipped only when it would fail again. Small
   cases and the ends of random runs are compared with a trial of every division, and cases of twelve
   tablets are built around one that fits.
@@ -247,9 +247,9 @@ The rest is only tested:
 - **Uplinks.** Random runs hold each one's busy time to exactly the bytes that left or entered its rack,
   and the bytes that got through to its speed. How the report shows them is tested by examples.
 - **A tablet's stated size,** from the log through the plan to the job.
-- **Times and bottlenecks.** Random recoveries hold each printed phase, device time and bottleneck
-  against limits that are worked out from bytes and speeds alone. Those runs have one crash, no racks,
-  no lost messages and quiet clients. Others, with racks or a second crash, hold the bottleneck against
-  a look at every device in every millisecond. With clients writing, random runs only rule out some wrong
-  bottlenecks, such as messages that take no time.
+- **Times and bottlenecks.** Random recoveries hold each printed phase and device time against limits
+  that are worked out from bytes and speeds alone. Those runs have one crash, no racks, no lost messages
+  and quiet clients. Others, with racks or a second crash, hold the bottleneck against a look at every
+  device in every millisecond, or time a death among isolations. With clients writing, random runs only
+  rule out some wrong bottlenecks, such as messages that take no time.
 - The simulated hardware and network, the script reader and the rest of the report.
