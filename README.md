@@ -25,7 +25,8 @@ The first of those reports begins like this, and goes on to each heir's share an
 A recovery is timed from when its server crashed or was taken for dead, whichever came first. If the
 server was isolated then, alone or with its rack, the report adds a line like "It was cut off at
 700.0 ms." The recovery time, "noticing the crash" and "Ready after" count from that moment, when the
-isolation began. Isolations that overlap or touch count as one.
+isolation began. Isolations that overlap or touch count as one. A server that's taken for dead as its
+isolation ends, or later, or through `loss`, is timed from its death.
 
 If a server isn't recovered, "Missing" names the segments that its recovery couldn't get, and every other
 in its log's stated count of which no living server has a good copy when the script ends. If it names
@@ -164,8 +165,8 @@ them on peers in the owner's rack. They're part of `copies`, and the owner isn't
 - **One copy always leaves the rack,** while a server lives in another. So with `copies 3`, `local 3` acts
   as `local 2`, and with `copies 1`, `local 1` changes nothing. Losing one rack and nothing else still
   loses no write, but it may leave just one copy of a segment.
-- `local` may stand anywhere among the settings. A script is bad if it has a `local` line and no racks,
-  or if its `local` is more than its `copies`. The message gives the last `local` line.
+- `local` may stand anywhere among the settings. A script is bad if it has no racks and a `local` line, even
+  `local 0`, or if its `local` is more than its `copies`. The message gives the last `local` line.
 
 ## How it works
 
