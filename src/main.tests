@@ -1,177 +1,191 @@
 // These tests run the real main on a simulated machine.
 import server/scenarios { CommandResult, run_command }
 
-// Server 1 has 60 rows of 1 kB, in 6 segments. A disk takes 100 ms to load one.
-const loaded = """
-  servers 4
-  segment 10kB
-  disk 100kB/s
-  processor 1MB/s
-  link 10MB/s
-  latency 1ms
-  jitter 0s
-  table users on 1 tablets 6
+with scenarios
+
+// Runs the command with this script as its standard input. `stet test --thorough` damages the input
+// of only a test's first scene, so each test calls just one of these helpers, once.
+pub fn run_script(script: Str, arguments: Str = "") -> CommandResult {
+  var result = CommandResult {}
+  scenarios.run(main, autostart: false, () => { result = run_command(arguments, input: script) })
+  result
+}
+
+pub fn run_loaded(actions: Str, setup: Str = "") -> CommandResult {
+  run_script(loaded(actions, setup))
+}
+
+// Runs two scripts, to compare their results.
+pub fn run_both(first: Str, second: Str) -> (CommandResult, CommandResult) {
+  var results = (CommandResult {}, CommandResult {})
+  scenarios.run(main, autostart: false, () => {
+    results = (run_command("", input: first), run_command("", input: second))
+  })
+
+  results
+}
+
+// A script whose `actions` begin once server 1 has 60 rows of 1 kB, in 6 segments. A disk takes
+// 100 ms to load one. `setup` has any further settings.
+pub fn loaded(actions: Str, setup: Str = "") -> Text {
   """
+    servers 4
+    segment 10kB
+    disk 100kB/s
+    processor 1MB/s
+    link 10MB/s
+    latency 1ms
+    jitter 0s
+    table users on 1 tablets 6
+    {setup}
+    write users 0..59 1kB
+    settle
+    {actions}
 
-const fill = "write users 0..59 1kB\nsettle"
-
-fn with_tool(scene: fn()) { scenarios.run(main, autostart: false, scene) }
-
-fn play_script(actions: Str, setup: Str = "", arguments: Str = "") -> CommandResult {
-  run_command(arguments, input: "{loaded}\n{setup}\n{fill}\n{actions}\n")
+    """
 }
 
-test "rows are unavailable during a recovery, and have their last versions after it"
-    with scenarios {
-  with_tool(() => {
-    played = play_script("""
-      write users 1 5B
-      delete users 2
-      settle
-      crash 1
-      read users 1
-      write users 1 9B
-      settle
-      read users 1
-      read users 2
-      read users 99
-      """)
+test "rows are unavailable during a recovery, and have their last versions after it" {
+  played = run_loaded("""
+    write users 1 5B
+    delete users 2
+    settle
+    crash 1
+    read users 1
+    write users 1 9B
+    settle
+    read users 1
+    read users 2
+    read users 99
+    """)
 
-    expect played.exit_code == 0
-    expect played.stdout.contains("users 1   unavailable\n")
-    expect played.stdout.contains("users 1   5 B, version 61, on server")
-    expect played.stdout.contains("users 2   deleted, version 62, on server")
-    expect played.stdout.contains("users 99  no such row")
-    expect played.stdout.contains("users  open  59 rows on servers 2..4\n")
-    expect played.stdout.ends_with("Writes: 62 acknowledged, 1 refused as unavailable\n")
-  })
+  expect played.exit_code == 0
+  expect played.stdout.contains("users 1   unavailable\n")
+  expect played.stdout.contains("users 1   5 B, version 61, on server")
+  expect played.stdout.contains("users 2   deleted, version 62, on server")
+  expect played.stdout.contains("users 99  no such row")
+  expect played.stdout.contains("users  open  59 rows on servers 2..4\n")
+  expect played.stdout.ends_with("Writes: 62 acknowledged, 1 refused as unavailable\n")
 }
 
-test "every write is accounted for" with scenarios {
-  with_tool(() => {
-    played = play_script("write users 60..69 1kB\ncrash 1", setup: "memory 67kB")
-    expect played.stdout.ends_with(
-      "60 acknowledged, 7 never answered, 3 refused for lack of memory\n"
-    )
-  })
+test "every write is accounted for" {
+  played = run_loaded("write users 60..69 1kB\ncrash 1", setup: "memory 67kB")
+  expect played.stdout.ends_with(
+    "60 acknowledged, 7 never answered, 3 refused for lack of memory\n"
+  )
 }
 
-test "a table is partly closed if one of its heirs is lost later" with scenarios {
-  with_tool(() => {
-    played = play_script("crash 1\nsettle\nlose head of 2\ncrash 2")
-    expect played.exit_code == 1
-    expect played.stdout.contains(
-      "partly closed  40 rows on servers 3..4; the rest not recovered from server 2\n"
-    )
-  })
+test "a table is partly closed if one of its heirs is lost later" {
+  played = run_loaded("crash 1\nsettle\nlose head of 2\ncrash 2")
+  expect played.exit_code == 1
+  expect played.stdout.contains(
+    "partly closed  40 rows on servers 3..4; the rest not recovered from server 2\n"
+  )
 }
 
 // Server 3 rebuilds ten of server 2's rows, and then has no room for the ten that server 4 drops.
-test "rows that an heir kept from a recovery that never opened aren't counted or served"
-    with scenarios {
-  with_tool(() => {
-    actions = "crash 1\nsettle\ncrash 2\nwait 120ms\ncrash 4\nsettle\nread users 0\nread users 3"
-    played = play_script(actions, setup: "memory 30kB on 3")
-    expect played.stdout.contains("No room was found for 10.0 kB, in 1 tablet.")
-    expect played.stdout.contains("users 0  unavailable\n")
-    expect played.stdout.contains("users 3  unavailable\n")
-    expect played.stdout.contains(
-      "partly closed  20 rows on server 3; the rest not recovered from servers 2, 4\n"
-    )
-  })
+test "rows that an heir kept from a recovery that never opened aren't counted or served" {
+  actions = "crash 1\nsettle\ncrash 2\nwait 120ms\ncrash 4\nsettle\nread users 0\nread users 3"
+  played = run_loaded(actions, setup: "memory 30kB on 3")
+  expect played.stdout.contains("No room was found for 10.0 kB, in 1 tablet.")
+  expect played.stdout.contains("users 0  unavailable\n")
+  expect played.stdout.contains("users 3  unavailable\n")
+  expect played.stdout.contains(
+    "partly closed  20 rows on server 3; the rest not recovered from servers 2, 4\n"
+  )
 }
 
-test "the report tells of an heir that clients filled up before its offer came" with scenarios {
-  with_tool(() => {
-    setup = "table orders on 2\nmemory 25kB on 2"
-    played = play_script("crash 1\nwait 112ms\nwrite orders 1..6 1kB", setup)
-    expect played.stdout.contains("Server 2 declined its share, since it no longer had the room.")
-    expect played.stdout.contains("users   open  60 rows on servers 2..4\n")
-  })
+test "the report tells of an heir that clients filled up before its offer came" {
+  setup = "table orders on 2\nmemory 25kB on 2"
+  played = run_loaded("crash 1\nwait 112ms\nwrite orders 1..6 1kB", setup)
+  expect played.stdout.contains("Server 2 declined its share, since it no longer had the room.")
+  expect played.stdout.contains("users   open  60 rows on servers 2..4\n")
 }
 
-test "mistakes exit with 2" with scenarios {
-  with_tool(() => {
-    expect run_command("nowhere")
-      == CommandResult { exit_code: 2, stderr: "recover: \"nowhere\": no such file or folder\n" }
-    expect run_command("", input: "servers 2\ncrash 3").stderr
-      == "recover: line 2: expected a number from 1 to 2, not `3`\n"
-    expect play_script("lose segment 7 of 1") == CommandResult {
-      exit_code: 2,
-      stderr: "recover: line 12: no running peer has a good copy of segment 7 of server 1\n",
-    }
-
-    expect play_script("", arguments: "--heirs 0").exit_code == 2
-  })
+test "a script that can't be read exits with 2" {
+  expect run_script("", arguments: "nowhere")
+    == CommandResult { exit_code: 2, stderr: "recover: \"nowhere\": no such file or folder\n" }
 }
 
-test "missing segments are named, whether they were lost or turn out corrupt" with scenarios {
+test "a bad option exits with 2" { expect run_script(loaded(""), "--heirs 0").exit_code == 2 }
+
+test "a mistake in a script is told with its line" {
+  stderr = "recover: line 2: expected a number from 1 to 2, not `3`\n"
+  expect run_script("servers 2\ncrash 3") == CommandResult { exit_code: 2, stderr }
+}
+
+test "losing a segment that no peer holds is a mistake" {
+  stderr = "recover: line 12: no running peer has a good copy of segment 7 of server 1\n"
+  expect run_loaded("lose segment 7 of 1") == CommandResult { exit_code: 2, stderr }
+}
+
+test "missing segments are named, whether they were lost or turn out corrupt" {
   fault = each("lose", "corrupt")
-  with_tool(() => {
-    faults = [0, 1, 5].map(segment => "{fault} segment {segment} of 1\n").join("")
-    expected = """
-      Server 1: NOT RECOVERED, because its log is incomplete
-        It crashed at 60.0 ms.
-        Its log has 6 segments.
-        Missing: segments 0..1, 5.
+  faults = [0, 1, 5].map(segment => "{fault} segment {segment} of 1\n").join("")
+  expected = """
+    Server 1: NOT RECOVERED, because its log is incomplete
+      It crashed at 60.0 ms.
+      Its log has 6 segments.
+      Missing: segments 0..1, 5.
 
-      Tables
-        users  closed  not recovered from server 1
+    Tables
+      users  closed  not recovered from server 1
 
-      Writes: 60 acknowledged
+    Writes: 60 acknowledged
 
-      """
-    expect play_script("{faults}crash 1") == CommandResult { exit_code: 1, stdout: expected }
-  })
+    """
+  expect run_loaded("{faults}crash 1") == CommandResult { exit_code: 1, stdout: expected }
 }
 
-test "a log whose tail is lost doesn't pass for a shorter one" with scenarios {
-  with_tool(() => {
-    played = play_script("lose head of 1\nlose segment 5 of 1\ncrash 1")
-    expect played.exit_code == 1
-    expect played.stdout.contains("Its log has at least 5 segments.\n  Missing: the head")
-    expect play_script("crash 1..4").exit_code == 1
-  })
+test "a log whose tail is lost doesn't pass for a shorter one" {
+  played = run_loaded("lose head of 1\nlose segment 5 of 1\ncrash 1")
+  expect played.exit_code == 1
+  expect played.stdout.contains("Its log has at least 5 segments.\n  Missing: the head")
 }
 
-test "survivors take what they have room for, and one byte less keeps the table closed"
-    with scenarios {
-  with_tool(() => {
-    tight = play_script("crash 1", setup: "memory 10kB on 2..3\nmemory 40kB on 4")
-    expect tight.exit_code == 0
-    expect tight.stdout.contains("server 3        1  10.0 kB   10.0 kB")
-    expect tight.stdout.contains("server 4        4  40.0 kB   40.0 kB")
-
-    short = play_script("crash 1", setup: "memory 10kB on 2..3\nmemory 39999B on 4")
-    expect short.exit_code == 1
-    expect short.stdout.contains("No room was found for 10.0 kB, in 1 tablet.")
-  })
+test "a table stays closed if every server crashes at once" {
+  expect run_loaded("crash 1..4").exit_code == 1
 }
 
-test "the report tells of an heir that died, and of a server that only seemed dead" with scenarios {
-  with_tool(() => {
-    played = play_script("isolate 1 for 1s\nwait 150ms\ncrash 2")
-    expect played.exit_code == 0
-    expect played.stdout.contains("It was taken for dead at 170.0 ms, while it was still running.")
-    expect played.stdout.contains("Server 2 died before its share could open.")
-    expect played.stdout.contains("Server 2: nothing to recover")
-  })
+test "survivors take what they have room for" {
+  tight = run_loaded("crash 1", setup: "memory 10kB on 2..3\nmemory 40kB on 4")
+  expect tight.exit_code == 0
+  expect tight.stdout.contains("server 3        1  10.0 kB   10.0 kB")
+  expect tight.stdout.contains("server 4        4  40.0 kB   40.0 kB")
 }
 
-test "options override the script, and a run repeats exactly" with scenarios {
-  with_tool(() => {
-    expect play_script("crash 1", "heirs 2").stdout.contains("by 2 heirs\n")
-    expect play_script("crash 1", "heirs 2", "--heirs 1").stdout.contains("by 1 heir\n")
+test "one byte too little keeps the table closed" {
+  short = run_loaded("crash 1", setup: "memory 10kB on 2..3\nmemory 39999B on 4")
+  expect short.exit_code == 1
+  expect short.stdout.contains("No room was found for 10.0 kB, in 1 tablet.")
+}
 
-    seeded = play_script("crash 1", "jitter 5ms\nseed 7")
-    expect play_script("crash 1", "jitter 5ms\nseed 8", "--seed 7") == seeded
-    expect play_script("crash 1", "jitter 5ms\nseed 8") != seeded
+test "the report tells of an heir that died, and of a server that only seemed dead" {
+  played = run_loaded("isolate 1 for 1s\nwait 150ms\ncrash 2")
+  expect played.exit_code == 0
+  expect played.stdout.contains("It was taken for dead at 170.0 ms, while it was still running.")
+  expect played.stdout.contains("Server 2 died before its share could open.")
+  expect played.stdout.contains("Server 2: nothing to recover")
+}
+
+test "`--heirs` overrides the script" {
+  (arguments, heirs) = each(("", "2 heirs"), ("--heirs 1", "1 heir"))
+  expect run_script(loaded("crash 1", setup: "heirs 2"), arguments).stdout.contains("by {heirs}\n")
+}
+
+test "`--seed` overrides the script, and a run repeats exactly" {
+  seven = loaded("crash 1", setup: "jitter 5ms\nseed 7")
+  eight = loaded("crash 1", setup: "jitter 5ms\nseed 8")
+  scenarios.run(main, autostart: false, () => {
+    seeded = run_command("", input: seven)
+    expect run_command("--seed 7", input: eight) == seeded
+    expect run_command("", input: eight) != seeded
   })
 }
 
 // Each of three disks loads two segments. Each processor sorts 20 kB and replays 20 kB, and each
 // link carries two new copies of 20 kB, and the pieces that don't stay on their server.
-test "the whole report on a recovery" with scenarios {
+test "the whole report on a recovery" {
   expected = """
     Server 1: recovered in 349.0 ms by 3 heirs
       It crashed at 60.0 ms.
@@ -202,45 +216,31 @@ test "the whole report on a recovery" with scenarios {
 
     """
 
-  with_tool(() => {
-    expect play_script("crash 1") == CommandResult { stdout: expected }
-  })
+  expect run_loaded("crash 1") == CommandResult { stdout: expected }
 }
 
-test "a device that the script slows down is named as the bottleneck" with scenarios {
-  with_tool(() => {
-    for (setting, label) in [
-      ("disk", "disk"),
-      ("processor", "processor"),
-      ("link", "network out"),
-    ] {
-      played = play_script("crash 1", setup: "{setting} 10kB/s on 3")
-      expect played.stdout.contains("Bottleneck: {label} on server 3\n")
-    }
-  })
+test "a device that the script slows down is named as the bottleneck" {
+  (setting, label) = each(("disk", "disk"), ("processor", "processor"), ("link", "network out"))
+  played = run_loaded("crash 1", setup: "{setting} 10kB/s on 3")
+  expect played.stdout.contains("Bottleneck: {label} on server 3\n")
 }
 
 // The slow heir takes 4 s to sort 20 kB and replay 20 kB, but scatters its rows as fast as ever.
-test "the replay phase ends with the slowest heir, wherever it is in the list" with scenarios {
+test "the replay phase ends with the slowest heir, wherever it is in the list" {
   slow = each(2..=4)
-  with_tool(() => {
-    played = play_script("crash 1", setup: "processor 10kB/s on {slow}")
-    expect played.stdout.contains("loading, sorting and replaying  4,101.0 ms\n")
-    expect played.stdout.contains("scattering new copies              15.0 ms\n")
-  })
+  played = run_loaded("crash 1", setup: "processor 10kB/s on {slow}")
+  expect played.stdout.contains("loading, sorting and replaying  4,101.0 ms\n")
+  expect played.stdout.contains("scattering new copies              15.0 ms\n")
 }
 
-test "the link of the server that's being recovered isn't the bottleneck" with scenarios {
-  with_tool(() => {
-    played = play_script("write users 60 100MB\nwait 5ms\nisolate 1 for 1s")
-    expect played.stdout.contains("Bottleneck: disk on server 2\n")
-    expect played.stdout.contains("network out  server 2    5.2 ms    5.2 ms\n")
-  })
+test "the link of the server that's being recovered isn't the bottleneck" {
+  played = run_loaded("write users 60 100MB\nwait 5ms\nisolate 1 for 1s")
+  expect played.stdout.contains("Bottleneck: disk on server 2\n")
+  expect played.stdout.contains("network out  server 2    5.2 ms    5.2 ms\n")
 }
 
 // Server 2 is the only heir, and server 3 holds the only copy of the log.
-test "a link that's busy with clients is the bottleneck only if the recovery waits behind it"
-    with scenarios {
+test "a link that's busy with clients is the bottleneck only if the recovery waits behind it" {
   (busy, bottleneck) = each((4, "disk on server 3"), (3, "network out on server 3"))
   script = """
     servers 5
@@ -256,74 +256,59 @@ test "a link that's busy with clients is the bottleneck only if the recovery wai
     crash 1
     """
 
-  with_tool(() => {
-    expect run_command("", input: script).stdout.contains("Bottleneck: {bottleneck}\n")
-  })
+  expect run_script(script).stdout.contains("Bottleneck: {bottleneck}\n")
 }
 
 // Server 4 loads server 3's two segments as well as its own, while server 3's disk is still at it.
-test "a slow device stops counting once its server is taken for dead" with scenarios {
-  with_tool(() => {
-    actions = "crash 1\nwait 120ms\nisolate 3 for 1s"
-    played = play_script(actions, setup: "disk 1kB/s on 3")
-    expect played.stdout.contains("Bottleneck: disk on server 4\n")
-  })
+test "a slow device stops counting once its server is taken for dead" {
+  actions = "crash 1\nwait 120ms\nisolate 3 for 1s"
+  played = run_loaded(actions, setup: "disk 1kB/s on 3")
+  expect played.stdout.contains("Bottleneck: disk on server 4\n")
 }
 
-test "a crash changes nothing once its server has been taken for dead" with scenarios {
-  with_tool(() => {
-    isolated = play_script("isolate 1 for 1s")
-    expect play_script("isolate 1 for 1s\nwait 150ms\ncrash 1") == isolated
-  })
+test "a crash changes nothing once its server has been taken for dead" {
+  (isolated, crashed_too) =
+    run_both(loaded("isolate 1 for 1s"), loaded("isolate 1 for 1s\nwait 150ms\ncrash 1"))
+  expect crashed_too == isolated
 }
 
-test "an heir that takes two shares is counted once" with scenarios {
-  with_tool(() => {
-    played = play_script("crash 1\nwait 120ms\ncrash 3")
-    expect played.stdout.contains("by 2 heirs\n")
-    expect played.stdout.count("2  20.0 kB") == 3
-  })
+test "an heir that takes two shares is counted once" {
+  played = run_loaded("crash 1\nwait 120ms\ncrash 3")
+  expect played.stdout.contains("by 2 heirs\n")
+  expect played.stdout.count("2  20.0 kB") == 3
 }
 
-test "a server with an empty log is recovered as soon as its crash is noticed" with scenarios {
-  with_tool(() => {
-    played = run_command("", input: "servers 3\ntable users on 1\ncrash 1")
-    expect played.stdout.contains("Bottleneck: noticing the crash\n\n")
-    expect played.stdout.contains("users  open  0 rows on server 2\n")
-  })
+test "a server with an empty log is recovered as soon as its crash is noticed" {
+  played = run_script("servers 3\ntable users on 1\ncrash 1")
+  expect played.stdout.contains("Bottleneck: noticing the crash\n\n")
+  expect played.stdout.contains("users  open  0 rows on server 2\n")
 }
 
 // Server 2 is the only heir with room, and holds the only copy of segments 0 and 3.
-test "segments that die with an heir are named, though no other survivor has room" with scenarios {
-  with_tool(() => {
-    played = play_script("crash 1\nwait 120ms\ncrash 2", setup: "copies 1\nmemory 1kB on 3..4")
-    expect played.stdout.starts_with("Server 1: NOT RECOVERED, because its log is incomplete\n")
-    expect played.stdout.contains("Missing: segments 0, 3.\n")
-  })
+test "segments that die with an heir are named, though no other survivor has room" {
+  played = run_loaded("crash 1\nwait 120ms\ncrash 2", setup: "copies 1\nmemory 1kB on 3..4")
+  expect played.stdout.starts_with("Server 1: NOT RECOVERED, because its log is incomplete\n")
+  expect played.stdout.contains("Missing: segments 0, 3.\n")
 }
 
-test "memory isn't blamed when no server is left" with scenarios {
-  with_tool(() => {
-    expect play_script("crash 1\nwait 120ms\ncrash 2..4").stdout.contains("Missing: segments 0..5.")
+test "every segment is missing when no server is left" {
+  expect run_loaded("crash 1\nwait 120ms\ncrash 2..4").stdout.contains("Missing: segments 0..5.")
+}
 
-    empty =
-      run_command("", input: "servers 2\nlatency 5ms\ntable t on 1\ncrash 1\nwait 120ms\ncrash 2")
-    expect empty.stdout.starts_with("Server 1: NOT RECOVERED, because no server is left\n")
-  })
+test "memory isn't blamed when no server is left" {
+  empty = run_script("servers 2\nlatency 5ms\ntable t on 1\ncrash 1\nwait 120ms\ncrash 2")
+  expect empty.stdout.starts_with("Server 1: NOT RECOVERED, because no server is left\n")
 }
 
 // Each disk takes 500 ms. Server 2's link takes 450 ms for a client, which delays nothing.
-test "an heir's link isn't the bottleneck for clients' writes that end before its replay does"
-    with scenarios {
-  with_tool(() => {
-    setup = "table orders on 2\nlink 1MB/s on 2\ndisk 40kB/s"
-    played = play_script("crash 1\nwait 120ms\nwrite orders 1 225kB", setup)
-    expect played.stdout.contains("Bottleneck: disk on server 2\n")
-  })
+test "an heir's link isn't the bottleneck for clients' writes that end before its replay does" {
+  setup = "table orders on 2\nlink 1MB/s on 2\ndisk 40kB/s"
+  played = run_loaded("crash 1\nwait 120ms\nwrite orders 1 225kB", setup)
+  expect played.stdout.contains("Bottleneck: disk on server 2\n")
 }
 
 // The heir's log is written in order, so its new rows wait 3 s behind one that's being sent.
-test "an heir's link is the bottleneck if its rows wait behind a client's write" with scenarios {
+test "an heir's link is the bottleneck if its rows wait behind a client's write" {
   script = """
     servers 5
     heirs 1
@@ -339,39 +324,31 @@ test "an heir's link is the bottleneck if its rows wait behind a client's write"
     crash 1
     """
 
-  with_tool(() => {
-    expect run_command("", input: script).stdout.contains("Bottleneck: network out on server 2\n")
-  })
+  expect run_script(script).stdout.contains("Bottleneck: network out on server 2\n")
 }
 
 // Server 2 has a single row, but its heir is busy with server 1 for 350 ms first.
-test "a recovery that waits its turn behind another says so" with scenarios {
-  with_tool(() => {
-    played = play_script("write orders 1 1B\nsettle\ncrash 1..2", setup: "table orders on 2")
-    expect played.stdout.contains("Bottleneck: disk on server")
-    expect played.stdout.contains(
-      "Bottleneck: waiting for heirs that were busy with another recovery\n"
-    )
-  })
+test "a recovery that waits its turn behind another says so" {
+  played = run_loaded("write orders 1 1B\nsettle\ncrash 1..2", setup: "table orders on 2")
+  expect played.stdout.contains("Bottleneck: disk on server")
+  expect played.stdout.contains(
+    "Bottleneck: waiting for heirs that were busy with another recovery\n"
+  )
 }
 
 // Server 2 is the first heir. Server 3 takes its share over, by when a client has written 30 kB.
-test "what an heir had free counts the writes since its last report" with scenarios {
-  with_tool(() => {
-    setup = "heirs 1\nmemory 200kB on 2\nmemory 100kB on 3\nmemory 1kB on 4\ntable orders on 3"
-    played = play_script("crash 1\nwait 120ms\nwrite orders 1 30kB\ncrash 2", setup)
-    expect played.stdout.contains("server 3        6  60.0 kB   70.0 kB")
-  })
+test "what an heir had free counts the writes since its last report" {
+  setup = "heirs 1\nmemory 200kB on 2\nmemory 100kB on 3\nmemory 1kB on 4\ntable orders on 3"
+  played = run_loaded("crash 1\nwait 120ms\nwrite orders 1 30kB\ncrash 2", setup)
+  expect played.stdout.contains("server 3        6  60.0 kB   70.0 kB")
 }
 
-test "losing a segment removes its corrupt copies too" with scenarios {
-  with_tool(() => {
-    faults = "corrupt 1 copy of segment 3 of 1\nlose segment 3 of 1\nlose segment 5 of 1"
-    expect play_script("{faults}\ncrash 1").stdout.contains("Missing: segments 3, 5.\n")
-  })
+test "losing a segment removes its corrupt copies too" {
+  faults = "corrupt 1 copy of segment 3 of 1\nlose segment 3 of 1\nlose segment 5 of 1"
+  expect run_loaded("{faults}\ncrash 1").stdout.contains("Missing: segments 3, 5.\n")
 }
 
-test "a lone survivor that holds the whole log needs no network" with scenarios {
+test "a lone survivor that holds the whole log needs no network" {
   script = """
     servers 2
     latency 1ms
@@ -411,13 +388,11 @@ test "a lone survivor that holds the whole log needs no network" with scenarios 
 
     """
 
-  with_tool(() => {
-    expect run_command("", input: script) == CommandResult { stdout: expected }
-  })
+  expect run_script(script) == CommandResult { stdout: expected }
 }
 
 // Server 2 loads the only segment. Its link carries server 3's piece, and then its own new copy.
-test "a holder keeps its own piece, and sends the other heir's over its link" with scenarios {
+test "a holder keeps its own piece, and sends the other heir's over its link" {
   script = """
     servers 3
     latency 0ms
@@ -461,13 +436,10 @@ test "a holder keeps its own piece, and sends the other heir's over its link" wi
 
     """
 
-  with_tool(() => {
-    expect run_command("", input: script) == CommandResult { stdout: expected }
-  })
+  expect run_script(script) == CommandResult { stdout: expected }
 }
 
-test "tablets open if they fit, though the largest can't go to the roomiest survivor"
-    with scenarios {
+test "tablets open if they fit, though the largest can't go to the roomiest survivor" {
   script = """
     servers 3
     latency 0ms
@@ -519,12 +491,10 @@ test "tablets open if they fit, though the largest can't go to the roomiest surv
 
     """
 
-  with_tool(() => {
-    expect run_command("", input: script) == CommandResult { stdout: expected }
-  })
+  expect run_script(script) == CommandResult { stdout: expected }
 }
 
-test "twelve tablets open on survivors that have not a byte to spare" with scenarios {
+test "twelve tablets open on survivors that have not a byte to spare" {
   script = """
     servers 4
     latency 0ms
@@ -580,13 +550,10 @@ test "twelve tablets open on survivors that have not a byte to spare" with scena
 
     """
 
-  with_tool(() => {
-    expect run_command("", input: script) == CommandResult { stdout: expected }
-  })
+  expect run_script(script) == CommandResult { stdout: expected }
 }
 
-test "tablets that fit in no division stay closed, though there's room for their total"
-    with scenarios {
+test "tablets that fit in no division stay closed, though there's room for their total" {
   script = """
     servers 3
     latency 0ms
@@ -614,12 +581,10 @@ test "tablets that fit in no division stay closed, though there's room for their
 
     """
 
-  with_tool(() => {
-    expect run_command("", input: script) == CommandResult { exit_code: 1, stdout: expected }
-  })
+  expect run_script(script) == CommandResult { exit_code: 1, stdout: expected }
 }
 
-test "a recovery that opened is still reported as recovered when no server is left" with scenarios {
+test "a recovery that opened is still reported as recovered when no server is left" {
   script = """
     servers 2
     latency 0ms
@@ -663,13 +628,11 @@ test "a recovery that opened is still reported as recovered when no server is le
 
     """
 
-  with_tool(() => {
-    expect run_command("", input: script) == CommandResult { exit_code: 1, stdout: expected }
-  })
+  expect run_script(script) == CommandResult { exit_code: 1, stdout: expected }
 }
 
 // Server 3 has 40 MB to offer while it replays table a, and 80 MB once it has dropped a version.
-test "the room that's lacking is counted once the other recoveries have ended" with scenarios {
+test "the room that's lacking is counted once the other recoveries have ended" {
   script = """
     servers 3
     latency 0ms
@@ -718,13 +681,11 @@ test "the room that's lacking is counted once the other recoveries have ended" w
 
     """
 
-  with_tool(() => {
-    expect run_command("", input: script) == CommandResult { exit_code: 1, stdout: expected }
-  })
+  expect run_script(script) == CommandResult { exit_code: 1, stdout: expected }
 }
 
 // Server 4 has a share of each recovery, and ends the first while server 3 is still replaying.
-test "an heir goes on to its next share while a slower heir is still working" with scenarios {
+test "an heir goes on to its next share while a slower heir is still working" {
   script = """
     servers 4
     latency 0ms
@@ -790,54 +751,48 @@ test "an heir goes on to its next share while a slower heir is still working" wi
 
     """
 
-  with_tool(() => {
-    expect run_command("", input: script) == CommandResult { stdout: expected }
-  })
+  expect run_script(script) == CommandResult { stdout: expected }
 }
 
-test "a server in no rack is a mistake" with scenarios {
-  with_tool(() => {
-    expect run_command("", input: "servers 4\nrack a on 1..2\nrack b on 4\ntable t on 1\n")
-      == CommandResult { exit_code: 2, stderr: "recover: line 3: server 3 is in no rack\n" }
-  })
+test "a server in no rack is a mistake" {
+  expect run_script("servers 4\nrack a on 1..2\nrack b on 4\ntable t on 1\n")
+    == CommandResult { exit_code: 2, stderr: "recover: line 3: server 3 is in no rack\n" }
 }
 
-test "crashing a rack crashes its servers at once, wherever their numbers are" with scenarios {
-  with_tool(() => {
-    racks = "rack a on 1\nrack b on 2..3\nrack a on 4"
-    played = play_script("crash rack a", setup: racks)
-    expect played.stdout.contains("users  open  60 rows on servers 2..3\n")
-    expect played == play_script("crash 1\ncrash 4", setup: racks)
-  })
+test "crashing a rack crashes its servers at once, wherever their numbers are" {
+  racks = "rack a on 1\nrack b on 2..3\nrack a on 4"
+  (by_rack, by_number) = run_both(loaded("crash rack a", racks), loaded("crash 1\ncrash 4", racks))
+  expect by_rack.stdout.contains("users  open  60 rows on servers 2..3\n")
+  expect by_rack == by_number
 }
 
 // With three copies, each of the three peers holds the whole log.
-test "a rack's copies are the good ones that the living hold for the living" with scenarios {
-  with_tool(() => {
-    racks = "rack b on 3..4\nrack a on 1..2"
-    expect play_script("read users 0", setup: racks).stdout.contains("""
-      version 1, on server 1
+test "the racks come after the reads, in the order that they were named" {
+  expect run_loaded("read users 0", setup: "rack b on 3..4\nrack a on 1..2").stdout.contains("""
+    version 1, on server 1
 
-      Racks
-        Rack  Servers  Dead  Copies held
-        b           2     0     120.0 kB
-        a           2     0      60.0 kB
+    Racks
+      Rack  Servers  Dead  Copies held
+      b           2     0     120.0 kB
+      a           2     0      60.0 kB
 
-      Tables
-      """)
-
-    damaged = play_script("lose segment 0 of 1\ncorrupt 1 copy of segment 1 of 1", setup: racks)
-    expect damaged.stdout.contains("2     0     100.0 kB\n  a           2     0      40.0 kB\n")
-
-    holder_dead = play_script(each("crash 4", "isolate 4 for 1s"), setup: racks)
-    expect holder_dead.stdout.contains("2     1      60.0 kB\n  a           2     0      60.0 kB\n")
-
-    unrecovered = play_script("lose segment 0 of 1\ncrash 1", setup: racks)
-    expect unrecovered.stdout.contains("2     0          0 B\n  a           2     1          0 B\n")
-  })
+    Tables
+    """)
 }
 
-test "with one copy of each segment, a table outlives its owner's whole rack" with scenarios {
+test "a rack's copies are the good ones that the living hold for the living" {
+  (faults, rack_b, rack_a) = each(
+    ("lose segment 0 of 1\ncorrupt 1 copy of segment 1 of 1", "0     100.0 kB", "0      40.0 kB"),
+    ("crash 4", "1      60.0 kB", "0      60.0 kB"),
+    ("isolate 4 for 1s", "1      60.0 kB", "0      60.0 kB"),
+    ("lose segment 0 of 1\ncrash 1", "0          0 B", "1          0 B"),
+  )
+
+  played = run_loaded(faults, setup: "rack b on 3..4\nrack a on 1..2")
+  expect played.stdout.contains("  b           2     {rack_b}\n  a           2     {rack_a}\n")
+}
+
+test "with one copy of each segment, a table outlives its owner's whole rack" {
   script = """
     servers 4
     latency 0ms
@@ -888,12 +843,10 @@ test "with one copy of each segment, a table outlives its owner's whole rack" wi
 
     """
 
-  with_tool(() => {
-    expect run_command("", input: script) == CommandResult { stdout: expected }
-  })
+  expect run_script(script) == CommandResult { stdout: expected }
 }
 
-test "copies are spread evenly over the racks, and the owner counts as one" with scenarios {
+test "copies are spread evenly over the racks, and the owner counts as one" {
   script = """
     servers 12
     latency 0ms
@@ -924,12 +877,10 @@ test "copies are spread evenly over the racks, and the owner counts as one" with
 
     """
 
-  with_tool(() => {
-    expect run_command("", input: script) == CommandResult { stdout: expected }
-  })
+  expect run_script(script) == CommandResult { stdout: expected }
 }
 
-test "the copies that replace a lost rack's are spread evenly too" with scenarios {
+test "the copies that replace a lost rack's are spread evenly too" {
   script = """
     servers 12
     latency 0ms
@@ -971,13 +922,10 @@ test "the copies that replace a lost rack's are spread evenly too" with scenario
 
     """
 
-  with_tool(() => {
-    expect run_command("", input: script) == CommandResult { stdout: expected }
-  })
+  expect run_script(script) == CommandResult { stdout: expected }
 }
 
-test "a rack that's isolated for too long is taken for dead, and acknowledges nothing meanwhile"
-    with scenarios {
+test "a rack that's isolated for too long is taken for dead, and acknowledges nothing meanwhile" {
   script = """
     servers 3
     latency 0ms
@@ -1033,23 +981,19 @@ test "a rack that's isolated for too long is taken for dead, and acknowledges no
 
     """
 
-  with_tool(() => {
-    expect run_command("", input: script) == CommandResult { stdout: expected }
-  })
+  expect run_script(script) == CommandResult { stdout: expected }
 }
 
-test "a range of servers is isolated without racks too, and each for its own time" with scenarios {
-  with_tool(() => {
-    played =
-      play_script("isolate 3 for 1s\nisolate 1..3 for 50ms\nread users 0\nwait 50ms\nread users 0")
-    expect played.stdout.contains("users 0  unavailable\n")
-    expect played.stdout.contains("users 0  1.0 kB, version 1, on server 1\n")
-    expect played.stdout.starts_with("Server 3: nothing to recover\n")
-    expect played.stdout.count("taken for dead") == 1
-  })
+test "a range of servers is isolated without racks too, and each for its own time" {
+  played =
+    run_loaded("isolate 3 for 1s\nisolate 1..3 for 50ms\nread users 0\nwait 50ms\nread users 0")
+  expect played.stdout.contains("users 0  unavailable\n")
+  expect played.stdout.contains("users 0  1.0 kB, version 1, on server 1\n")
+  expect played.stdout.starts_with("Server 3: nothing to recover\n")
+  expect played.stdout.count("taken for dead") == 1
 }
 
-test "a rack's servers share its uplink, one whole message at a time" with scenarios {
+test "a rack's servers share its uplink, one whole message at a time" {
   script = """
     servers 3
     latency 0ms
@@ -1090,12 +1034,10 @@ test "a rack's servers share its uplink, one whole message at a time" with scena
 
     """
 
-  with_tool(() => {
-    expect run_command("", input: script) == CommandResult { stdout: expected }
-  })
+  expect run_script(script) == CommandResult { stdout: expected }
 }
 
-test "an isolated rack's servers reach each other, and over no uplink" with scenarios {
+test "an isolated rack's servers reach each other, and over no uplink" {
   script = """
     servers 2
     latency 0ms
@@ -1134,13 +1076,10 @@ test "an isolated rack's servers reach each other, and over no uplink" with scen
 
     """
 
-  with_tool(() => {
-    expect run_command("", input: script) == CommandResult { stdout: expected }
-  })
+  expect run_script(script) == CommandResult { stdout: expected }
 }
 
-test "a slow uplink is the bottleneck, and each direction is averaged over the racks"
-    with scenarios {
+test "a slow uplink is the bottleneck, and each direction is averaged over the racks" {
   script = """
     servers 3
     latency 0ms
@@ -1194,15 +1133,12 @@ test "a slow uplink is the bottleneck, and each direction is averaged over the r
 
     """
 
-  with_tool(() => {
-    expect run_command("", input: script) == CommandResult { stdout: expected }
-  })
+  expect run_script(script) == CommandResult { stdout: expected }
 }
 
 // Server 2 holds the only copy, and server 3 is the only heir. Every link and uplink that a
 // megabyte passes takes a second, and the rows cross once each way.
-test "in a tie, uplinks come after servers' devices, out before in, and the first rack is named"
-    with scenarios {
+test "in a tie, uplinks come after servers' devices, out before in, and the first rack is named" {
   script = """
     servers 3
     latency 0ms
@@ -1220,20 +1156,17 @@ test "in a tie, uplinks come after servers' devices, out before in, and the firs
     crash 1
     """
 
-  with_tool(() => {
-    expect run_command("", input: script).stdout.contains("""
-      Device       Busiest     Busy for     Average
-        network out  server 2  1,000.0 ms  1,000.0 ms
-        network in   server 2  1,000.0 ms  1,000.0 ms
-        uplink out   rack z    1,000.0 ms  1,000.0 ms
-        uplink in    rack z    1,000.0 ms  1,000.0 ms
-      """)
-  })
+  expect run_script(script).stdout.contains("""
+    Device       Busiest     Busy for     Average
+      network out  server 2  1,000.0 ms  1,000.0 ms
+      network in   server 2  1,000.0 ms  1,000.0 ms
+      uplink out   rack z    1,000.0 ms  1,000.0 ms
+      uplink in    rack z    1,000.0 ms  1,000.0 ms
+    """)
 }
 
 // Server 2 is the only heir. It loads its own copy, so only its new segment passes an uplink.
-test "an uplink is the bottleneck if an heir's rows wait there behind a client's write"
-    with scenarios {
+test "an uplink is the bottleneck if an heir's rows wait there behind a client's write" {
   (slow, device) = each(("a", "uplink out"), ("b", "uplink in"))
   script = """
     servers 3
@@ -1252,17 +1185,15 @@ test "an uplink is the bottleneck if an heir's rows wait there behind a client's
     crash 1
     """
 
-  with_tool(() => {
-    report = run_command("", input: script).stdout
-    expect report.contains("Bottleneck: {device} on rack {slow}\n")
+  report = run_script(script).stdout
+  expect report.contains("Bottleneck: {device} on rack {slow}\n")
 
-    // The write has 4,854.9 ms to go when the replay ends, and the rows then take 10 ms.
-    expect report.contains("rack {slow}    4,864.9 ms")
-  })
+  // The write has 4,854.9 ms to go when the replay ends, and the rows then take 10 ms.
+  expect report.contains("rack {slow}    4,864.9 ms")
 }
 
 // Heirs ask server 2 first. Its rack's uplink would take ten seconds, so server 3 has to step in.
-test "an uplink stops counting when the last of its rack's servers is gone" with scenarios {
+test "an uplink stops counting when the last of its rack's servers is gone" {
   (loss, counted) = each(("crash rack b", "190.0"), ("isolate rack b for 1m", "290.0"))
   script = """
     servers 3
@@ -1284,14 +1215,12 @@ test "an uplink stops counting when the last of its rack's servers is gone" with
     {loss}
     """
 
-  with_tool(() => {
-    report = run_command("", input: script).stdout
-    expect report.contains("Bottleneck: disk on server 3\n")
-    expect report.contains("uplink out   rack b      {counted} ms")
-  })
+  report = run_script(script).stdout
+  expect report.contains("Bottleneck: disk on server 3\n")
+  expect report.contains("uplink out   rack b      {counted} ms")
 }
 
-test "a local copy goes to a peer in the owner's rack" with scenarios {
+test "a local copy goes to a peer in the owner's rack" {
   script = """
     servers 6
     rack a on 1..2
@@ -1318,12 +1247,10 @@ test "a local copy goes to a peer in the owner's rack" with scenarios {
 
     """
 
-  with_tool(() => {
-    expect run_command("", input: script) == CommandResult { stdout: expected }
-  })
+  expect run_script(script) == CommandResult { stdout: expected }
 }
 
-test "local copies pass no uplink" with scenarios {
+test "local copies pass no uplink" {
   script = """
     servers 6
     latency 0ms
@@ -1356,12 +1283,10 @@ test "local copies pass no uplink" with scenarios {
 
     """
 
-  with_tool(() => {
-    expect run_command("", input: script) == CommandResult { stdout: expected }
-  })
+  expect run_script(script) == CommandResult { stdout: expected }
 }
 
-test "a local copy that finds no peer in the owner's rack is spread" with scenarios {
+test "a local copy that finds no peer in the owner's rack is spread" {
   script = """
     servers 7
     rack a on 1..2
@@ -1389,12 +1314,10 @@ test "a local copy that finds no peer in the owner's rack is spread" with scenar
 
     """
 
-  with_tool(() => {
-    expect run_command("", input: script) == CommandResult { stdout: expected }
-  })
+  expect run_script(script) == CommandResult { stdout: expected }
 }
 
-test "local copies count toward their rack when the others are spread" with scenarios {
+test "local copies count toward their rack when the others are spread" {
   script = """
     servers 8
     rack a on 1..4
@@ -1423,12 +1346,10 @@ test "local copies count toward their rack when the others are spread" with scen
 
     """
 
-  with_tool(() => {
-    expect run_command("", input: script) == CommandResult { stdout: expected }
-  })
+  expect run_script(script) == CommandResult { stdout: expected }
 }
 
-test "a dead peer's local copies are replaced in the owner's rack" with scenarios {
+test "a dead peer's local copies are replaced in the owner's rack" {
   script = """
     servers 8
     rack a on 1..4
@@ -1461,12 +1382,10 @@ test "a dead peer's local copies are replaced in the owner's rack" with scenario
 
     """
 
-  with_tool(() => {
-    expect run_command("", input: script) == CommandResult { stdout: expected }
-  })
+  expect run_script(script) == CommandResult { stdout: expected }
 }
 
-test "an heir's new segments have their local copies in the heir's rack" with scenarios {
+test "an heir's new segments have their local copies in the heir's rack" {
   script = """
     servers 6
     latency 0ms
@@ -1517,43 +1436,35 @@ test "an heir's new segments have their local copies in the heir's rack" with sc
 
     """
 
-  with_tool(() => {
-    expect run_command("", input: script) == CommandResult { stdout: expected }
-  })
+  expect run_script(script) == CommandResult { stdout: expected }
 }
 
-test "`local` without racks, or above `copies`, is a mistake" with scenarios {
-  with_tool(() => {
-    expect run_command("", input: "servers 4\ntable t on 1\nlocal 1\nwrite t 1 1kB\n")
-      == CommandResult { exit_code: 2, stderr: "recover: line 3: `local` needs racks\n" }
-
-    script = "servers 8\nrack a on 1..4\nrack b on 5..8\nlocal 1\nlocal 3\ncopies 2\ntable t on 1\n"
-    stderr = "recover: line 5: `local 3` is more than `copies 2`\n"
-    expect run_command("", input: script) == CommandResult { exit_code: 2, stderr }
-  })
+test "`local` without racks is a mistake" {
+  expect run_script("servers 4\ntable t on 1\nlocal 1\nwrite t 1 1kB\n")
+    == CommandResult { exit_code: 2, stderr: "recover: line 3: `local` needs racks\n" }
 }
 
-test "with `local` equal to `copies`, one copy still leaves the rack, and outlives it"
-    with scenarios {
+test "`local` above `copies` is a mistake" {
+  script = "servers 8\nrack a on 1..4\nrack b on 5..8\nlocal 1\nlocal 3\ncopies 2\ntable t on 1\n"
+  stderr = "recover: line 5: `local 3` is more than `copies 2`\n"
+  expect run_script(script) == CommandResult { exit_code: 2, stderr }
+}
+
+test "with `local` equal to `copies`, one copy still leaves the rack, and outlives it" {
   copies = each(1, 2)
   setup = "rack a on 1..3\nrack b on 4\ncopies {copies}\nlocal {copies}"
-  with_tool(() => {
-    expect play_script("", setup).stdout.contains("b           1     0      60.0 kB\n")
-
-    played = play_script("crash rack a", setup)
-    expect played.exit_code == 0 and played.stdout.contains("users  open  60 rows on server 4\n")
-  })
+  (before, after) = run_both(loaded("", setup), loaded("crash rack a", setup))
+  expect before.stdout.contains("b           1     0      60.0 kB\n")
+  expect after.exit_code == 0 and after.stdout.contains("users  open  60 rows on server 4\n")
 }
 
-test "every copy is local once no server lives in another rack" with scenarios {
-  with_tool(() => {
-    played = play_script("crash rack b", setup: "rack a on 1..3\nrack b on 4\ncopies 2\nlocal 2")
-    expect played.stdout.contains("a           3     0     120.0 kB\n")
-  })
+test "every copy is local once no server lives in another rack" {
+  played = run_loaded("crash rack b", setup: "rack a on 1..3\nrack b on 4\ncopies 2\nlocal 2")
+  expect played.stdout.contains("a           3     0     120.0 kB\n")
 }
 
 // Table b would fit on server 3, but that keeps 8 MB of table a, which will never open.
-test "a recovery has only the room that others leave, even those that failed" with scenarios {
+test "a recovery has only the room that others leave, even those that failed" {
   script = """
     servers 5
     memory 6MB on 2
@@ -1571,14 +1482,12 @@ test "a recovery has only the room that others leave, even those that failed" wi
     crash 2
     """
 
-  with_tool(() => {
-    report = run_command("", input: script).stdout
-    expect report.starts_with("Server 1: NOT RECOVERED, for lack of memory\n")
-    expect report.contains("Server 2: NOT RECOVERED, for lack of memory\n")
-  })
+  report = run_script(script).stdout
+  expect report.starts_with("Server 1: NOT RECOVERED, for lack of memory\n")
+  expect report.contains("Server 2: NOT RECOVERED, for lack of memory\n")
 }
 
-test "disks that work one after another aren't taken for slow messages" with scenarios {
+test "disks that work one after another aren't taken for slow messages" {
   script = """
     servers 4
     latency 0ms
@@ -1620,12 +1529,10 @@ test "disks that work one after another aren't taken for slow messages" with sce
 
     """
 
-  with_tool(() => {
-    expect run_command("", input: script) == CommandResult { stdout: expected }
-  })
+  expect run_script(script) == CommandResult { stdout: expected }
 }
 
-test "links that work one after another aren't taken for slow messages" with scenarios {
+test "links that work one after another aren't taken for slow messages" {
   script = """
     servers 3
     latency 0ms
@@ -1667,13 +1574,10 @@ test "links that work one after another aren't taken for slow messages" with sce
 
     """
 
-  with_tool(() => {
-    expect run_command("", input: script) == CommandResult { stdout: expected }
-  })
+  expect run_script(script) == CommandResult { stdout: expected }
 }
 
-test "a recovery is timed from when its server was cut off, and isolations that overlap are one"
-    with scenarios {
+test "a recovery is timed from when its server was cut off, and isolations that overlap are one" {
   script = """
     servers 3
     latency 0ms
@@ -1718,13 +1622,10 @@ test "a recovery is timed from when its server was cut off, and isolations that 
 
     """
 
-  with_tool(() => {
-    expect run_command("", input: script) == CommandResult { stdout: expected }
-  })
+  expect run_script(script) == CommandResult { stdout: expected }
 }
 
-test "a server that crashes while it's cut off is timed from then, and real waiting is named"
-    with scenarios {
+test "a server that crashes while it's cut off is timed from then, and real waiting is named" {
   script = """
     servers 3
     latency 40ms
@@ -1766,13 +1667,10 @@ test "a server that crashes while it's cut off is timed from then, and real wait
 
     """
 
-  with_tool(() => {
-    expect run_command("", input: script) == CommandResult { stdout: expected }
-  })
+  expect run_script(script) == CommandResult { stdout: expected }
 }
 
-test "a server was cut off only if an isolation had begun, and not ended, when it died"
-    with scenarios {
+test "a server was cut off only if an isolation had begun, and not ended, when it died" {
   (actions, second_line) = each(
     ("isolate 1 for 50ms\ncrash 1", "It was cut off at 60.0 ms."),
     ("crash 1\nisolate 1 for 50ms", "It crashed at 60.0 ms."),
@@ -1781,12 +1679,10 @@ test "a server was cut off only if an isolation had begun, and not ended, when i
     ("lose head of 1\nisolate 1 for 1s", "It was cut off at 60.0 ms."),
   )
 
-  with_tool(() => {
-    expect play_script(actions).stdout.lines()[1].trim() == second_line
-  })
+  expect run_loaded(actions).stdout.lines()[1].trim() == second_line
 }
 
-test "a corrupt segment is named beside one that was lost" with scenarios {
+test "a corrupt segment is named beside one that was lost" {
   script = """
     servers 4
     latency 0ms
@@ -1814,12 +1710,10 @@ test "a corrupt segment is named beside one that was lost" with scenarios {
 
     """
 
-  with_tool(() => {
-    expect run_command("", input: script) == CommandResult { exit_code: 1, stdout: expected }
-  })
+  expect run_script(script) == CommandResult { exit_code: 1, stdout: expected }
 }
 
-test "memory isn't blamed if a segment has no good copy" with scenarios {
+test "memory isn't blamed if a segment has no good copy" {
   script = """
     servers 4
     latency 0ms
@@ -1845,12 +1739,10 @@ test "memory isn't blamed if a segment has no good copy" with scenarios {
 
     """
 
-  with_tool(() => {
-    expect run_command("", input: script) == CommandResult { exit_code: 1, stdout: expected }
-  })
+  expect run_script(script) == CommandResult { exit_code: 1, stdout: expected }
 }
 
-test "`settle` doesn't wait for a crashed server's disk" with scenarios {
+test "`settle` doesn't wait for a crashed server's disk" {
   script = """
     servers 4
     latency 0ms
@@ -1902,14 +1794,11 @@ test "`settle` doesn't wait for a crashed server's disk" with scenarios {
 
     """
 
-  with_tool(() => {
-    expect run_command("", input: script) == CommandResult { stdout: expected }
-  })
+  expect run_script(script) == CommandResult { stdout: expected }
 }
 
 // Server 2 is asked for the log first. Its disk or its rack's uplink would take 100 s.
-test "`settle` doesn't wait for a server that's taken for dead, or for a lost rack's uplink"
-    with scenarios {
+test "`settle` doesn't wait for a server that's taken for dead, or for a lost rack's uplink" {
   (slow, loss, settled_at) = each(
     ("disk 10kB/s on 2", "isolate 2 for 150ms", "420.0"),
     ("disk 10kB/s on 2", "isolate 2 for 1s", "1,270.0"),
@@ -1936,14 +1825,11 @@ test "`settle` doesn't wait for a server that's taken for dead, or for a lost ra
     read t 1
     """
 
-  with_tool(() => {
-    report = run_command("", input: script).stdout
-    expect report.contains("at {settled_at} ms  t 1  1.0 MB, version 1, on server 3\n")
-  })
+  report = run_script(script).stdout
+  expect report.contains("at {settled_at} ms  t 1  1.0 MB, version 1, on server 3\n")
 }
 
-test "a failure for lack of memory says what's waiting, what's free and which table is at fault"
-    with scenarios {
+test "a failure for lack of memory says what's waiting, what's free and which table is at fault" {
   script = """
     servers 4
     latency 0ms
@@ -1976,14 +1862,11 @@ test "a failure for lack of memory says what's waiting, what's free and which ta
 
     """
 
-  with_tool(() => {
-    expect run_command("", input: script) == CommandResult { exit_code: 1, stdout: expected }
-  })
+  expect run_script(script) == CommandResult { exit_code: 1, stdout: expected }
 }
 
 // Server 2's link sends a piece every 10 ms for a second, and each is 20 ms on the network.
-test "`settle` doesn't follow a dead server's messages as they leave its link one by one"
-    with scenarios {
+test "`settle` doesn't follow a dead server's messages as they leave its link one by one" {
   script = """
     servers 3
     latency 20ms
@@ -2001,9 +1884,7 @@ test "`settle` doesn't follow a dead server's messages as they leave its link on
     read t 1
     """
 
-  with_tool(() => {
-    report = run_command("", input: script).stdout
-    expect report.starts_with("Server 1: recovered in 451.0 ms by 1 heir\n  It crashed at 18,050.0")
-    expect report.contains("at 18,530.0 ms  t 1  1.0 kB, version 1, on server 3\n")
-  })
+  report = run_script(script).stdout
+  expect report.starts_with("Server 1: recovered in 451.0 ms by 1 heir\n  It crashed at 18,050.0")
+  expect report.contains("at 18,530.0 ms  t 1  1.0 kB, version 1, on server 3\n")
 }
