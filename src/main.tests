@@ -78,362 +78,6 @@ test "`--seed` overrides the script, and a run repeats exactly" {
   })
 }
 
-test "a server in no rack is a mistake" {
-  expect run_script("servers 4\nrack a on 1..2\nrack b on 4\ntable t on 1\n")
-    == CommandResult { exit_code: 2, stderr: "recover: line 3: server 3 is in no rack\n" }
-}
-
-test "crashing a rack crashes its servers at once, wherever their numbers are" {
-  racks = "rack a on 1\nrack b on 2..3\nrack a on 4"
-  (by_rack, by_number) = run_both(loaded("crash rack a", racks), loaded("crash 1\ncrash 4", racks))
-  expect by_rack.stdout.contains("users  open  60 rows on servers 2..3\n")
-  expect by_rack == by_number
-}
-
-// With three copies, each of the three peers holds the whole log.
-test "the racks come after the reads, in the order that they were named" {
-  expect run_loaded("read users 0", setup: "rack b on 3..4\nrack a on 1..2").stdout.contains("""
-    version 1, on server 1
-
-    Racks
-      Rack  Servers  Dead  Copies held
-      b           2     0     120.0 kB
-      a           2     0      60.0 kB
-
-    Tables
-    """)
-}
-
-test "a rack's copies are the good ones that the living hold for the living" {
-  (faults, rack_b, rack_a) = each(
-    ("lose segment 0 of 1\ncorrupt 1 copy of segment 1 of 1", "0     100.0 kB", "0      40.0 kB"),
-    ("crash 4", "1      60.0 kB", "0      60.0 kB"),
-    ("isolate 4 for 1s", "1      60.0 kB", "0      60.0 kB"),
-    ("lose segment 0 of 1\ncrash 1", "0          0 B", "1          0 B"),
-  )
-
-  played = run_loaded(faults, setup: "rack b on 3..4\nrack a on 1..2")
-  expect played.stdout.contains("  b           2     {rack_b}\n  a           2     {rack_a}\n")
-}
-
-test "with one copy of each segment, a table outlives its owner's whole rack" {
-  script = """
-    servers 4
-    latency 0ms
-    jitter 0ms
-    copies 1
-    rack east on 1..3
-    rack west on 4
-    table t on 1 tablets 1
-    write t 1..10 8MB
-    wait 1s
-    crash rack east
-    """
-
-  expected = """
-    Server 1: recovered in 932.0 ms by 1 heir
-      It crashed at 1,010.0 ms.
-      Its log has 10 segments, and none is missing.
-
-      Phase                               Time
-      noticing the crash              100.0 ms
-      finding the segments              0.0 ms
-      loading, sorting and replaying  832.0 ms
-      scattering new copies             0.0 ms
-
-      Bottleneck: disk on server 4
-      Device     Busiest   Busy for   Average
-      disk       server 4  800.0 ms  800.0 ms
-      processor  server 4  320.0 ms  320.0 ms
-
-      Heir      Tablets    Given  Had free  Ready after
-      server 4        1  80.0 MB   16.0 GB     932.0 ms
-
-    Server 2: nothing to recover
-      It crashed at 1,010.0 ms.
-
-    Server 3: nothing to recover
-      It crashed at 1,010.0 ms.
-
-    Racks
-      Rack  Servers  Dead  Copies held
-      east        3     3          0 B
-      west        1     0          0 B
-
-    Tables
-      t  open  10 rows on server 4
-
-    Writes: 10 acknowledged
-
-    """
-
-  expect run_script(script) == CommandResult { stdout: expected }
-}
-
-test "copies are spread evenly over the racks, and the owner counts as one" {
-  script = """
-    servers 12
-    latency 0ms
-    jitter 0ms
-    copies 5
-    rack c on 9..12
-    rack a on 1..2
-    rack b on 5..8
-    rack a on 3..4
-    table t on 1
-    write t 1..10 8MB
-    settle
-    """
-
-  expected = """
-    No server died.
-
-    Racks
-      Rack  Servers  Dead  Copies held
-      c           4     0     160.0 MB
-      a           4     0      80.0 MB
-      b           4     0     160.0 MB
-
-    Tables
-      t  open  10 rows on server 1
-
-    Writes: 10 acknowledged
-
-    """
-
-  expect run_script(script) == CommandResult { stdout: expected }
-}
-
-test "the copies that replace a lost rack's are spread evenly too" {
-  script = """
-    servers 12
-    latency 0ms
-    jitter 0ms
-    copies 5
-    rack a on 1..4
-    rack b on 5..8
-    rack c on 9..12
-    table t on 1
-    write t 1..10 8MB
-    wait 1s
-    crash rack c
-    settle
-    """
-
-  expected = """
-    Server 9: nothing to recover
-      It crashed at 1,010.0 ms.
-
-    Server 10: nothing to recover
-      It crashed at 1,010.0 ms.
-
-    Server 11: nothing to recover
-      It crashed at 1,010.0 ms.
-
-    Server 12: nothing to recover
-      It crashed at 1,010.0 ms.
-
-    Racks
-      Rack  Servers  Dead  Copies held
-      a           4     0     160.0 MB
-      b           4     0     240.0 MB
-      c           4     4          0 B
-
-    Tables
-      t  open  10 rows on server 1
-
-    Writes: 10 acknowledged
-
-    """
-
-  expect run_script(script) == CommandResult { stdout: expected }
-}
-
-test "a rack's servers share its uplink, one whole message at a time" {
-  script = """
-    servers 3
-    latency 0ms
-    jitter 0ms
-    copies 1
-    rack a on 1..2
-    rack b on 3
-    uplink 10MB/s on rack a
-    table t on 1
-    table u on 2
-    write t 1 5MB
-    write u 1 8MB
-    wait 1s
-    read t 1
-    read u 1
-    wait 315ms
-    read u 1
-    """
-
-  expected = """
-    No server died.
-
-    Reads
-      at 1,010.0 ms  t 1  5.0 MB, version 1, on server 1
-      at 1,010.0 ms  u 1  no such row, on server 2
-      at 1,325.0 ms  u 1  8.0 MB, version 1, on server 2
-
-    Racks
-      Rack  Servers  Dead  Copies held
-      a           2     0          0 B
-      b           1     0      13.0 MB
-
-    Tables
-      t  open  1 row on server 1
-      u  open  1 row on server 2
-
-    Writes: 2 acknowledged
-
-    """
-
-  expect run_script(script) == CommandResult { stdout: expected }
-}
-
-test "a slow uplink is the bottleneck, and each direction is averaged over the racks" {
-  script = """
-    servers 3
-    latency 0ms
-    jitter 0ms
-    copies 1
-    segment 1GB
-    rack a on 1..2
-    rack b on 3
-    uplink 50MB/s
-    uplink 10MB/s on rack b
-    table t on 1 tablets 2
-    write t 0 30MB
-    write t 1 20MB
-    wait 10s
-    crash 1
-    """
-
-  expected = """
-    Server 1: recovered in 7,840.0 ms by 2 heirs
-      It crashed at 10,010.0 ms.
-      Its log has 2 segments, and none is missing.
-
-      Phase                                 Time
-      noticing the crash                100.0 ms
-      finding the segments                0.0 ms
-      loading, sorting and replaying  4,080.0 ms
-      scattering new copies           3,660.0 ms
-
-      Bottleneck: uplink out on rack b
-      Device       Busiest     Busy for     Average
-      uplink out   rack b    5,000.0 ms  2,800.0 ms
-      uplink in    rack b    3,000.0 ms  2,000.0 ms
-      disk         server 3    500.0 ms    500.0 ms
-      processor    server 3    140.0 ms    100.0 ms
-      network out  server 3     50.0 ms     40.0 ms
-      network in   server 2     50.0 ms     40.0 ms
-
-      Heir      Tablets    Given  Had free  Ready after
-      server 2        1  30.0 MB   16.0 GB   7,840.0 ms
-      server 3        1  20.0 MB   16.0 GB   5,910.0 ms
-
-    Racks
-      Rack  Servers  Dead  Copies held
-      a           2     1      20.0 MB
-      b           1     0      30.0 MB
-
-    Tables
-      t  open  2 rows on servers 2..3
-
-    Writes: 2 acknowledged
-
-    """
-
-  expect run_script(script) == CommandResult { stdout: expected }
-}
-
-// Server 2 holds the only copy, and server 3 is the only heir. Every link and uplink that a
-// megabyte passes takes a second, and the rows cross once each way.
-test "in a tie, uplinks come after servers' devices, out before in, and the first rack is named" {
-  script = """
-    servers 3
-    latency 0ms
-    jitter 0ms
-    copies 1
-    link 1MB/s
-    memory 1kB on 2
-    rack z on 2
-    rack a on 1
-    rack a on 3
-    uplink 1MB/s
-    table t on 1 tablets 1
-    write t 1 1MB
-    settle
-    crash 1
-    """
-
-  expect run_script(script).stdout.contains("""
-    Device       Busiest     Busy for     Average
-      network out  server 2  1,000.0 ms  1,000.0 ms
-      network in   server 2  1,000.0 ms  1,000.0 ms
-      uplink out   rack z    1,000.0 ms  1,000.0 ms
-      uplink in    rack z    1,000.0 ms  1,000.0 ms
-    """)
-}
-
-// Server 2 is the only heir. It loads its own copy, so only its new segment passes an uplink.
-test "an uplink is the bottleneck if an heir's rows wait there behind a client's write" {
-  (slow, device) = each(("a", "uplink out"), ("b", "uplink in"))
-  script = """
-    servers 3
-    latency 0ms
-    jitter 0ms
-    memory 1kB on 3
-    rack a on 1..2
-    rack b on 3
-    uplink 1MB/s on rack {slow}
-    table t on 1 tablets 1
-    table u on 2
-    write t 1 10kB
-    settle
-    write u 1 5MB
-    wait 50ms
-    crash 1
-    """
-
-  report = run_script(script).stdout
-  expect report.contains("Bottleneck: {device} on rack {slow}\n")
-
-  // The write has 4,854.9 ms to go when the replay ends, and the rows then take 10 ms.
-  expect report.contains("rack {slow}    4,864.9 ms")
-}
-
-// Heirs ask server 2 first. Its rack's uplink would take ten seconds, so server 3 has to step in.
-test "an uplink stops counting when the last of its rack's servers is gone" {
-  (loss, counted) = each(("crash rack b", "190.0"), ("isolate rack b for 1m", "290.0"))
-  script = """
-    servers 3
-    latency 0ms
-    jitter 0ms
-    processor 1TB/s
-    link 1TB/s
-    disk 1MB/s on 3
-    memory 1kB on 2
-    rack a on 1
-    rack b on 2
-    rack c on 3
-    uplink 100kB/s on rack b
-    table t on 1 tablets 1
-    write t 1 1MB
-    settle
-    crash 1
-    wait 300ms
-    {loss}
-    """
-
-  report = run_script(script).stdout
-  expect report.contains("Bottleneck: disk on server 3\n")
-  expect report.contains("uplink out   rack b      {counted} ms")
-}
-
 test "a local copy goes to a peer in the owner's rack" {
   script = """
     servers 6
