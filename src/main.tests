@@ -77,3 +77,49 @@ test "`--seed` overrides the script, and a run repeats exactly" {
     expect run_command("", input: eight) != seeded
   })
 }
+
+test "a script is read from a file, and the options win" {
+  script = """
+    # The option wins.
+    servers 3
+    latency 0ms
+    jitter 0ms
+    heirs 2
+    table t on 1 tablets 2
+    write t 0..1 4MB
+    settle
+    crash 1
+    """
+
+  expected = """
+    Server 1: recovered in 228.0 ms by 1 heir
+      It crashed at 40.0 ms.
+      Its log has 1 segment, and none is missing.
+
+      Phase                               Time
+      noticing the crash              100.0 ms
+      finding the segments              0.0 ms
+      loading, sorting and replaying  112.0 ms
+      scattering new copies            16.0 ms
+
+      Bottleneck: noticing the crash
+      Device       Busiest   Busy for  Average
+      disk         server 2   80.0 ms  80.0 ms
+      processor    server 2   32.0 ms  32.0 ms
+      network out  server 2    8.0 ms   8.0 ms
+      network in   server 3    8.0 ms   8.0 ms
+
+      Heir      Tablets   Given  Had free  Ready after
+      server 2        2  8.0 MB   16.0 GB     228.0 ms
+
+    Tables
+      t  open  2 rows on server 2
+
+    Writes: 2 acknowledged
+
+    """
+
+  scenarios.run(main, autostart: false, files: [("day.txt", script.bytes)], () => {
+    expect run_command("day.txt --heirs 1 --seed 9") == CommandResult { stdout: expected }
+  })
+}

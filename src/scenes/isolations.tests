@@ -126,6 +126,10 @@ test "a server was cut off only if an isolation had begun, and not ended, when i
     ("crash 1\nisolate 1 for 50ms", "It crashed at 60.0 ms."),
     ("isolate 1 for 50ms\nwait 50ms\ncrash 1", "It crashed at 110.0 ms."),
     ("isolate 1 for 110ms\nwait 110ms\nisolate 1 for 1s", "It was cut off at 60.0 ms."),
+    ("isolate 1 for 0s\ncrash 1", "It crashed at 60.0 ms."),
+    ("isolate 1 for 0s\ncrash 1\nisolate 1 for 50ms", "It was cut off at 60.0 ms."),
+    ("isolate 1 for 50ms\nwait 50ms\ncrash 1\nisolate 1 for 1s", "It was cut off at 60.0 ms."),
+    ("isolate 1 for 105ms\nwait 110ms\nisolate 1 for 1s\ncrash 1", "It crashed at 170.0 ms."),
     ("lose head of 1\nisolate 1 for 1s", "It was cut off at 60.0 ms."),
   )
 
@@ -227,6 +231,48 @@ test "an isolated rack's servers reach each other, and over no uplink" {
       t  open  2 rows on server 1
 
     Writes: 2 acknowledged
+
+    """
+
+  expect run_script(script) == CommandResult { stdout: expected }
+}
+
+test "a server that's taken for dead just as its isolation ends is timed from its death" {
+  script = """
+    servers 3
+    latency 0ms
+    jitter 0ms
+    table t on 1 tablets 1
+    write t 1 1MB
+    settle
+    isolate 1 for 100ms
+    """
+
+  expected = """
+    Server 1: recovered in 16.0 ms by 1 heir
+      It was taken for dead at 120.0 ms, while it was still running.
+      Its log has 1 segment, and none is missing.
+
+      Phase                              Time
+      noticing the crash               0.0 ms
+      finding the segments             0.0 ms
+      loading, sorting and replaying  14.0 ms
+      scattering new copies            2.0 ms
+
+      Bottleneck: disk on server 2
+      Device       Busiest   Busy for  Average
+      disk         server 2   10.0 ms  10.0 ms
+      processor    server 2    4.0 ms   4.0 ms
+      network out  server 2    1.0 ms   1.0 ms
+      network in   server 3    1.0 ms   1.0 ms
+
+      Heir      Tablets   Given  Had free  Ready after
+      server 2        1  1.0 MB   16.0 GB      16.0 ms
+
+    Tables
+      t  open  1 row on server 2
+
+    Writes: 1 acknowledged
 
     """
 

@@ -293,3 +293,52 @@ test "memory isn't blamed when no server is left" {
   empty = run_script("servers 2\nlatency 5ms\ntable t on 1\ncrash 1\nwait 120ms\ncrash 2")
   expect empty.stdout.starts_with("Server 1: NOT RECOVERED, because no server is left\n")
 }
+
+test "a share that its heir declines opens on another survivor" {
+  script = """
+    servers 3
+    latency 5ms
+    jitter 0ms
+    memory 10MB on 2
+    memory 9MB on 3
+    table t on 1 tablets 1
+    table u on 2
+    write t 1 8MB
+    settle
+    crash 1
+    wait 122ms
+    write u 1 3MB
+    """
+
+  expected = """
+    Server 1: recovered in 314.0 ms by 1 heir
+      It crashed at 60.0 ms.
+      Its log has 1 segment, and none is missing.
+      Server 2 declined its share, since it no longer had the room.
+
+      Phase                               Time
+      noticing the crash              110.0 ms
+      finding the segments             10.0 ms
+      loading, sorting and replaying  153.0 ms
+      scattering new copies            41.0 ms
+
+      Bottleneck: noticing the crash
+      Device       Busiest   Busy for  Average
+      disk         server 2   80.0 ms  80.0 ms
+      processor    server 2   16.0 ms  16.0 ms
+      network out  server 2    8.0 ms   8.0 ms
+      network in   server 2    8.0 ms   8.0 ms
+
+      Heir      Tablets   Given  Had free  Ready after
+      server 3        1  8.0 MB    9.0 MB     314.0 ms
+
+    Tables
+      t  open  1 row on server 3
+      u  open  1 row on server 2
+
+    Writes: 2 acknowledged
+
+    """
+
+  expect run_script(script) == CommandResult { stdout: expected }
+}

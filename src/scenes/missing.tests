@@ -107,3 +107,101 @@ test "memory isn't blamed if a segment has no good copy" {
 
   expect run_script(script) == CommandResult { exit_code: 1, stdout: expected }
 }
+
+test "a log with no head has its gaps named, but not a lost tail" {
+  script = """
+    servers 4
+    latency 0ms
+    jitter 0ms
+    segment 1MB
+    table t on 1
+    write t 1..5 1MB
+    settle
+    lose head of 1
+    lose segment 4 of 1
+    lose segment 1 of 1
+    crash 1
+    """
+
+  expected = """
+    Server 1: NOT RECOVERED, because its log is incomplete
+      It crashed at 30.0 ms.
+      Its log has at least 4 segments.
+      Missing: segment 1.
+      Missing: the head, so nobody can tell where the log ends.
+
+    Tables
+      t  closed  not recovered from server 1
+
+    Writes: 5 acknowledged
+
+    """
+
+  expect run_script(script) == CommandResult { exit_code: 1, stdout: expected }
+}
+
+test "a segment that's lost after it was loaded still serves the next heir" {
+  script = """
+    servers 4
+    latency 0ms
+    jitter 0ms
+    memory 32GB on 3
+    processor 1MB/s on 3
+    table t on 1 tablets 1
+    write t 1 1MB
+    settle
+    crash 1
+    wait 500ms
+    lose segment 0 of 1
+    crash 3
+    """
+
+  expected = """
+    Server 1: recovered in 604.0 ms by 1 heir
+      It crashed at 20.0 ms.
+      Its log has 1 segment, and none is missing.
+      Server 3 died before its share could open.
+
+      Phase                               Time
+      noticing the crash              100.0 ms
+      finding the segments              0.0 ms
+      loading, sorting and replaying  502.0 ms
+      scattering new copies             2.0 ms
+
+      Bottleneck: processor on server 3
+      Device       Busiest   Busy for   Average
+      processor    server 3  386.0 ms  195.0 ms
+      disk         server 2   10.0 ms   10.0 ms
+      network out  server 2    2.0 ms    2.0 ms
+      network in   server 3    1.0 ms    1.0 ms
+
+      Heir      Tablets   Given  Had free  Ready after
+      server 2        1  1.0 MB   16.0 GB     604.0 ms
+
+    Server 3: nothing to recover
+      It crashed at 520.0 ms.
+
+    Tables
+      t  open  1 row on server 2
+
+    Writes: 1 acknowledged
+
+    """
+
+  expect run_script(script) == CommandResult { stdout: expected }
+}
+
+test "corrupting a segment that has no good copy left is a mistake" {
+  script = """
+    servers 4
+    table t on 1
+    write t 1 1MB
+    settle
+    corrupt segment 0 of 1
+    corrupt 1 copy of segment 0 of 1
+    crash 1
+    """
+
+  stderr = "recover: line 6: no running peer has a good copy of segment 0 of server 1\n"
+  expect run_script(script) == CommandResult { exit_code: 2, stderr }
+}

@@ -317,3 +317,125 @@ test "a recovery that opened is still reported as recovered when no server is le
 
   expect run_script(script) == CommandResult { exit_code: 1, stdout: expected }
 }
+
+test "deletions and rewrites outlive a recovery, and later versions count on from them" {
+  script = """
+    servers 3
+    latency 0ms
+    jitter 0ms
+    segment 1MB
+    table t on 1 tablets 1
+    write t 1..3 1MB
+    delete t 1..2
+    write t 2 500kB
+    settle
+    crash 1
+    read t 2
+    settle
+    read t 1
+    read t 2
+    read t 3
+    read t 4
+    write t 1 2MB
+    settle
+    read t 1
+    """
+
+  expected = """
+    Server 1: recovered in 127.0 ms by 1 heir
+      It crashed at 30.0 ms.
+      Its log has 4 segments, and none is missing.
+
+      Phase                               Time
+      noticing the crash              100.0 ms
+      finding the segments              0.0 ms
+      loading, sorting and replaying   24.0 ms
+      scattering new copies             3.0 ms
+
+      Bottleneck: noticing the crash
+      Device       Busiest   Busy for  Average
+      disk         server 2   20.0 ms  17.5 ms
+      processor    server 2   11.0 ms   7.0 ms
+      network out  server 2    1.5 ms   1.5 ms
+      network in   server 2    1.5 ms   1.5 ms
+
+      Heir      Tablets   Given  Had free  Ready after
+      server 2        1  3.5 MB   16.0 GB     127.0 ms
+
+    Reads
+      at 30.0 ms   t 2  unavailable
+      at 160.0 ms  t 1  deleted, version 4, on server 2
+      at 160.0 ms  t 2  500.0 kB, version 6, on server 2
+      at 160.0 ms  t 3  1.0 MB, version 3, on server 2
+      at 160.0 ms  t 4  no such row, on server 2
+      at 170.0 ms  t 1  2.0 MB, version 7, on server 2
+
+    Tables
+      t  open  3 rows on server 2
+
+    Writes: 7 acknowledged
+
+    """
+
+  expect run_script(script) == CommandResult { stdout: expected }
+}
+
+test "a partly closed table serves the rest of its rows, and each kind of refusal is counted" {
+  script = """
+    servers 3
+    latency 0ms
+    jitter 0ms
+    memory 3MB on 1
+    table t on 1 tablets 2
+    write t 0..3 1MB
+    settle
+    crash 1
+    write t 9 1MB
+    settle
+    lose head of 2
+    crash 2
+    settle
+    read t 0
+    read t 1
+    """
+
+  expected = """
+    Server 1: recovered in 144.0 ms by 2 heirs
+      It crashed at 20.0 ms.
+      Its log has 1 segment, and none is missing.
+
+      Phase                               Time
+      noticing the crash              100.0 ms
+      finding the segments              0.0 ms
+      loading, sorting and replaying   40.0 ms
+      scattering new copies             4.0 ms
+
+      Bottleneck: noticing the crash
+      Device       Busiest   Busy for  Average
+      disk         server 2   30.0 ms  30.0 ms
+      processor    server 2   10.0 ms   6.0 ms
+      network out  server 2    3.0 ms   2.0 ms
+      network in   server 3    3.0 ms   2.0 ms
+
+      Heir      Tablets   Given  Had free  Ready after
+      server 2        1  2.0 MB   16.0 GB     144.0 ms
+      server 3        1  1.0 MB   16.0 GB     142.0 ms
+
+    Server 2: NOT RECOVERED, because its log is incomplete
+      It crashed at 170.0 ms.
+      Its log has at least 1 segment.
+      Missing: the head, so nobody can tell where the log ends.
+
+    Reads
+      at 270.0 ms  t 0  unavailable
+      at 270.0 ms  t 1  1.0 MB, version 2, on server 3
+
+    Tables
+      t  partly closed  1 row on server 3; the rest not recovered from server 2
+
+    Writes: 3 acknowledged, 1 refused as unavailable, 1 refused for lack of memory
+
+    """
+
+  expect run_script(script) == CommandResult { exit_code: 1, stdout: expected }
+}
