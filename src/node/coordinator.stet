@@ -4,12 +4,12 @@ import ./protocol { JobId, Message, Outbox }
 import ./recovery { Recovery, Survivor, due_to, is_given, room_of }
 import ./roster { NodeId, Roster }
 import ./rows { TabletId }
-import ./spans { Span }
+import ./spans { Span, Timeline }
 
 data Running { job: JobId, dead: NodeId }
 
-// When other recoveries have held one up, not counting the wait that began at `since`.
-data Delay { spans: List<Span> = [], since: Duration? = none }
+// When one recovery has waited for others. A wait that hasn't ended yet began at `since`.
+data Waits { ended: Timeline = Timeline(), since: Duration? = none }
 
 pub type Coordinator {
   pub readonly roster: Roster,
@@ -20,7 +20,7 @@ pub type Coordinator {
   last_heard: Map<NodeId, Duration>,
   reported_free: Map<NodeId, Size> = Map(),
   running: Map<NodeId, Running> = Map(),
-  delays: Map<NodeId, Delay> = Map(),
+  waits: Map<NodeId, Waits> = Map(),
   last_job: JobId = 0,
   announced_epoch: Int,
 }
@@ -141,8 +141,9 @@ pub fn Coordinator.receive(
 // The dead server whose share this heir is working on.
 pub fn Coordinator.inheriting_from(self, heir: NodeId) -> NodeId? { @running.get(heir)?.dead }
 
-pub fn Coordinator.when_held_up(self, dead: NodeId) -> List<Span> {
-  @delays.get(dead)?.spans else []
+// When this server's recovery waited for other recoveries.
+pub fn Coordinator.waits_for_others(self, dead: NodeId) -> List<Span> {
+  @waits.get(dead)?.ended.spans else []
 }
 
 // Reports can arrive out of order, but the figure never rises, so the lowest is the latest.
@@ -187,7 +188,7 @@ fn Coordinator.advance(edit self, now: Duration, edit out: Outbox, freed: NodeId
     // Any other share that's queued is waiting for an heir that's still busy.
     has_offers = to_place.has(dead) or (freed is some(heir) and not @running.has(heir))
     if has_offers and @recoveries[dead].missing.is_empty() { @offer_jobs(dead, edit out) }
-    @time_delay(dead, now)
+    @time_waits(dead, now)
     @try_opening(dead, now)
   }
 
@@ -314,19 +315,19 @@ fn Coordinator.offer_jobs(edit self, dead: NodeId, edit out: Outbox) {
   }
 }
 
-fn Coordinator.time_delay(edit self, dead: NodeId, now: Duration) {
-  is_held_up = @is_held_up(@recoveries[dead])
-  edit delay = @delays.get_or_insert(dead, Delay {})
-  if is_held_up {
-    delay.since = delay.since else now
-  } else if delay.since.take() is some(start) {
-    delay.spans.push(Span { start, end: now })
+fn Coordinator.time_waits(edit self, dead: NodeId, now: Duration) {
+  is_waiting = @is_waiting_for_others(@recoveries[dead])
+  edit waits = @waits.get_or_insert(dead, Waits {})
+  if is_waiting {
+    waits.since = waits.since else now
+  } else if waits.since.take() is some(start) {
+    waits.ended.add(Span { start, end: now })
   }
 }
 
 // A share waits for an heir that has another recovery's job, or for room that only such a job could
 // give back.
-fn Coordinator.is_held_up(self, recovery: Recovery) -> Bool {
+fn Coordinator.is_waiting_for_others(self, recovery: Recovery) -> Bool {
   if recovery.needs_heirs() and not recovery.assignments.any(each => each.progress is :running) {
     return true
   }

@@ -147,14 +147,14 @@ test "a server that's taken for dead is told so, and its job is given up" {
   expect coordinator.inheriting_from(3) is none
 }
 
-test "a recovery is held up while its heir, or the room that it needs, is with another" {
+test "a recovery waits for others while they have its heir, or the room that it needs" {
   var coordinator = with_a_queued_share(), out = Outbox {}
   _ = coordinator.hear(4, whole_log(3, 100))
   for job in 1..=3 {
     coordinator.receive(4, :outcome(JobId(job), :ready(1s, 100), 90), 1s + 2s * job, edit out)
   }
 
-  expect coordinator.when_held_up(1).is_empty()
-  expect coordinator.when_held_up(2) == [Span { start: 1s, end: 3s }]
-  expect coordinator.when_held_up(3) == [Span { start: 1s, end: 5s }]
+  expect coordinator.waits_for_others(1).is_empty()
+  expect coordinator.waits_for_others(2) == [Span { start: 1s, end: 3s }]
+  expect coordinator.waits_for_others(3) == [Span { start: 1s, end: 5s }]
 }

@@ -3,6 +3,36 @@
 // Includes its start, and not its end.
 pub data Span { start: Duration, end: Duration }
 
+// When something was so. Its spans are in order, and any that overlapped or touched are one.
+pub type Timeline { pub readonly spans: List<Span> = [] }
+
+pub fn Timeline.new() -> Timeline { Timeline {} }
+
+// Spans have to be added in the order that they start.
+pub fn Timeline.add(edit self, span: Span) {
+  if edit @spans.last() is some(last) and last.end >= span.start {
+    last.end = max(last.end, span.end)
+  } else {
+    @spans.push(span)
+  }
+}
+
+// When the last span ends. It's the start of the run if there's none.
+pub fn Timeline.end(self) -> Duration { @spans.last()?.end else 0s }
+
+// Cuts the last span short, if it's still going on.
+pub fn Timeline.stop(edit self, now: Duration) {
+  if edit @spans.last() is some(last) { last.end = min(last.end, now) }
+}
+
+// The parts of the spans that lie in the window.
+pub fn Timeline.within(self, window: Span) -> List<Span> {
+  @spans.filter_map(span => {
+    inside = Span { start: max(span.start, window.start), end: min(span.end, window.end) }
+    if inside.start < inside.end { inside } else { none }
+  })
+}
+
 // Time that's in several of the spans counts once.
 pub fn time_covered(take spans: List<Span>) -> Duration {
   spans.sort_by_int(span => span.start.micros())
@@ -17,9 +47,29 @@ pub fn time_covered(take spans: List<Span>) -> Duration {
 
 type Second = Int where 0 <= it <= 12
 
-test "spans cover each second that's in any of them, once" (drawn: List<(Second, Second)>) {
-  spans = drawn.map(((a, b)) => Span { start: 1s * min(a, b), end: 1s * max(a, b) })
+fn span_of(a: Second, b: Second) -> Span { Span { start: 1s * min(a, b), end: 1s * max(a, b) } }
+
+fn seconds_in(spans: [Span]) -> List<Duration> {
   seconds = List.filled_by(12, second => 1s * second)
-  expect time_covered(spans)
-    == 1s * seconds.count(at => spans.any(span => span.start <= at < span.end))
+  seconds.filter(at => spans.any(span => span.start <= at < span.end))
+}
+
+test "spans cover each second that's in any of them, once" (drawn: List<(Second, Second)>) {
+  spans = drawn.map(((a, b)) => span_of(a, b))
+  expect time_covered(spans) == 1s * seconds_in(spans).size
+}
+
+test "a timeline has just the seconds that were added, with a gap after each span" (
+  drawn: List<(Second, Second)>,
+  edges: (Second, Second),
+) {
+  spans = drawn.map(((a, b)) => span_of(a, b))
+  var timeline = Timeline()
+  for span in spans.sorted_by(each => each.start) { timeline.add(span) }
+  expect seconds_in(timeline.spans) == seconds_in(spans)
+  for at in 1..timeline.spans.size { expect timeline.spans[at - 1].end < timeline.spans[at].start }
+
+  window = span_of(edges.0, edges.1)
+  expect seconds_in(timeline.within(window))
+    == seconds_in(spans).filter(at => window.start <= at < window.end)
 }

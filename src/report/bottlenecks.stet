@@ -22,9 +22,9 @@ pub fn describe_bottlenecks(
   of_servers = Part.all.filter_map(part => measure(cluster, dead, part, start, end))
   of_racks = Direction.all.filter_map(way => measure_uplinks(cluster, dead, way, start, end))
   usages = (of_servers + of_racks).sorted_by(usage => -usage.peak)
-  held_up = cluster.coordinator.when_held_up(dead)
-  waiting = end - start - time_covered(usages.flat_map(usage => usage.spans) + held_up)
-  verdict = "  Bottleneck: {name_bottleneck(usages, noticing, time_covered(held_up), waiting)}\n"
+  for_others = cluster.coordinator.waits_for_others(dead)
+  waiting = end - start - time_covered(usages.flat_map(usage => usage.spans) + for_others)
+  verdict = "  Bottleneck: {name_bottleneck(usages, noticing, time_covered(for_others), waiting)}\n"
   if usages.is_empty() { return verdict }
 
   var rows: List<List<Text>> = [["Device", "Busiest", "Busy for", "Average"]]
@@ -39,7 +39,7 @@ fn measure(cluster: Cluster, dead: NodeId, part: Part, start: Duration, end: Dur
   times = cluster.machines.filter_map(machine => {
     // Nobody waits for a server that has been taken for dead, even if it goes on working.
     until = min(cluster.coordinator.declared_at.get(machine.server.id) else end, end)
-    busy = machine.device(part).spans_between(:recovery(dead), start, until)
+    busy = machine.device(part).busy_spans(:recovery(dead), Span { start, end: until })
     if busy.is_empty() { none } else { (machine.server.id, busy) }
   })
 
@@ -60,7 +60,7 @@ fn measure_uplinks(
     // Nobody waits for an uplink once the last of its rack's servers is gone.
     var until = start
     for server in rack.servers { until = max(until, cluster.died_at(server) else end) }
-    busy = uplink.spans_between(:recovery(dead), start, min(until, end))
+    busy = uplink.busy_spans(:recovery(dead), Span { start, end: min(until, end) })
     if not busy.is_empty() { times.push((id, busy)) }
   }
 
@@ -77,20 +77,20 @@ fn summarize<T: Copy>(device: Str, times: [(T, List<Span>)], name: fn(T) -> Text
   Usage { device, busiest: name(busiest), peak, average: total / times.size, spans }
 }
 
-// `usages` has the busiest first. `held_up` is the time spent behind other recoveries, and
+// `usages` has the busiest first. `for_others` is the time spent behind other recoveries, and
 // `waiting` is the time spent neither there nor on any device.
 fn name_bottleneck(
   usages: [Usage],
   noticing: Duration,
-  held_up: Duration,
+  for_others: Duration,
   waiting: Duration,
 ) -> Text {
-  longest_wait = max(noticing, max(held_up, waiting))
+  longest_wait = max(noticing, max(for_others, waiting))
   if usages.first() is some(top) and top.peak >= longest_wait {
     "{top.device} on {top.busiest}"
   } else if noticing == longest_wait {
     "noticing the crash"
-  } else if held_up == longest_wait {
+  } else if for_others == longest_wait {
     "waiting for heirs that were busy with another recovery"
   } else {
     "waiting for messages, or for other failures to be noticed"

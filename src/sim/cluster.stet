@@ -335,9 +335,12 @@ fn Cluster.notify(edit self, server: NodeId, take event: Event) {
 fn Cluster.wait_for_log(edit self, heir: NodeId) {
   if @machine(heir).server.sealing() is none { return }
   (purpose, now) = (@job_purpose(heir), @now)
-  @machine(heir).device(:link_out).hold_up(purpose, :log(heir), now)
-  for edit machine in @machines { machine.device(:link_in).hold_up(purpose, :log(heir), now) }
-  for _, edit uplink in @uplinks { uplink.hold_up(purpose, :log(heir), now) }
+  @machine(heir).device(:link_out).charge_queued(:log(heir), purpose, now)
+  for edit machine in @machines {
+    machine.device(:link_in).charge_queued(:log(heir), purpose, now)
+  }
+
+  for _, edit uplink in @uplinks { uplink.charge_queued(:log(heir), purpose, now) }
 }
 
 fn Cluster.carry_out(edit self, node: NodeId, take out: Outbox) {

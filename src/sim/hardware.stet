@@ -1,7 +1,7 @@
 // A server's disk, processor and network link, and a rack's uplink. Each does one piece of work at
 // a time, in order.
 import /src/node/roster { NodeId }
-import /src/node/spans { Span, time_covered }
+import /src/node/spans { Span, Timeline, time_covered }
 
 pub table Part | label: Str {
   disk         | "disk"
@@ -40,7 +40,8 @@ pub type Purpose = recovery(dead: NodeId) | log(owner: NodeId) | other
 pub type Device {
   pub readonly rate: Rate,
   free_at: Duration = 0s,
-  busy: Map<Purpose, List<Span>> = Map(),
+  // When work for each purpose was being done here, or was waiting behind other work.
+  busy: Map<Purpose, Timeline> = Map(),
 }
 
 pub fn Device.new(rate: Rate) -> Device { Device { rate } }
@@ -53,43 +54,31 @@ pub fn time_for(bytes: Size, rate: Rate) -> Duration {
 // Queues the work, and returns when it will be done.
 pub fn Device.enqueue(edit self, purpose: Purpose, bytes: Size, now: Duration) -> Duration {
   @free_at = max(@free_at, now) + time_for(bytes, @rate)
-  @mark(purpose, now, @free_at)
+  @charge(purpose, Span { start: now, end: @free_at })
   @free_at
 }
 
-// From now on, the work that's queued for `queued` holds `waiting` up too.
-pub fn Device.hold_up(edit self, waiting: Purpose, queued: Purpose, now: Duration) {
-  end = @busy.get(queued)?.last()?.end else return
-  if end > now { @mark(waiting, now, end) }
+// From now on, the work that's queued for `queued` counts for `purpose` too.
+pub fn Device.charge_queued(edit self, queued: Purpose, purpose: Purpose, now: Duration) {
+  end = @busy.get(queued)?.end() else return
+  if end > now { @charge(purpose, Span { start: now, end }) }
 }
 
-fn Device.mark(edit self, purpose: Purpose, now: Duration, end: Duration) {
-  edit spans = @busy.get_or_insert(purpose, [])
-  if edit spans.last() is some(last) and last.end >= now {
-    last.end = max(last.end, end)
-  } else {
-    spans.push(Span { start: now, end })
-  }
+fn Device.charge(edit self, purpose: Purpose, span: Span) {
+  @busy.get_or_insert(purpose, Timeline()).add(span)
 }
 
 // Drops the work that a crash leaves undone.
 pub fn Device.stop(edit self, now: Duration) {
-  for _, edit spans in @busy {
-    if edit spans.last() is some(last) { last.end = min(last.end, now) }
-  }
+  for _, edit timeline in @busy { timeline.stop(now) }
 }
 
-// When work for this purpose was being done here, or was waiting behind other work.
-pub fn Device.spans_between(self, purpose: Purpose, start: Duration, end: Duration) -> List<Span> {
-  spans = @busy.get(purpose) else return []
-  spans.filter_map(span => {
-    inside = Span { start: max(span.start, start), end: min(span.end, end) }
-    if inside.start < inside.end { inside } else { none }
-  })
+pub fn Device.busy_spans(self, purpose: Purpose, window: Span) -> List<Span> {
+  @busy.get(purpose)?.within(window) else []
 }
 
 pub fn Device.busy_between(self, purpose: Purpose, start: Duration, end: Duration) -> Duration {
-  time_covered(@spans_between(purpose, start, end))
+  time_covered(@busy_spans(purpose, Span { start, end }))
 }
 
 test "work waits its turn, and only the time inside a window counts" {
@@ -115,8 +104,8 @@ test "a segment counts for a recovery from when the recovery starts to wait for 
   var link = Device(1000)
   _ = link.enqueue(:log(2), 5000, 0s)
   _ = link.enqueue(:log(3), 4000, 0s)
-  link.hold_up(:recovery(1), :log(2), 3s)
-  link.hold_up(:recovery(1), :log(2), 7s)
+  link.charge_queued(:log(2), :recovery(1), 3s)
+  link.charge_queued(:log(2), :recovery(1), 7s)
   expect link.busy_between(:recovery(1), 0s, 1m) == 2s
 }
 
