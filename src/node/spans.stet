@@ -8,6 +8,13 @@ pub type Timeline { pub readonly spans: List<Span> = [] }
 
 pub fn Timeline.new() -> Timeline { Timeline {} }
 
+// Takes the spans in any order.
+pub fn Timeline.of(spans: [Span]) -> Timeline {
+  var timeline = Timeline()
+  for span in spans.sorted_by(each => each.start) { timeline.add(span) }
+  timeline
+}
+
 // Spans have to be added in the order that they start.
 pub fn Timeline.add(edit self, span: Span) {
   if edit @spans.last() is some(last) and last.end >= span.start {
@@ -19,6 +26,10 @@ pub fn Timeline.add(edit self, span: Span) {
 
 // When the last span ends. It's the start of the run if there's none.
 pub fn Timeline.end(self) -> Duration { @spans.last()?.end else 0s }
+
+pub fn Timeline.span_at(self, time: Duration) -> Span? {
+  @spans.first_where(span => span.start <= time < span.end)
+}
 
 // Cuts the last span short, if it's still going on.
 pub fn Timeline.stop(edit self, now: Duration) {
@@ -64,8 +75,7 @@ test "a timeline has just the seconds that were added, with a gap after each spa
   edges: (Second, Second),
 ) {
   spans = drawn.map(((a, b)) => span_of(a, b))
-  var timeline = Timeline()
-  for span in spans.sorted_by(each => each.start) { timeline.add(span) }
+  timeline = Timeline.of(spans)
   expect seconds_in(timeline.spans) == seconds_in(spans)
   for at in 1..timeline.spans.size { expect timeline.spans[at - 1].end < timeline.spans[at].start }
 

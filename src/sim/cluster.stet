@@ -34,8 +34,8 @@ pub data Config {
 pub type Machine {
   pub readonly server: Server,
   pub readonly crashed_at: Duration? = none,
-  // The last that began while it lived, alone or with its rack. Any that overlap or touch are one.
-  isolation: Span? = none,
+  // A script can isolate a server and crash it at the same time, and this tells which came first.
+  was_isolated_before_crash: Bool = false,
   devices: List<Device>,
 }
 
@@ -164,8 +164,10 @@ pub fn Cluster.read(self, row: RowId) -> Reading {
 pub fn Cluster.crash(edit self, server: NodeId) {
   if not @is_running(server) { return }
   now = @now
+  was_isolated = @died_at(server) is none and @network.reachable_from(server) >= now
   edit machine = @machine(server)
   machine.crashed_at = now
+  machine.was_isolated_before_crash = was_isolated
   for edit device in machine.devices { device.stop(now) }
 }
 
@@ -174,25 +176,13 @@ pub fn Cluster.crash_rack(edit self, rack: RackId) {
 }
 
 pub fn Cluster.isolate(edit self, server: NodeId, length: Duration) {
-  @network.isolate(server, @now + length)
-  @note_isolation(server, length)
+  @network.isolate(server, Span { start: @now, end: @now + length })
   @schedule(@now + length, :end_of_isolation)
 }
 
 pub fn Cluster.isolate_rack(edit self, rack: RackId, length: Duration) {
-  @network.isolate_rack(rack, @now + length)
-  for server in copy @racks[rack].servers { @note_isolation(server, length) }
+  @network.isolate_rack(rack, Span { start: @now, end: @now + length })
   @schedule(@now + length, :end_of_isolation)
-}
-
-fn Cluster.note_isolation(edit self, server: NodeId, length: Duration) {
-  (new, is_alive) = (Span { start: @now, end: @now + length }, @died_at(server) is none)
-  edit machine = @machine(server)
-  if edit machine.isolation is some(last) and last.end >= new.start {
-    last.end = max(last.end, new.end)
-  } else if is_alive {
-    machine.isolation = new
-  }
 }
 
 // When the server crashed or was taken for dead, whichever came first.
@@ -204,8 +194,10 @@ pub fn Cluster.died_at(self, server: NodeId) -> Duration? {
 
 // If the server was isolated when it died, this is when that isolation began.
 pub fn Cluster.cut_off_at(self, server: NodeId) -> Duration? {
-  isolation = try @machine(server).isolation
-  if try @died_at(server) < isolation.end { isolation.start } else { none }
+  died_at = try @died_at(server)
+  isolation = try @network.isolations_of(server).span_at(died_at)
+  came_first = isolation.start < died_at or @machine(server).was_isolated_before_crash
+  if came_first { isolation.start } else { none }
 }
 
 // Damages up to `copies` of a segment's copies on running peers, and returns how many. The good

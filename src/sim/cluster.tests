@@ -178,7 +178,7 @@ test "whatever a server sends to itself arrives at once, just once and over no l
   var cluster = loaded()
   conditions = Conditions { latency: 5ms, jitter: 5ms, loss: each(0, 99), duplicates: 50 }
   cluster.network = Network(conditions, random.new(seed))
-  if each(true, false) { cluster.network.isolate(2, 1h) }
+  if each(true, false) { cluster.network.isolate(2, Span { start: 0s, end: 1h }) }
 
   segment = SegmentId { owner: 1, number: 0 }
   messages: List<Message> = [

@@ -2,6 +2,7 @@
 import random
 import /src/node/racks { RackId, Racks }
 import /src/node/roster { NodeId }
+import /src/node/spans { Span, Timeline }
 
 // Never 100, so that a packet that's sent again and again gets through in the end.
 pub type Percent = Int where 0 <= it <= 99
@@ -20,8 +21,8 @@ pub type Network {
   conditions: Conditions,
   rng: random.Rng,
   racks: Racks,
-  isolated_until: Map<NodeId, Duration> = Map(),
-  rack_isolated_until: Map<RackId, Duration> = Map(),
+  node_isolations: Map<NodeId, Timeline> = Map(),
+  rack_isolations: Map<RackId, Timeline> = Map(),
 }
 
 pub fn Network.new(
@@ -32,21 +33,33 @@ pub fn Network.new(
   Network { conditions, rng, racks }
 }
 
-pub fn Network.isolate(edit self, node: NodeId, until: Duration) {
-  @isolated_until[node] = max(until, @alone_until(node))
+// The span starts now, as in `isolate_rack`.
+pub fn Network.isolate(edit self, node: NodeId, span: Span) {
+  @node_isolations.get_or_insert(node, Timeline()).add(span)
 }
 
-pub fn Network.isolate_rack(edit self, rack: RackId, until: Duration) {
-  @rack_isolated_until[rack] = max(until, @rack_isolated_until.get(rack) else 0s)
+pub fn Network.isolate_rack(edit self, rack: RackId, span: Span) {
+  @rack_isolations.get_or_insert(rack, Timeline()).add(span)
+}
+
+// When the node has been isolated, alone or with its rack.
+pub fn Network.isolations_of(self, node: NodeId) -> Timeline {
+  var spans = List<Span>()
+  if @node_isolations.get(node) is some(alone) { spans.extend(alone.spans) }
+  if @racks.holding(node) is some(rack) and @rack_isolations.get(rack) is some(with_rack) {
+    spans.extend(with_rack.spans)
+  }
+
+  Timeline.of(spans)
 }
 
 // When the node can be reached from outside its rack, where the clients are.
 pub fn Network.reachable_from(self, node: NodeId) -> Duration {
   rack = @racks.holding(node) else return @alone_until(node)
-  max(@alone_until(node), @rack_isolated_until.get(rack) else 0s)
+  max(@alone_until(node), @rack_isolations.get(rack)?.end() else 0s)
 }
 
-fn Network.alone_until(self, node: NodeId) -> Duration { @isolated_until.get(node) else 0s }
+fn Network.alone_until(self, node: NodeId) -> Duration { @node_isolations.get(node)?.end() else 0s }
 
 pub fn Network.carry(edit self, from: NodeId, to: NodeId, now: Duration) -> Fate {
   healed_at = if @racks.holding(from) == @racks.holding(to) {

@@ -15,8 +15,8 @@ test "packets are lost, doubled and delayed about as often as asked" {
 
 test "an isolated node can neither send nor receive, until its longest isolation ends" {
   var network = Network(Conditions { latency: 1ms, jitter: 0s }, random.new(1))
-  network.isolate(2, 5s)
-  network.isolate(2, 1s)
+  network.isolate(2, Span { start: 0s, end: 5s })
+  network.isolate(2, Span { start: 0s, end: 1s })
   expect network.carry(1, 2, 3s) == :lost(5s)
   expect network.carry(2, 1, 3s) == :lost(5s)
   expect network.carry(1, 3, 3s) == :arrives([3001ms])
@@ -33,11 +33,11 @@ test "a packet is cut off just while some isolation lies between its two ends" (
     until = 1s * rng.between(1, 9)
     if rng.chance(0.5) {
       rack = rng.below(members.size)
-      network.isolate_rack(rack, until)
+      network.isolate_rack(rack, Span { start: 0s, end: until })
       cuts.push((members[rack], until))
     } else {
       server = NodeId(rng.between(1, 5))
-      network.isolate(server, until)
+      network.isolate(server, Span { start: 0s, end: until })
       cuts.push(([server], until))
     }
   }
