@@ -1,5 +1,7 @@
 // Runs the nodes' rules on simulated hardware and a simulated network, one event at a time. The
 // same configuration and the same calls always give the same run.
+part agenda, settling
+
 import random
 import /src/node/backup { Damage }
 import /src/node/coordinator { Coordinator }
@@ -41,9 +43,15 @@ pub type Machine {
 
 pub fn Machine.device(self, part: Part) -> edit Device { @devices[Int(part)] }
 
-// `payload` is the bytes that take up each link and uplink on its way. It `is_late` if those
-// reached the network only after its sender was taken for dead.
-data Packet { from: NodeId, to: NodeId, message: Message, payload: Size, is_late: Bool = false }
+data Packet {
+  from: NodeId,
+  to: NodeId,
+  message: Message,
+  // The bytes that take up each link and uplink on its way.
+  payload: Size,
+  // When it last reached the network, after its sender's link and uplink.
+  reached_network_at: Duration? = none,
+}
 
 // Only log entries take up a link. Other messages pass them, so a busy server doesn't look dead.
 fn Packet.new(from: NodeId, to: NodeId, take message: Message) -> Packet {
@@ -55,19 +63,6 @@ fn Packet.new(from: NodeId, to: NodeId, take message: Message) -> Packet {
 
   Packet { from, to, message, payload }
 }
-
-type Happening =
-  | resend(Packet)
-  | left_link(Packet)
-  | left_rack(Packet)
-  | reached_rack(Packet)
-  | reached_link(Packet)
-  | delivery(Packet)
-  | task_done(server: NodeId, task: Task)
-  | end_of_isolation
-
-// `order` breaks ties, in the order of scheduling.
-data Scheduled { at: Duration, order: Int, happening: Happening }
 
 pub type Cluster {
   pub readonly now: Duration = 0s,
@@ -82,8 +77,7 @@ pub type Cluster {
   network: Network,
   agenda: Heap<Scheduled> = Heap(),
   scheduled: Int = 0,
-  // How much of the agenda each node has to finish, by its id. Heartbeats don't count.
-  unfinished: List<Int>,
+  backlog: Backlog,
   tick_interval: Duration,
   next_tick: Duration = 0s,
 }
@@ -114,7 +108,7 @@ pub fn Cluster.new(config: Config) -> Cluster {
     racks: config.racks,
     uplinks: build_uplinks(config.racks),
     network: Network(config.conditions, random.stream(config.seed, 0), racks),
-    unfinished: List.filled(machines.size + 1, 0),
+    backlog: Backlog(machines.size),
     tick_interval: config.timeout / heartbeats_per_timeout,
   }
 
@@ -217,25 +211,6 @@ pub fn Cluster.damage(edit self, segment: SegmentId, damage: Damage, copies: Siz
   damaged
 }
 
-pub fn Cluster.run_for(edit self, length: Duration) {
-  end = @now + length
-  while @next_time() <= end { @step() }
-  @now = end
-}
-
-// Runs until every crash has been noticed, and nothing is left to happen but heartbeats and the
-// work of dead servers. That work stays on the agenda, where it keeps its turn.
-pub fn Cluster.settle(edit self) {
-  while not (@is_at_rest(coordinator_id)
-      and @coordinator.roster.living.all(id => @is_at_rest(id))) {
-    @run_for(@next_tick - @now)
-  }
-}
-
-fn Cluster.is_at_rest(self, node: NodeId) -> Bool {
-  @is_running(node) and @unfinished[Int(node)] == 0
-}
-
 fn Cluster.is_running(self, node: NodeId) -> Bool {
   node == coordinator_id or @machine(node).crashed_at is none
 }
@@ -245,53 +220,6 @@ fn Cluster.reachable_owner(self, row: RowId) -> NodeId? {
   owner = @coordinator.roster.owner(row.tablet)
   if @coordinator.roster.dead.has(owner) or not @is_running(owner) { return none }
   if @now < @network.reachable_from(owner) { none } else { owner }
-}
-
-fn is_earlier(a: Scheduled, b: Scheduled) -> Bool { (a.at, a.order) < (b.at, b.order) }
-
-fn Happening.is_heartbeat(self) -> Bool {
-  self is :delivery(packet) and packet.message is :heartbeat
-}
-
-// The server whose disk, processor or link has this work, or whose message is in its own rack's
-// uplink. The network and isolations count as the coordinator's, since that never dies.
-fn Happening.worker(self) -> NodeId {
-  match self {
-    :task_done(server, _) => server
-    :left_link(packet) | :left_rack(packet) => packet.from
-    // To wait for one late packet after another would be to wait for their dead sender's link.
-    :resend(packet) | :reached_rack(packet) | :reached_link(packet) | :delivery(packet)
-      if packet.is_late => packet.from
-    :reached_link(packet) => packet.to
-    :delivery(packet) => if packet.payload > 0 { packet.to } else { coordinator_id }
-    :resend(_) | :reached_rack(_) | :end_of_isolation => coordinator_id
-  }
-}
-
-fn Cluster.schedule(edit self, at: Duration, take happening: Happening) {
-  if not happening.is_heartbeat() { @unfinished[Int(happening.worker())] += 1 }
-  @scheduled += 1
-  @agenda.push(Scheduled { at, order: @scheduled, happening }, is_earlier)
-}
-
-fn Cluster.next_time(self) -> Duration { min(@agenda.peek()?.at else @next_tick, @next_tick) }
-
-fn Cluster.step(edit self) {
-  @now = @next_time()
-  if @now == @next_tick { return @tick() }
-
-  next = @agenda.pop(is_earlier) else panic("something comes before the next tick")
-  if not next.happening.is_heartbeat() { @unfinished[Int(next.happening.worker())] -= 1 }
-  match take next.happening {
-    :resend(packet) => @send(packet)
-    :left_link(packet) => @leave_rack(packet)
-    :left_rack(packet) => @cross_network(packet)
-    :reached_rack(packet) => @enter_rack(packet)
-    :reached_link(packet) => @enter_link(packet)
-    :delivery(packet) => @deliver(packet)
-    :task_done(server, task) => @notify(server, :done(task))
-    :end_of_isolation => {}
-  }
 }
 
 fn Cluster.tick(edit self) {
@@ -397,7 +325,7 @@ fn Cluster.leave_rack(edit self, take packet: Packet) {
 // A lost packet is sent again for as long as its sender runs, unless it's a heartbeat.
 fn Cluster.cross_network(edit self, take packet: Packet) {
   if not @is_running(packet.from) { return }
-  packet.is_late = packet.payload > 0 and @coordinator.roster.dead.has(packet.from)
+  packet.reached_network_at = @now
   match @network.carry(packet.from, packet.to, @now) {
     :lost(resend_at) => if packet.message is not :heartbeat {
       @schedule(resend_at, :resend(packet))

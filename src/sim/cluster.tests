@@ -188,7 +188,10 @@ test "whatever a server sends to itself arrives at once, just once and over no l
   ]
 
   cluster.send(Packet(2, 2, messages[each(0..3)]))
-  due = cluster.agenda.unordered().filter(next => not next.happening.is_heartbeat())
+  due = cluster.agenda.unordered().filter(next => {
+    not (next.happening is :delivery(packet) and packet.message is :heartbeat)
+  })
+
   expect due is [next] and next.at == cluster.now and next.happening is :delivery(_)
   for link in [Part.link_out, :link_in] {
     expect cluster.machine(2).device(link).busy_between(:other, cluster.now, 1h) == 0s

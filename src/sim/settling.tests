@@ -1,11 +1,4 @@
 // Holds `settle` to the moment at which the living have nothing left to do.
-import random
-import /src/node/roster { NodeId }
-import /src/node/rows { RowId }
-import /src/node/scatter { Policy }
-import ./cluster { Cluster, Config, Rack }
-import ./hardware { Hardware, Rate }
-import ./network { Conditions }
 
 const heartbeat = 10ms
 const all_rows: List<RowId> = List.filled_by(8, key => RowId { tablet: key % 4, key })
