@@ -1,6 +1,6 @@
 // Runs the nodes' rules on simulated hardware and a simulated network, one event at a time. The
 // same configuration and the same calls always give the same run.
-part agenda, settling
+part agenda, charging, route, settling
 
 import random
 import /src/node/backup { Damage }
@@ -42,27 +42,6 @@ pub type Machine {
 }
 
 pub fn Machine.device(self, part: Part) -> edit Device { @devices[Int(part)] }
-
-data Packet {
-  from: NodeId,
-  to: NodeId,
-  message: Message,
-  // The bytes that take up each link and uplink on its way.
-  payload: Size,
-  // When it last reached the network, after its sender's link and uplink.
-  reached_network_at: Duration? = none,
-}
-
-// Only log entries take up a link. Other messages pass them, so a busy server doesn't look dead.
-fn Packet.new(from: NodeId, to: NodeId, take message: Message) -> Packet {
-  payload = match message {
-    :store(_, :sealed(entries)) => total_bytes(entries.value)
-    :piece(piece) => total_bytes(piece.entries)
-    else => 0
-  }
-
-  Packet { from, to, message, payload }
-}
 
 pub type Cluster {
   pub readonly now: Duration = 0s,
@@ -231,36 +210,14 @@ fn Cluster.tick(edit self) {
   @carry_out(coordinator_id, out)
 }
 
-fn Cluster.deliver(edit self, take packet: Packet) {
-  if packet.to != coordinator_id {
-    return @notify(packet.to, :message(packet.from, packet.message))
-  }
-
-  var out = Outbox {}
-  @coordinator.receive(packet.from, packet.message, @now, edit out)
-  @carry_out(coordinator_id, out)
-}
-
 fn Cluster.notify(edit self, server: NodeId, take event: Event) {
   if not @is_running(server) { return }
 
   var out = Outbox {}
   was_logging = @machine(server).server.is_logging_share()
   @machine(server).server.handle(event, @now, edit out)
-  if not was_logging and @machine(server).server.is_logging_share() { @wait_for_log(server) }
+  if not was_logging and @machine(server).server.is_logging_share() { @charge_log_to_job(server) }
   @carry_out(server, out)
-}
-
-// An heir's log is written in order, so its replayed rows wait for a segment that's on its way.
-fn Cluster.wait_for_log(edit self, heir: NodeId) {
-  if @machine(heir).server.sealing() is none { return }
-  (purpose, now) = (@job_purpose(heir), @now)
-  @machine(heir).device(:link_out).charge_queued(:log(heir), purpose, now)
-  for edit machine in @machines {
-    machine.device(:link_in).charge_queued(:log(heir), purpose, now)
-  }
-
-  for _, edit uplink in @uplinks { uplink.charge_queued(:log(heir), purpose, now) }
 }
 
 fn Cluster.carry_out(edit self, node: NodeId, take out: Outbox) {
@@ -285,75 +242,4 @@ fn Cluster.occupy(
   bytes: Size,
 ) -> Duration {
   @machine(server).device(part).enqueue(purpose, bytes, @now)
-}
-
-fn Cluster.task_purpose(self, server: NodeId, task: Task) -> Purpose {
-  match task {
-    :load(segment) | :sort(segment) => :recovery(segment.owner)
-    :replay(_) => @job_purpose(server)
-  }
-}
-
-// A job waits for its heir's new segments only once it has replayed, and never for new copies of
-// old ones.
-fn Cluster.packet_purpose(self, packet: Packet) -> Purpose {
-  :store(number, _) = packet.message else return @job_purpose(packet.to)
-  sender = @machine(packet.from).server
-  if sender.sealing() != number { return :other }
-  if sender.is_logging_share() { @job_purpose(packet.from) } else { :log(packet.from) }
-}
-
-fn Cluster.job_purpose(self, heir: NodeId) -> Purpose {
-  if @coordinator.inheriting_from(heir) is some(dead) { :recovery(dead) } else { :other }
-}
-
-// What a server sends to itself never meets its link or the network.
-fn Cluster.send(edit self, take packet: Packet) {
-  if not @is_running(packet.from) { return }
-  if packet.to == packet.from { return @schedule(@now, :delivery(packet)) }
-  bytes = packet.payload
-  if bytes == 0 { return @cross_network(packet) }
-  @schedule(@occupy(packet.from, :link_out, @packet_purpose(packet), bytes), :left_link(packet))
-}
-
-fn Cluster.leave_rack(edit self, take packet: Packet) {
-  if not @is_running(packet.from) { return }
-  done_at = @occupy_uplink(packet, :outward) else return @cross_network(packet)
-  @schedule(done_at, :left_rack(packet))
-}
-
-// A lost packet is sent again for as long as its sender runs, unless it's a heartbeat.
-fn Cluster.cross_network(edit self, take packet: Packet) {
-  if not @is_running(packet.from) { return }
-  packet.reached_network_at = @now
-  match @network.carry(packet.from, packet.to, @now) {
-    :lost(resend_at) => if packet.message is not :heartbeat {
-      @schedule(resend_at, :resend(packet))
-    }
-    :arrives(times) => for at in times {
-      @schedule(at, if packet.payload == 0 { :delivery(packet) } else { :reached_rack(packet) })
-    }
-  }
-}
-
-fn Cluster.enter_rack(edit self, take packet: Packet) {
-  if not @is_running(packet.to) { return }
-  done_at = @occupy_uplink(packet, :inward) else return @enter_link(packet)
-  @schedule(done_at, :reached_link(packet))
-}
-
-fn Cluster.enter_link(edit self, take packet: Packet) {
-  if not @is_running(packet.to) { return }
-  done_at = @occupy(packet.to, :link_in, @packet_purpose(packet), packet.payload)
-  @schedule(done_at, :delivery(packet))
-}
-
-// Returns when the packet will be through, or none if it stays in its rack or meets no limit.
-fn Cluster.occupy_uplink(edit self, packet: Packet, direction: Direction) -> Duration? {
-  from = try @coordinator.roster.racks.holding(packet.from)
-  to = try @coordinator.roster.racks.holding(packet.to)
-  uplink = (if direction == :outward { from } else { to }, direction)
-  if from == to or not @uplinks.has(uplink) { return none }
-  purpose = @packet_purpose(packet)
-  @uplinks[uplink].enqueue(purpose, packet.payload, @now)
 }
