@@ -1,6 +1,7 @@
 // Runs the nodes' rules on simulated hardware and a simulated network, one event at a time. The
-// same configuration and the same calls always give the same run.
-part agenda, charging, route, settling
+// same configuration and the same calls always give the same run. This file sets the cluster up,
+// tells its nodes what happens and carries out their effects. Each other job has a part of its own.
+part agenda, charging, clients, faults, route, settling
 
 import random
 import /src/node/backup { Damage }
@@ -108,97 +109,8 @@ fn build_uplinks(racks: [Rack]) -> Map<(RackId, Direction), Device> {
 
 pub fn Cluster.machine(self, id: NodeId) -> edit Machine { @machines[Int(id) - 1] }
 
-// Starts these writes, without waiting for them to be acknowledged.
-pub fn Cluster.write(edit self, rows: [RowId], value: Value) {
-  var written = Set<NodeId>()
-  for row in rows {
-    if @reachable_owner(row) is some(owner) {
-      @results.increment(@machine(owner).server.write(row, value))
-      written.add(owner)
-    } else {
-      @results.increment(:unavailable)
-    }
-  }
-
-  for owner in written {
-    var out = Outbox {}
-    @machine(owner).server.advance(@now, edit out)
-    @carry_out(owner, out)
-  }
-}
-
-pub type Reading = unavailable | answered(owner: NodeId, entry: Entry?)
-
-pub fn Cluster.read(self, row: RowId) -> Reading {
-  owner = @reachable_owner(row) else return :unavailable
-  :answered(owner, @machine(owner).server.rows.winners.get(row))
-}
-
-pub fn Cluster.crash(edit self, server: NodeId) {
-  if not @is_running(server) { return }
-  now = @now
-  was_isolated = @died_at(server) is none and @network.reachable_from(server) >= now
-  edit machine = @machine(server)
-  machine.crashed_at = now
-  machine.was_isolated_before_crash = was_isolated
-  for edit device in machine.devices { device.stop(now) }
-}
-
-pub fn Cluster.crash_rack(edit self, rack: RackId) {
-  for server in copy @racks[rack].servers { @crash(server) }
-}
-
-pub fn Cluster.isolate(edit self, server: NodeId, length: Duration) {
-  @network.isolate(server, Span { start: @now, end: @now + length })
-  @schedule(@now + length, :end_of_isolation)
-}
-
-pub fn Cluster.isolate_rack(edit self, rack: RackId, length: Duration) {
-  @network.isolate_rack(rack, Span { start: @now, end: @now + length })
-  @schedule(@now + length, :end_of_isolation)
-}
-
-// When the server crashed or was taken for dead, whichever came first.
-pub fn Cluster.died_at(self, server: NodeId) -> Duration? {
-  crashed_at = @machine(server).crashed_at
-  declared_at = @coordinator.declared_at.get(server) else return crashed_at
-  min(crashed_at else declared_at, declared_at)
-}
-
-// If the server was isolated when it died, this is when that isolation began.
-pub fn Cluster.cut_off_at(self, server: NodeId) -> Duration? {
-  died_at = try @died_at(server)
-  isolation = try @network.isolations_of(server).span_at(died_at)
-  came_first = isolation.start < died_at or @machine(server).was_isolated_before_crash
-  if came_first { isolation.start } else { none }
-}
-
-// Damages up to `copies` of a segment's copies on running peers, and returns how many. The good
-// ones go first, and then a corrupt one can still be lost.
-pub fn Cluster.damage(edit self, segment: SegmentId, damage: Damage, copies: Size) -> Int {
-  var damaged = 0
-  targets: List<Damage?> = if damage == :lost { [none, :corrupt] } else { [none] }
-  for before in targets {
-    for peer in copy @coordinator.roster.living {
-      if damaged == copies { return damaged }
-      if @is_running(peer) and @machine(peer).server.damage(segment, damage, before) {
-        damaged += 1
-      }
-    }
-  }
-
-  damaged
-}
-
 fn Cluster.is_running(self, node: NodeId) -> Bool {
   node == coordinator_id or @machine(node).crashed_at is none
-}
-
-// Clients go by the coordinator's roster.
-fn Cluster.reachable_owner(self, row: RowId) -> NodeId? {
-  owner = @coordinator.roster.owner(row.tablet)
-  if @coordinator.roster.dead.has(owner) or not @is_running(owner) { return none }
-  if @now < @network.reachable_from(owner) { none } else { owner }
 }
 
 fn Cluster.tick(edit self) {
