@@ -103,17 +103,18 @@ fn add_holder(edit holders: List<List<NodeId>>, inventory: Inventory) {
   }
 }
 
-pub fn Census.missing(self) -> List<Size> {
+// The segments that no peer listed.
+pub fn Census.unlisted(self) -> List<Size> {
   claim every segment: Size {
     result.has(segment) == (segment < @holders.size and @holders[segment].is_empty())
   }
 
-  var missing = List<Size>()
+  var unlisted = List<Size>()
   for segment, holders in @holders {
-    if holders.is_empty() { missing.push(segment) }
+    if holders.is_empty() { unlisted.push(segment) }
   }
 
-  missing
+  unlisted
 }
 
 // Gives out the dead server's plan only if the whole log was found.

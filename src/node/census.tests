@@ -13,13 +13,13 @@ test "an empty log is whole" { expect Census([holding(2, [], [0])]).plan() is no
 
 test "gaps at the start, in the middle and at the end are all named" {
   census = Census([holding(2, [1, 3], [5])])
-  expect census.missing() == [0, 2, 4]
+  expect census.unlisted() == [0, 2, 4]
   expect census.plan() is none
 }
 
 test "a log with no gap but no head isn't whole" {
   census = Census([holding(2, [0, 1], [])])
-  expect census.missing().is_empty()
+  expect census.unlisted().is_empty()
   expect census.plan() is none
   expect Census([]).plan() is none
 }
@@ -34,7 +34,7 @@ test "a segment that was being sealed at the crash isn't needed" {
 test "a head that later segments have passed isn't believed" {
   census = Census([holding(2, [0, 2], []), holding(3, [], [1])])
   expect census.head is none
-  expect census.missing() == [1]
+  expect census.unlisted() == [1]
 }
 
 test "peers that hold the same segments take turns to read them" {

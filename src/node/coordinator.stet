@@ -187,7 +187,7 @@ fn Coordinator.advance(edit self, now: Duration, edit out: Outbox, freed: NodeId
 
     // Any other share that's queued is waiting for an heir that's still busy.
     has_offers = to_place.has(dead) or (freed is some(heir) and not @running.has(heir))
-    if has_offers and @recoveries[dead].missing.is_empty() { @offer_jobs(dead, edit out) }
+    if has_offers and @recoveries[dead].unobtainable.is_empty() { @offer_jobs(dead, edit out) }
     @time_waits(dead, now)
     @try_opening(dead, now)
   }
@@ -267,11 +267,11 @@ fn Coordinator.survivors(self) -> List<Survivor> {
         promised.get(server) is some(bytes)
           and bytes
             == (before.get(server) else 0)
-              + due_to(recovery.assignments[..done], recovery.missing.is_empty(), server)
+              + due_to(recovery.assignments[..done], recovery.unobtainable.is_empty(), server)
       }
 
       is_due =
-        each.progress is :running or (each.progress is :queued and recovery.missing.is_empty())
+        each.progress is :running or (each.progress is :queued and recovery.unobtainable.is_empty())
       if is_due { promised[each.heir] += each.share.bytes() }
     }
   }
@@ -300,7 +300,7 @@ proof fn room_is_counted_once(ids: [NodeId], survivors: [Survivor], server: Node
 }
 
 fn Coordinator.offer_jobs(edit self, dead: NodeId, edit out: Outbox) {
-  proved require @recoveries.get(dead) is some(each) and each.missing.is_empty()
+  proved require @recoveries.get(dead) is some(each) and each.unobtainable.is_empty()
 
   edit recovery = @recoveries[dead]
   spec before = recovery

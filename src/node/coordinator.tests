@@ -55,7 +55,7 @@ test "tablets change owners only when every heir is ready" {
 test "nothing is offered if a segment is missing" {
   var coordinator = during_census()
   expect coordinator.hear(3, last_inventory([0], 50)).is_empty()
-  expect coordinator.recoveries[1].missing.keys() == [1]
+  expect coordinator.recoveries[1].unobtainable.keys() == [1]
 }
 
 test "nothing opens if one heir lacks a segment" {
@@ -83,7 +83,7 @@ test "a share isn't offered again if its heir had the only copy of a segment" {
   var coordinator = during_census()
   _ = coordinator.hear(3, last_inventory([1], 50))
   _ = coordinator.miss(3, 2s)
-  expect coordinator.recoveries[1].missing.keys() == [1]
+  expect coordinator.recoveries[1].unobtainable.keys() == [1]
   expect coordinator.hear(2, :outcome(1, :ready(1s, 100), 40)).is_empty()
 }
 

@@ -39,8 +39,9 @@ pub type Recovery {
   pub readonly findings: Findings? = none,
   pub readonly assignments: List<Assignment> = [],
   pub readonly setbacks: List<Setback> = [],
-  // The segments that no peer listed, or that no living holder could deliver.
-  pub readonly missing: Set<Size> = Set(),
+  // The segments that no peer listed, or that no living holder could deliver. The report's
+  // "Missing" can name more.
+  pub readonly unobtainable: Set<Size> = Set(),
   // What fit on no survivor at the last try.
   pub readonly leftover: Share = Share {},
   pub readonly is_open: Bool = false,
@@ -95,13 +96,13 @@ pub spec fn Recovery.agrees_with(self, roster: Roster) -> Bool {
 }
 
 // The bytes that this heir has been given here, and may yet take. A share that's still queued when
-// a segment turns out to be missing is never offered.
+// a segment turns out to be unobtainable is never offered.
 pub spec fn Recovery.promised_to(self, heir: NodeId) -> Int {
   opaque
 
   claim result >= 0
 
-  due_to(@assignments, @missing.is_empty(), heir)
+  due_to(@assignments, @unobtainable.is_empty(), heir)
 }
 
 pub spec fn due_to(assignments: [Assignment], can_open: Bool, heir: NodeId) -> Int {
@@ -142,7 +143,7 @@ pub fn Recovery.try_census(edit self, roster: Roster, now: Duration) {
   if not @is_census_due(roster) { return }
 
   census = Census(replace(edit @inventories, Map()).values())
-  @missing.extend(census.missing())
+  @unobtainable.extend(census.unlisted())
   if census.plan() is some(plan) {
     owned = roster.tablets_of(@dead)
     @unplaced = plan.amended(owned)
@@ -153,7 +154,7 @@ pub fn Recovery.try_census(edit self, roster: Roster, now: Duration) {
   @changed_at = now
 }
 
-pub fn Recovery.needs_heirs(self) -> Bool { not @unplaced.is_empty() and @missing.is_empty() }
+pub fn Recovery.needs_heirs(self) -> Bool { not @unplaced.is_empty() and @unobtainable.is_empty() }
 
 // The tablets that have no heir.
 pub fn Recovery.waiting(self) -> Share { Share { tablets: tablets_in(@unplaced) } }
@@ -175,7 +176,7 @@ pub fn Recovery.note_lost_segments(edit self, roster: Roster) {
   if not @needs_heirs() { return }
   findings = @findings else panic("shares wait for heirs only after the census")
   for segment, holders in findings.census.holders {
-    if holders.all(holder => roster.dead.has(holder)) { @missing.add(segment) }
+    if holders.all(holder => roster.dead.has(holder)) { @unobtainable.add(segment) }
   }
 }
 
@@ -219,7 +220,7 @@ pub fn Recovery.try_placing(edit self, survivors: [Survivor]) {
 }
 
 pub fn Recovery.start_job(edit self, assignment: Int, id: JobId) -> Job {
-  proved require @missing.is_empty() and @assignments.get(assignment)?.progress == :queued
+  proved require @unobtainable.is_empty() and @assignments.get(assignment)?.progress == :queued
 
   // The heir is sent to the holders of every segment that the census found.
   claim @findings is some(found) and found.is_whole() and identical(result.sources, found.sources)
@@ -241,7 +242,7 @@ pub fn Recovery.end_job(edit self, heir: NodeId, outcome: Outcome, now: Duration
     :ready(replayed_at, had_free) => @assignments[at].progress = :ready(replayed_at, now, had_free)
     :declined => @take_back(at, :declined(heir))
     :lacking(segments) => {
-      @missing.extend(segments)
+      @unobtainable.extend(segments)
       @unplaced.push(@assignments.remove(at).share.value)
     }
   }
@@ -272,7 +273,7 @@ pub fn Recovery.try_opening(edit self, edit roster: Roster, now: Duration) {
     == (old @is_open
       or (@findings is some(findings)
         and findings.census.plan() is not none
-        and @missing.is_empty()
+        and @unobtainable.is_empty()
         and @unplaced.is_empty()
         and every each in @assignments { each.progress is :ready(_, _, _) }))
   claim (@is_open and not old @is_open) or identical(roster, old roster)
@@ -293,7 +294,7 @@ pub fn Recovery.try_opening(edit self, edit roster: Roster, now: Duration) {
     }
   }
 
-  if @is_open or not @missing.is_empty() or not @unplaced.is_empty() { return }
+  if @is_open or not @unobtainable.is_empty() or not @unplaced.is_empty() { return }
   if not @assignments.all(each => each.progress is :ready(_, _, _)) { return }
   findings = @findings else return
   if findings.census.plan() is none { return }

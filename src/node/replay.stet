@@ -5,12 +5,12 @@ import ./roster { NodeId, Roster }
 import ./rows { Rows, total_bytes }
 
 // `source` is a position in the segment's list of holders.
-type Progress = asking(source: Size) | received | replayed | missing
+type Progress = asking(source: Size) | received | replayed | unobtainable
 
 pub type Replay {
   pub readonly job: Job,
   progress: List<Progress>,
-  // How many segments are replayed or missing.
+  // How many segments are replayed or unobtainable.
   settled: Int,
   rows: Rows,
   pub readonly pieces: ProofOnly<List<Piece>> = proof_only([]),
@@ -28,7 +28,7 @@ pub type Ending = rebuilt(Rows) | lacking(segments: List<Size>)
 pub fn Replay.start(job: Job, roster: Roster, edit out: Outbox) -> Replay {
   var progress = List<Progress>()
   for segment in 0..job.sources.value.size { progress.push(ask(job, segment, 0, roster, edit out)) }
-  Replay { job, progress, settled: progress.count(each => each is :missing), rows: Rows() }
+  Replay { job, progress, settled: progress.count(each => each is :unobtainable), rows: Rows() }
 }
 
 // Asks the first living holder from position `first` on.
@@ -49,7 +49,7 @@ fn ask(job: Job, number: Size, first: Size, roster: Roster, edit out: Outbox) ->
     return :asking(source)
   }
 
-  :missing
+  :unobtainable
 }
 
 pub fn Replay.receive(edit self, take piece: Piece, edit out: Outbox) {
@@ -79,7 +79,7 @@ pub fn Replay.retry(
   :asking(source) = @progress[segment] else return
   if not has_failed(@job.sources.value[segment][source]) { return }
   @progress[segment] = ask(@job, segment, source + 1, roster, edit out)
-  if @progress[segment] is :missing { @settled += 1 }
+  if @progress[segment] is :unobtainable { @settled += 1 }
 }
 
 pub fn Replay.retry_dead_holders(edit self, roster: Roster, edit out: Outbox) {

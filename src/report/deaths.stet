@@ -55,12 +55,13 @@ fn describe_cause(cluster: Cluster, dead: NodeId, died_at: Duration) -> Text {
   "  It was cut off at {time_text(cut_off_at)}.\n{death}"
 }
 
-// A recovery that fails stops looking, so this adds the segments that it would have missed later.
-// No peer takes a copy of a dead server's segment after the census, so that has all of the holders.
+// The segments that the report prints as "Missing". A recovery that fails stops looking, so to
+// those that it found unobtainable, this adds the others of which no good copy is left. No peer
+// takes a copy of a dead server's segment after the census, so that has all of the holders.
 fn missing_segments(cluster: Cluster, recovery: Recovery, census: Census) -> Set<Size> {
   if recovery.is_open { return Set() }
 
-  var missing = copy recovery.missing
+  var missing = copy recovery.unobtainable
   for number, holders in census.holders {
     segment = SegmentId { owner: recovery.dead, number }
     living = holders.filter(holder => not cluster.coordinator.roster.dead.has(holder))

@@ -178,7 +178,8 @@ test "a failed recovery names every segment that no survivor could read" (seed: 
   census = recovery.findings?.census else panic("the census has ended")
   missing = List.filled_by(census.holders.size, number => number).filter(number => {
     not recovery.is_open
-      and (recovery.missing.has(number) or not cluster.could_read(SegmentId { owner: 1, number }))
+      and (recovery.unobtainable.has(number)
+        or not cluster.could_read(SegmentId { owner: 1, number }))
   })
 
   is_whole = missing.is_empty() and census.head is not none

@@ -119,17 +119,19 @@ fn check_ending(cluster: Cluster, config: Config) {
   for dead, recovery in cluster.coordinator.recoveries {
     findings = recovery.findings else panic("the census never ended")
     has_reason = findings.census.head is none
-      or not recovery.missing.is_empty()
+      or not recovery.unobtainable.is_empty()
       or not recovery.leftover.tablets.is_empty()
     expect recovery.is_open == not has_reason
     expect recovery.is_open == roster.tablets_of(dead).is_empty()
     expect recovery.assignments.all(each => each.progress is not :running)
-    if recovery.missing.is_empty() {
+    if recovery.unobtainable.is_empty() {
       expect recovery.assignments.all(each => each.progress is not :queued)
     }
 
     // Room is blamed only while a living peer still holds each segment, and no division fits.
-    if not recovery.is_open and findings.census.head is not none and recovery.missing.is_empty() {
+    if not recovery.is_open
+        and findings.census.head is not none
+        and recovery.unobtainable.is_empty() {
       expect findings.census.holders.all(holders => holders.any(peer => roster.living.has(peer)))
       sizes = waiting_tablets(cluster, recovery).map(tablet => tablet.bytes)
       expect not some_division_fits(sizes, really_free(cluster))
@@ -321,7 +323,9 @@ test "losing one rack at any moment leaves no segment missing, and loses no writ
     // Whoever wasn't heard from in time has been taken for dead after one more timeout.
     cluster.run_for(1s + config.timeout)
     cluster.settle()
-    expect cluster.coordinator.recoveries.all((_, each) => each.is_open and each.missing.is_empty())
+    expect cluster.coordinator.recoveries.all(
+      (_, each) => each.is_open and each.unobtainable.is_empty()
+    )
     expect all_rows.all(row => cluster.read(row) is :answered(_, _))
     check_reads(cluster, attempted, edit seen)
   }
