@@ -10,20 +10,21 @@ import ./layout { grid, time_text }
 // `spans` has the times of them all.
 data Usage { device: Text, busiest: Text, peak: Duration, average: Duration, spans: List<Span> }
 
-// `noticing` is how long the crash or isolation went unnoticed, before the work ran from `start` to
-// `end`.
+// `noticing` is how long the crash or isolation went unnoticed. `working` runs from then until the
+// tables opened.
 pub fn describe_bottlenecks(
   cluster: Cluster,
   dead: NodeId,
   noticing: Duration,
-  start: Duration,
-  end: Duration,
+  working: Span,
 ) -> Text {
-  of_servers = Part.all.filter_map(part => measure(cluster, dead, part, start, end))
-  of_racks = Direction.all.filter_map(way => measure_uplinks(cluster, dead, way, start, end))
+  of_servers = Part.all.filter_map(part => measure(cluster, dead, part, working.start, working.end))
+  of_racks =
+    Direction.all.filter_map(way => measure_uplinks(cluster, dead, way, working.start, working.end))
   usages = (of_servers + of_racks).sorted_by(usage => -usage.peak)
   for_others = cluster.coordinator.waits_for_others(dead)
-  waiting = end - start - time_covered(usages.flat_map(usage => usage.spans) + for_others)
+  waiting =
+    working.end - working.start - time_covered(usages.flat_map(usage => usage.spans) + for_others)
   verdict = "  Bottleneck: {name_bottleneck(usages, noticing, time_covered(for_others), waiting)}\n"
   if usages.is_empty() { return verdict }
 

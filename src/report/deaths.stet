@@ -1,76 +1,79 @@
 // The report's section on one dead server.
 import /src/node/census { Census }
-import /src/node/protocol { SegmentId }
 import /src/node/recovery { Findings, Recovery, Setback }
 import /src/node/roster { NodeId }
+import /src/node/spans { Span }
 import /src/script { Table }
 import /src/sim/cluster { Cluster }
 import ./bottlenecks { describe_bottlenecks }
 import ./layout { grid, numbered, size_text, time_text }
+import ./verdicts { Judgment, Verdict, judge }
+
+data Death {
+  server: NodeId,
+  // When the isolation in which it died began, if it died in one.
+  cut_off_at: Duration?,
+  died_at: Duration,
+  // Otherwise it was taken for dead while it was still running.
+  is_crash: Bool,
+  noticed_at: Duration,
+}
+
+fn Death.new(cluster: Cluster, server: NodeId) -> Death {
+  died_at = cluster.died_at(server) else panic("it has been taken for dead")
+  Death {
+    server,
+    cut_off_at: cluster.cut_off_at(server),
+    died_at,
+    is_crash: cluster.machine(server).crashed_at == died_at,
+    noticed_at: cluster.coordinator.declared_at[server],
+  }
+}
+
+// The report's times count from when the server's tables went out of reach.
+fn Death.time_until(self, time: Duration) -> Duration { time - (@cut_off_at else @died_at) }
 
 pub fn describe_death(cluster: Cluster, tables: [Table], dead: NodeId) -> Text {
-  declared_at = cluster.coordinator.declared_at[dead]
-  died_at = cluster.died_at(dead) else panic("it has been taken for dead")
-  start = cluster.cut_off_at(dead) else died_at
-  cause = describe_cause(cluster, dead, died_at)
+  death = Death(cluster, dead)
   recovery = cluster.coordinator.recoveries.get(dead)
-    else return "Server {dead}: nothing to recover\n{cause}"
+    else return "Server {dead}: nothing to recover\n{describe_cause(death)}"
 
   findings = recovery.findings else panic("every census has ended in a settled cluster")
-  setbacks = recovery.setbacks.map(describe_setback).join("")
-  missing = missing_segments(cluster, recovery, findings.census)
-  story = "{cause}{describe_log(findings.census, missing)}{setbacks}"
-  if findings.census.head is none or not missing.is_empty() {
-    return "Server {dead}: NOT RECOVERED, because its log is incomplete\n{story}"
+  Judgment { verdict, missing } = judge(cluster, recovery, findings.census)
+  details: Text = match verdict {
+    :recovered => describe_success(cluster, death, recovery, findings)
+    :lack_of_memory => describe_shortage(cluster, tables, recovery)
+    :incomplete_log | :no_server_left => ""
   }
 
-  if not recovery.is_open and cluster.coordinator.roster.living.is_empty() {
-    return "Server {dead}: NOT RECOVERED, because no server is left\n{story}"
-  }
-
-  if not recovery.is_open {
-    return "Server {dead}: NOT RECOVERED, for lack of memory\n{story}"
-      + describe_shortage(cluster, tables, recovery)
-  }
-
-  heirs = Set.of(recovery.assignments.map(each => each.heir)).size.with_noun("heir", "heirs")
-  parts: List<Text> = [
-    "Server {dead}: recovered in {time_text(recovery.changed_at - start)} by {heirs}\n{story}",
-    describe_phases(recovery, findings, start, declared_at),
-    describe_bottlenecks(cluster, dead, declared_at - start, declared_at, recovery.changed_at),
-    describe_heirs(recovery, start),
-  ]
-
-  parts.join("\n")
+  "Server {dead}: {describe_verdict(verdict, death, recovery)}\n"
+    + describe_cause(death)
+    + describe_log(findings.census, missing)
+    + recovery.setbacks.map(describe_setback).join("")
+    + details
 }
 
-fn describe_cause(cluster: Cluster, dead: NodeId, died_at: Duration) -> Text {
-  death: Text = if cluster.machine(dead).crashed_at == died_at {
-    "  It crashed at {time_text(died_at)}.\n"
-  } else {
-    "  It was taken for dead at {time_text(died_at)}, while it was still running.\n"
-  }
-
-  cut_off_at = cluster.cut_off_at(dead) else return death
-  "  It was cut off at {time_text(cut_off_at)}.\n{death}"
-}
-
-// The segments that the report prints as "Missing". A recovery that fails stops looking, so to
-// those that it found unobtainable, this adds the others of which no good copy is left. No peer
-// takes a copy of a dead server's segment after the census, so that has all of the holders.
-fn missing_segments(cluster: Cluster, recovery: Recovery, census: Census) -> Set<Size> {
-  if recovery.is_open { return Set() }
-
-  var missing = copy recovery.unobtainable
-  for number, holders in census.holders {
-    segment = SegmentId { owner: recovery.dead, number }
-    living = holders.filter(holder => not cluster.coordinator.roster.dead.has(holder))
-    if not living.any(holder => cluster.machine(holder).server.has_good_copy(segment)) {
-      missing.add(number)
+fn describe_verdict(verdict: Verdict, death: Death, recovery: Recovery) -> Text {
+  match verdict {
+    :recovered => {
+      heirs = Set.of(recovery.assignments.map(each => each.heir)).size.with_noun("heir", "heirs")
+      "recovered in {time_text(death.time_until(recovery.changed_at))} by {heirs}"
     }
+    :incomplete_log => "NOT RECOVERED, because its log is incomplete"
+    :no_server_left => "NOT RECOVERED, because no server is left"
+    :lack_of_memory => "NOT RECOVERED, for lack of memory"
+  }
+}
+
+fn describe_cause(death: Death) -> Text {
+  line: Text = if death.is_crash {
+    "  It crashed at {time_text(death.died_at)}.\n"
+  } else {
+    "  It was taken for dead at {time_text(death.died_at)}, while it was still running.\n"
   }
 
-  missing
+  cut_off_at = death.cut_off_at else return line
+  "  It was cut off at {time_text(cut_off_at)}.\n{line}"
 }
 
 fn describe_log(census: Census, missing: Set<Size>) -> Text {
@@ -113,13 +116,21 @@ fn describe_shortage(cluster: Cluster, tables: [Table], recovery: Recovery) -> T
     + "The most on one is {size_text(most)}.\n"
 }
 
-// A phase ends when the last heir is through it, so the phases add up to the whole.
-fn describe_phases(
+fn describe_success(
+  cluster: Cluster,
+  death: Death,
   recovery: Recovery,
   findings: Findings,
-  start: Duration,
-  declared_at: Duration,
 ) -> Text {
+  working = Span { start: death.noticed_at, end: recovery.changed_at }
+  phases = describe_phases(death, recovery, findings)
+  bottlenecks =
+    describe_bottlenecks(cluster, death.server, death.time_until(death.noticed_at), working)
+  "\n{phases}\n{bottlenecks}\n{describe_heirs(death, recovery)}"
+}
+
+// A phase ends when the last heir is through it, so the phases add up to the whole.
+fn describe_phases(death: Death, recovery: Recovery, findings: Findings) -> Text {
   var replayed_at = findings.at
   for each in recovery.assignments {
     if each.progress is :ready(at, _, _) { replayed_at = max(replayed_at, at) }
@@ -127,8 +138,8 @@ fn describe_phases(
 
   rows: List<List<Text>> = [
     ["Phase", "Time"],
-    ["noticing the crash", time_text(declared_at - start)],
-    ["finding the segments", time_text(findings.at - declared_at)],
+    ["noticing the crash", time_text(death.time_until(death.noticed_at))],
+    ["finding the segments", time_text(findings.at - death.noticed_at)],
     ["loading, sorting and replaying", time_text(replayed_at - findings.at)],
     ["scattering new copies", time_text(recovery.changed_at - replayed_at)],
   ]
@@ -136,7 +147,7 @@ fn describe_phases(
   grid(rows, 1)
 }
 
-fn describe_heirs(recovery: Recovery, start: Duration) -> Text {
+fn describe_heirs(death: Death, recovery: Recovery) -> Text {
   var rows: List<List<Text>> = [["Heir", "Tablets", "Given", "Had free", "Ready after"]]
   for each in recovery.assignments.sorted_by(assignment => assignment.heir) {
     :ready(_, ready_at, had_free) =
@@ -146,7 +157,7 @@ fn describe_heirs(recovery: Recovery, start: Duration) -> Text {
       "{each.share.tablets.size}",
       size_text(each.share.bytes()),
       size_text(had_free),
-      time_text(ready_at - start),
+      time_text(death.time_until(ready_at)),
     ])
   }
 

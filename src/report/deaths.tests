@@ -1,5 +1,6 @@
 import random
 import /src/node/backup { Damage }
+import /src/node/protocol { SegmentId }
 import /src/node/rows { RowId }
 import /src/node/scatter { Policy }
 import /src/sim/cluster { Config, Rack }
@@ -45,7 +46,8 @@ test "the report says what each heir really had free when its replay began" (see
 
   cluster.settle()
   expect cluster.coordinator.recoveries[1].is_open
-  for line in describe_heirs(cluster.coordinator.recoveries[1], 0s).lines()[1..] {
+  heirs = describe_heirs(Death(cluster, 1), cluster.coordinator.recoveries[1])
+  for line in heirs.lines()[1..] {
     words = line.words().list()
     expect began_with.has("server {words[1]} {words[3..7].join(" ")}")
   }
