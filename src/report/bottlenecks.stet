@@ -3,8 +3,11 @@ import /src/node/racks { RackId }
 import /src/node/roster { NodeId }
 import /src/node/spans { Span, time_covered }
 import /src/sim/cluster { Cluster }
-import /src/sim/hardware { Direction, Part }
+import /src/sim/hardware { Device, Direction, Part }
 import ./layout { grid, time_text }
+
+// Where a device is in the cluster.
+type Place = server(id: NodeId, part: Part) | uplink(rack: RackId, direction: Direction)
 
 // The longest time on one kind of device, and the average of the servers or racks that used theirs.
 // `spans` has the times of them all.
@@ -18,10 +21,7 @@ pub fn describe_bottlenecks(
   noticing: Duration,
   working: Span,
 ) -> Text {
-  of_servers = Part.all.filter_map(part => measure(cluster, dead, part, working.start, working.end))
-  of_racks =
-    Direction.all.filter_map(way => measure_uplinks(cluster, dead, way, working.start, working.end))
-  usages = (of_servers + of_racks).sorted_by(usage => -usage.peak)
+  usages = measure_all(cluster, dead, working).sorted_by(usage => -usage.peak)
   for_others = cluster.coordinator.waits_for_others(dead)
   waiting =
     working.end - working.start - time_covered(usages.flat_map(usage => usage.spans) + for_others)
@@ -36,46 +36,69 @@ pub fn describe_bottlenecks(
   verdict + grid(rows, 2)
 }
 
-fn measure(cluster: Cluster, dead: NodeId, part: Part, start: Duration, end: Duration) -> Usage? {
-  times = cluster.machines.filter_map(machine => {
-    // Nobody waits for a server that has been taken for dead, even if it goes on working.
-    until = min(cluster.coordinator.declared_at.get(machine.server.id) else end, end)
-    busy = machine.device(part).busy_spans(:recovery(dead), Span { start, end: until })
-    if busy.is_empty() { none } else { (machine.server.id, busy) }
+// Returns the kinds of device that were used, in the order that breaks a tie.
+fn measure_all(cluster: Cluster, dead: NodeId, working: Span) -> List<Usage> {
+  of_servers = Part.all.filter_map(part => {
+    places = cluster.machines.map(machine => Place.server(machine.server.id, part))
+    measure(cluster, dead, working, part.label, places)
   })
 
-  summarize(part.label, times, server => "server {server}")
+  of_racks = Direction.all.filter_map(direction => {
+    places = List.filled_by(cluster.racks.size, rack => Place.uplink(rack, direction))
+    measure(cluster, dead, working, direction.label, places)
+  })
+
+  of_servers + of_racks
 }
 
-fn measure_uplinks(
-  cluster: Cluster,
-  dead: NodeId,
-  direction: Direction,
-  start: Duration,
-  end: Duration,
-) -> Usage? {
-  var times = List<(RackId, List<Span>)>()
-  for id, rack in cluster.racks {
-    uplink = cluster.uplinks.get((id, direction)) else continue
-
-    // Nobody waits for an uplink once the last of its rack's servers is gone.
-    var until = start
-    for server in rack.servers { until = max(until, cluster.died_at(server) else end) }
-    busy = uplink.busy_spans(:recovery(dead), Span { start, end: min(until, end) })
-    if not busy.is_empty() { times.push((id, busy)) }
+// In a tie, the first of `places` is the busiest.
+fn measure(cluster: Cluster, dead: NodeId, working: Span, device: Str, places: [Place]) -> Usage? {
+  var lengths = List<(Place, Duration)>(), total = 0s, spans = List<Span>()
+  for place in places {
+    busy = place.busy_spans(cluster, dead, working)
+    if busy.is_empty() { continue }
+    spans.extend(busy)
+    length = time_covered(busy)
+    lengths.push((place, length))
+    total += length
   }
 
-  summarize(direction.label, times, id => "rack {cluster.racks[id].name}")
+  (busiest, peak) = try lengths.max_by(((_, length)) => length)
+  Usage { device, busiest: busiest.name(cluster), peak, average: total / lengths.size, spans }
 }
 
-// In a tie, the first of `times` is the busiest.
-fn summarize<T: Copy>(device: Str, times: [(T, List<Span>)], name: fn(T) -> Text) -> Usage? {
-  lengths = times.map(((user, busy)) => (user, time_covered(busy)))
-  (busiest, peak) = try lengths.max_by(((_, length)) => length)
-  var total = 0s
-  for (_, length) in lengths { total += length }
-  spans = times.flat_map(((_, busy)) => busy)
-  Usage { device, busiest: name(busiest), peak, average: total / times.size, spans }
+fn Place.busy_spans(self, cluster: Cluster, dead: NodeId, working: Span) -> List<Span> {
+  device = @device(cluster) else return []
+  end = min(@given_up_at(cluster) else working.end, working.end)
+  device.busy_spans(:recovery(dead), Span { ..working, end })
+}
+
+// It's none for an uplink that has no limit.
+fn Place.device(self, cluster: Cluster) -> read Device? {
+  match self {
+    :server(id, part) => cluster.machine(id).device(part)
+    :uplink(rack, direction) => cluster.uplinks.get((rack, direction))
+  }
+}
+
+// Nobody waits for a server that has been taken for dead, even if it goes on working, or for an
+// uplink once the last of its rack's servers is gone.
+fn Place.given_up_at(self, cluster: Cluster) -> Duration? {
+  match self {
+    :server(id, _) => cluster.coordinator.declared_at.get(id)
+    :uplink(rack, _) => {
+      var last = 0s
+      for server in cluster.racks[rack].servers { last = max(last, try cluster.died_at(server)) }
+      last
+    }
+  }
+}
+
+fn Place.name(self, cluster: Cluster) -> Text {
+  match self {
+    :server(id, _) => "server {id}"
+    :uplink(rack, _) => "rack {cluster.racks[rack].name}"
+  }
 }
 
 // `usages` has the busiest first. `for_others` is the time spent behind other recoveries, and
