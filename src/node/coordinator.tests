@@ -131,9 +131,10 @@ test "a share that waits its turn keeps its room from another recovery" {
   _ = coordinator.hear(4, whole_log(3, 100))
   expect coordinator.recoveries[3].leftover.bytes() == 40
 
-  // The first share shrank to 20 bytes, which leaves just enough for the other two.
-  expect coordinator.hear(4, :outcome(1, :ready(1s, 100), 80)) == [(4, 40)]
-  expect coordinator.recoveries[3].assignments.map(each => each.free) == [40]
+  // The first share shrinks to 20 bytes, which leaves just enough for the other two, or to 21.
+  (free, placed) = each((80, 1), (79, 0))
+  expect coordinator.hear(4, :outcome(1, :ready(1s, 100), free)) == [(4, 40)]
+  expect coordinator.recoveries[3].assignments.size == placed
 }
 
 test "a server that's taken for dead is told so, and its job is given up" {

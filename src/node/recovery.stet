@@ -13,8 +13,7 @@ pub type Progress =
   | running
   | ready(replayed_at: Duration, ready_at: Duration, had_free: Size)
 
-// `free` is the room that the coordinator counted on. Clients may have taken some of it.
-pub data Assignment { heir: NodeId, share: Frozen<Share>, free: Size, progress: Progress = :queued }
+pub data Assignment { heir: NodeId, share: Frozen<Share>, progress: Progress = :queued }
 
 // Why a share had to be placed again.
 pub type Setback = declined(heir: NodeId) | heir_died(heir: NodeId)
@@ -52,8 +51,6 @@ pub type Recovery {
   // What the dead server owned when its whole log was found.
   pub readonly estate: ProofOnly<Set<TabletId>> = proof_only(Set()),
 }
-  claim every each in @assignments { bytes_in(each.share.tablets) <= each.free }
-
   // There's nothing to give out, and nothing opens, until the whole log has been found.
   claim if @is_open or not @assignments.is_empty() or not @unplaced.is_empty() {
     @findings is some(findings) and findings.is_whole()
@@ -214,8 +211,7 @@ pub fn Recovery.try_placing(edit self, survivors: [Survivor]) {
     }
 
     if share.tablets.is_empty() { continue }
-    heir = survivors[at]
-    @assignments.push(Assignment { heir: heir.id, share: Frozen.of(share), free: heir.free })
+    @assignments.push(Assignment { heir: survivors[at].id, share: Frozen.of(share) })
   }
 }
 
