@@ -1,7 +1,7 @@
 // The coordinator's rules. It declares silent servers dead, and leads their recoveries.
-import ./division { largest_first }
 import ./protocol { JobId, Message, Outbox }
 import ./recovery { Recovery, Survivor, due_to, is_given, room_of }
+import ./retries { worth_placing }
 import ./roster { NodeId, Roster }
 import ./rows { TabletId }
 import ./spans { Span, Timeline }
@@ -174,7 +174,10 @@ fn Coordinator.advance(edit self, now: Duration, edit out: Outbox, freed: NodeId
 
   // This comes first, since a recovery that lacks a segment gives up room that another may need.
   @account_for_segments(now)
-  to_place = @worth_placing()
+  to_place = worth_placing(@recoveries, not @running.is_empty(), () => {
+    @survivors().map(survivor => survivor.free)
+  })
+
   for dead in @recoveries.keys() {
     invariant only_the_dead_lose(old @roster, @roster)
     invariant every server: NodeId {
@@ -209,17 +212,6 @@ fn Coordinator.account_for_segments(edit self, now: Duration) {
     recovery.try_census(@roster, now)
     recovery.note_lost_segments(@roster)
   }
-}
-
-// Placing is slow, so one that failed is tried again only if it might now succeed, or if nothing
-// else is under way, which makes it the last word on how much room is lacking.
-fn Coordinator.worth_placing(self) -> Set<NodeId> {
-  waiting = @recoveries.keys().filter(dead => @recoveries[dead].needs_heirs())
-  if waiting.is_empty() { return Set() }
-
-  is_quiet = @running.is_empty() and @recoveries.all((_, each) => each.findings is not none)
-  rooms = largest_first(@survivors().map(survivor => survivor.free))
-  Set.of(waiting.filter(dead => is_quiet or not @recoveries[dead].still_lacks_room(rooms)))
 }
 
 fn Coordinator.try_placing(edit self, dead: NodeId) {

@@ -92,7 +92,7 @@ test "room that's promised to one share isn't promised to another" {
   _ = coordinator.hear(3, last_inventory([1], 50))
   _ = coordinator.hear(2, :inventory(1, Inventory { holder: 2 }, 99))
   _ = coordinator.hear(3, :outcome(2, :declined, 39))
-  expect coordinator.recoveries[1].leftover.bytes() == 40
+  expect coordinator.recoveries[1].last_try.leftover.bytes() == 40
 
   // Overwritten versions are dropped after a replay, which makes room.
   expect coordinator.hear(2, :outcome(1, :ready(1s, 100), 70)) == [(2, 40)]
@@ -106,7 +106,7 @@ test "a report that was overtaken doesn't give a survivor its room back" {
   }
 
   _ = coordinator.hear(3, :outcome(2, :declined, 39))
-  expect coordinator.recoveries[1].leftover.bytes() == 40
+  expect coordinator.recoveries[1].last_try.leftover.bytes() == 40
 }
 
 // What server 4 holds of a dead server that owned one tablet of 40 bytes.
@@ -129,7 +129,7 @@ fn with_a_queued_share() -> Coordinator {
 test "a share that waits its turn keeps its room from another recovery" {
   var coordinator = with_a_queued_share()
   _ = coordinator.hear(4, whole_log(3, 100))
-  expect coordinator.recoveries[3].leftover.bytes() == 40
+  expect coordinator.recoveries[3].last_try.leftover.bytes() == 40
 
   // The first share shrinks to 20 bytes, which leaves just enough for the other two, or to 21.
   (free, placed) = each((80, 1), (79, 0))

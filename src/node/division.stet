@@ -3,7 +3,7 @@ import ./plan { Share, Tablet, times_dealt, times_listed }
 import ./rows { TabletId }
 
 // The most tablets with any bytes that are searched. Each one more would double the work.
-const max_searched = 12
+pub const max_searched = 12
 
 // How far some tablets reach when the rooms are filled in turn: they end in `room`, and take `used`
 // bytes of it. `last` is the tablet that went in last.
@@ -74,33 +74,3 @@ fn Reach.add(self, last: Size, bytes: Size, rooms: [Size]) -> Reach? {
   next_room = try rooms.get(@room + 1)
   if bytes <= next_room { Reach { room: @room + 1, used: bytes, last } } else { none }
 }
-
-// What a failed search has shown. Nothing will fit, even if more tablets come to wait, until one of
-// the largest rooms could hold some set of the tablets that it couldn't before. `needed` has the
-// size at which each of them could.
-pub type DeadEnd { needed: List<Int> }
-
-// For tablets that couldn't be placed in `free`. It's none if they were too many to search.
-pub fn DeadEnd.of(tablets: [Tablet], free: [Size]) -> DeadEnd? {
-  searched = tablets.filter(tablet => tablet.bytes > 0)
-  if searched.size > max_searched { return none }
-
-  var totals: List<Int> = [0]
-  for tablet in searched { totals.append(totals.map(total => total + tablet.bytes)) }
-  needed = largest_first(free).first_items(max_searched).map(room => {
-    totals.filter(total => total > room).min() else panic("no room holds all of the tablets")
-  })
-
-  DeadEnd { needed }
-}
-
-// `rooms` has the largest first.
-pub fn DeadEnd.rules_out(self, rooms: [Size]) -> Bool {
-  for at, room in rooms.first_items(max_searched) {
-    if not (@needed.get(at) is some(needed) and room < needed) { return false }
-  }
-
-  true
-}
-
-pub fn largest_first(free: [Size]) -> List<Size> { free.sorted_by(room => -room) }

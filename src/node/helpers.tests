@@ -1,4 +1,5 @@
 import random
+import ./plan { Share, Tablet }
 import ./protocol { Message, Outbox }
 import ./roster { NodeId }
 import ./rows { Entry, RowId, TabletId }
@@ -14,6 +15,11 @@ pub fn sent(edit out: Outbox) -> List<Sent> {
 
 pub fn entry(tablet: TabletId, version: Int, bytes: Size) -> Entry {
   Entry { row: RowId { tablet, key: 0 }, version, value: :sized(bytes) }
+}
+
+// Each tablet's id is its size.
+pub fn share(sizes: [Size]) -> Share {
+  Share { tablets: sizes.map(bytes => Tablet { id: bytes, bytes }) }
 }
 
 // Tries every tablet on every survivor.

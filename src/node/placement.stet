@@ -6,7 +6,7 @@ import ./rows { TabletId }
 // What each survivor is given, which may be nothing, and what fits on none of them.
 pub data Placement { given: List<Share>, leftover: Share }
 
-spec fn fits(given: [Share], free: [Size]) -> Bool {
+pub spec fn fits(given: [Share], free: [Size]) -> Bool {
   given.size == free.size and every at in 0..free.size { bytes_in(given[at].tablets) <= free[at] }
 }
 
@@ -20,9 +20,8 @@ spec fn is_full(given: [Share], leftover: [Tablet], free: [Size]) -> Bool {
   }
 }
 
-// `free` has each survivor's free bytes, with the preferred survivors first. `may_search` is false
-// if a search is known to be in vain.
-pub fn place(shares: [Share], free: [Size], may_search: Bool = true) -> Placement {
+// `free` has each survivor's free bytes, with the preferred survivors first.
+pub fn place(shares: [Share], free: [Size]) -> Placement {
   // No survivor is given more than it has free.
   claim fits(result.given, free)
 
@@ -32,35 +31,24 @@ pub fn place(shares: [Share], free: [Size], may_search: Bool = true) -> Placemen
   // A tablet is left over only if no survivor has room for it beside what it's given.
   claim is_full(result.given, result.leftover.tablets, free)
 
-  planned = follow_plan(shares.sorted_by(share => -share.bytes()), free)
-  if planned.leftover.tablets.is_empty() { return planned }
-
-  packed = pack_tightly(shares, free)
-  if packed.leftover.tablets.is_empty() or not may_search { return packed }
+  greedy = place_greedily(shares, free)
+  if greedy.leftover.tablets.is_empty() { return greedy }
 
   // The search only proposes shares, which are then measured like those of any other plan.
-  division = find_division(tablets_in(shares), free) else return packed
+  division = find_division(tablets_in(shares), free) else return greedy
   searched = follow_plan(division, free)
   if not searched.leftover.tablets.is_empty() { panic("the search finds only divisions that fit") }
   searched
 }
 
-// A quick test that's false only if `place` would leave something over.
-pub fn might_fit(shares: [Share], free: [Size]) -> Bool {
-  var count = 0, total = i128(0), smallest = Int.max_value(), largest = 0
-  for share in shares {
-    for tablet in share.tablets {
-      if tablet.bytes == 0 { continue }
-      count += 1
-      total += tablet.bytes
-      smallest = min(smallest, tablet.bytes)
-      largest = max(largest, tablet.bytes)
-    }
-  }
+// The first part of `place`, which doesn't search.
+pub fn place_greedily(shares: [Share], free: [Size]) -> Placement {
+  claim fits(result.given, free)
+  claim every id: TabletId { times_placed(result, id) == times_dealt(shares, id) }
+  claim is_full(result.given, result.leftover.tablets, free)
 
-  largest <= (free.max() else 0)
-    and total <= free.sum(room => i128(room))
-    and count <= free.sum(room => i128(room / smallest))
+  planned = follow_plan(shares.sorted_by(share => -share.bytes()), free)
+  if planned.leftover.tablets.is_empty() { planned } else { pack_tightly(shares, free) }
 }
 
 // Gives each survivor a share, and spreads the tablets that overflow.

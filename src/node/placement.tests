@@ -1,11 +1,6 @@
 import random
-import ./helpers { some_division_fits }
+import ./helpers { share, some_division_fits }
 import ./plan { Plan }
-
-// Each tablet's id is its size.
-fn share(sizes: [Size]) -> Share {
-  Share { tablets: sizes.map(bytes => Tablet { id: bytes, bytes }) }
-}
 
 fn loads(placement: Placement) -> List<Size> { placement.given.map(each => each.bytes()) }
 
@@ -36,19 +31,6 @@ test "twelve tablets with bytes are searched, and thirteen aren't" {
 test "what fits nowhere is left over" {
   expect place([share([10, 2])], [9, 9]).leftover == share([10])
   expect place([share([0])], []).leftover == share([0])
-}
-
-test "the quick test never rules out what can be placed" (sizes: List<List<u8>>, rooms: List<u16>) {
-  shares = sizes.map(each => share(each.map(bytes => Size(bytes))))
-  free = rooms.map(room => Size(room % 600))
-  if place(shares, free).leftover.tablets.is_empty() { expect might_fit(shares, free) }
-}
-
-test "the quick test goes by the largest tablet, the total, and how many could fit" {
-  expect might_fit([share([9, 1, 0])], [9, 1])
-  expect not might_fit([share([9, 1])], [8, 8])
-  expect not might_fit([share([9, 9, 1])], [9, 9])
-  expect not might_fit([share([5, 5]), share([5])], [9, 9])
 }
 
 fn random_plan(edit rng: random.Rng, sizes: [Size]) -> List<Share> {

@@ -1,10 +1,9 @@
 // The coordinator's record of one dead server: from the census, through the heirs' jobs, to
 // opening.
 import ./census { Census, Inventory }
-import ./division { DeadEnd, largest_first }
-import ./placement { Placement, might_fit, place }
 import ./plan { Share, bytes_in, tablets_in, times_dealt, times_listed }
 import ./protocol { Job, JobId, Outcome }
+import ./retries { LastTry }
 import ./roster { NodeId, Roster }
 import ./rows { TabletId }
 
@@ -41,13 +40,12 @@ pub type Recovery {
   // The segments that no peer listed, or that no living holder could deliver. The report's
   // "Missing" can name more.
   pub readonly unobtainable: Set<Size> = Set(),
-  // What fit on no survivor at the last try.
-  pub readonly leftover: Share = Share {},
+  // The shares that wait for an heir.
+  pub readonly unplaced: List<Share> = [],
+  pub readonly last_try: LastTry = LastTry(),
   pub readonly is_open: Bool = false,
   pub readonly changed_at: Duration,
   inventories: Map<NodeId, Inventory> = Map(),
-  unplaced: List<Share> = [],
-  dead_end: DeadEnd? = none,
   // What the dead server owned when its whole log was found.
   pub readonly estate: ProofOnly<Set<TabletId>> = proof_only(Set()),
 }
@@ -63,9 +61,6 @@ pub type Recovery {
   claim every id: TabletId {
     times_dealt(@unplaced, id) + times_assigned(@assignments, id) == Int(@estate.has(id))
   }
-
-  // A dead end is forgotten once its tablets are placed, since fewer may wait the next time.
-  claim @dead_end is none or not @leftover.tablets.is_empty()
 
   // Only placing adds to what an heir has been promised.
   claim every method except [try_placing] {
@@ -156,15 +151,6 @@ pub fn Recovery.needs_heirs(self) -> Bool { not @unplaced.is_empty() and @unobta
 // The tablets that have no heir.
 pub fn Recovery.waiting(self) -> Share { Share { tablets: tablets_in(@unplaced) } }
 
-// The last try failed, and so would one with these rooms, which have the largest first.
-pub fn Recovery.still_lacks_room(self, rooms: [Size]) -> Bool {
-  not @leftover.tablets.is_empty() and (@is_ruled_out(rooms) or not might_fit(@unplaced, rooms))
-}
-
-fn Recovery.is_ruled_out(self, rooms: [Size]) -> Bool {
-  @dead_end is some(dead_end) and dead_end.rules_out(rooms)
-}
-
 // A share that waits for an heir needs the whole log again, and holders may have died since the
 // census.
 pub fn Recovery.note_lost_segments(edit self, roster: Roster) {
@@ -188,17 +174,8 @@ pub fn Recovery.try_placing(edit self, survivors: [Survivor]) {
     @promised_to(heir) <= (old self).promised_to(heir) + room_of(survivors, heir)
   }
 
-  free = survivors.map(survivor => survivor.free)
-  may_search = not @is_ruled_out(largest_first(free))
-  Placement { given, leftover } = place(@unplaced, free, may_search)
-  @leftover = leftover
-  if not @leftover.tablets.is_empty() {
-    if may_search { @dead_end = DeadEnd.of(tablets_in(@unplaced), free) }
-    return
-  }
-
+  given = @last_try.place_all(@unplaced, survivors.map(survivor => survivor.free)) else return
   @unplaced = []
-  @dead_end = none
   for at, share in given {
     invariant every heir: NodeId {
       due_to(@assignments, true, heir)

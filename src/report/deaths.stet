@@ -101,6 +101,7 @@ fn describe_setback(setback: Setback) -> Text {
 
 // Tablets are numbered in the order that their tables were declared.
 fn describe_shortage(cluster: Cluster, tables: [Table], recovery: Recovery) -> Text {
+  leftover = recovery.last_try.leftover
   waiting = recovery.waiting()
   largest = waiting.tablets.min_by(tablet => (-tablet.bytes, tablet.id))
     else panic("what found no room is still waiting")
@@ -108,8 +109,8 @@ fn describe_shortage(cluster: Cluster, tables: [Table], recovery: Recovery) -> T
   free = cluster.coordinator.roster.living.map(id => cluster.machine(id).server.memory.free())
   most = free.max() else panic("memory is blamed only while a server lives")
 
-  "  No room was found for {size_text(recovery.leftover.bytes())}, "
-    + "in {recovery.leftover.tablets.size.with_noun("tablet", "tablets")}.\n"
+  "  No room was found for {size_text(leftover.bytes())}, "
+    + "in {leftover.tablets.size.with_noun("tablet", "tablets")}.\n"
     + "  Waiting for room: {size_text(waiting.bytes())}. "
     + "The largest tablet has {size_text(largest.bytes)}, in table {at_fault.name}.\n"
     + "  Free on survivors: {size_text(free.sum(room => i128(room)))}. "

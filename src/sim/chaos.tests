@@ -120,7 +120,7 @@ fn check_ending(cluster: Cluster, config: Config) {
     findings = recovery.findings else panic("the census never ended")
     has_reason = findings.census.head is none
       or not recovery.unobtainable.is_empty()
-      or not recovery.leftover.tablets.is_empty()
+      or not recovery.last_try.leftover.tablets.is_empty()
     expect recovery.is_open == not has_reason
     expect recovery.is_open == roster.tablets_of(dead).is_empty()
     expect recovery.assignments.all(each => each.progress is not :running)
@@ -269,7 +269,7 @@ test "what's left over is what a fresh try would leave, once every recovery has 
   for _, recovery in cluster.coordinator.recoveries {
     if not recovery.needs_heirs() { continue }
     fresh = place([Share { tablets: waiting_tablets(cluster, recovery) }], roomiest_first)
-    expect recovery.leftover.bytes() == fresh.leftover.bytes()
+    expect recovery.last_try.leftover.bytes() == fresh.leftover.bytes()
   }
 }
 
