@@ -186,11 +186,8 @@ fn Coordinator.advance(edit self, now: Duration, edit out: Outbox, freed: NodeId
     }
 
     if @recoveries[dead].is_open { continue }
-    if to_place.has(dead) { @try_placing(dead) }
-
-    // Any other share that's queued is waiting for an heir that's still busy.
-    has_offers = to_place.has(dead) or (freed is some(heir) and not @running.has(heir))
-    if has_offers and @recoveries[dead].unobtainable.is_empty() { @offer_jobs(dead, edit out) }
+    has_new_shares = to_place.has(dead) and @try_placing(dead)
+    if @is_worth_offering(has_new_shares, freed) { @offer_jobs(dead, edit out) }
     @time_waits(dead, now)
     @try_opening(dead, now)
   }
@@ -214,8 +211,11 @@ fn Coordinator.account_for_segments(edit self, now: Duration) {
   }
 }
 
-fn Coordinator.try_placing(edit self, dead: NodeId) {
-  if @recoveries[dead].needs_heirs() { @recoveries[dead].try_placing(@survivors()) }
+// Returns whether the waiting shares got heirs.
+fn Coordinator.try_placing(edit self, dead: NodeId) -> Bool {
+  if not @recoveries[dead].needs_heirs() { return false }
+  @recoveries[dead].try_placing(@survivors())
+  not @recoveries[dead].needs_heirs()
 }
 
 fn Coordinator.try_opening(edit self, dead: NodeId, now: Duration) {
@@ -291,10 +291,16 @@ proof fn room_is_counted_once(ids: [NodeId], survivors: [Survivor], server: Node
   if not ids.is_empty() { room_is_counted_once(ids[1..], survivors[1..], server, room) }
 }
 
-fn Coordinator.offer_jobs(edit self, dead: NodeId, edit out: Outbox) {
-  proved require @recoveries.get(dead) is some(each) and each.unobtainable.is_empty()
+// This is only for speed, since looking through every share whenever a job ends is slow. A share
+// that was queued before waits for a busy heir, unless that's the one that was just freed.
+fn Coordinator.is_worth_offering(self, has_new_shares: Bool, freed: NodeId?) -> Bool {
+  has_new_shares or (freed is some(heir) and not @running.has(heir))
+}
 
+fn Coordinator.offer_jobs(edit self, dead: NodeId, edit out: Outbox) {
   edit recovery = @recoveries[dead]
+  if not recovery.unobtainable.is_empty() { return }
+
   spec before = recovery
   for at in 0..recovery.assignments.size {
     invariant every server: NodeId { recovery.promised_to(server) <= before.promised_to(server) }
