@@ -1,4 +1,3 @@
-import random
 import ./plan { Share, Tablet }
 import ./protocol { Message, Outbox }
 import ./roster { NodeId }
@@ -33,15 +32,4 @@ pub fn some_division_fits(sizes: [Size], free: [Size]) -> Bool {
   }
 
   false
-}
-
-// Deals the servers into up to five racks, of uneven sizes and with their numbers mixed.
-pub fn random_members(edit rng: random.Rng, servers: Size) -> List<List<NodeId>> {
-  var members = List.filled(rng.between(1, 5), List<NodeId>())
-  for server in 1..=servers {
-    rack = rng.below(members.size)
-    members[rack].push(NodeId(server))
-  }
-
-  members.filter(rack => not rack.is_empty())
 }

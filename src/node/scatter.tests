@@ -1,4 +1,5 @@
-import ./helpers { Sent, entry, random_members, sent }
+import /src/draws { random_members }
+import ./helpers { Sent, entry, sent }
 import ./racks { Racks }
 
 // The log of server 1, with two copies of each segment.

@@ -1,4 +1,4 @@
-import ./helpers { random_members }
+import /src/draws { random_members }
 
 // The peers that may take the next copy, straight from the rule.
 fn allowed(members: [List<NodeId>], keepers: [NodeId], candidates: [NodeId]) -> List<NodeId> {

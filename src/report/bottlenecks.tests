@@ -1,11 +1,11 @@
 // Random recoveries on busy clusters, judged by what did and what can't have held them up.
 import random
-import /src/node/helpers { random_members }
+import /src/draws { pick, random_racks }
 import /src/node/protocol { SegmentId }
 import /src/node/rows { RowId }
 import /src/node/scatter { Policy }
-import /src/sim/cluster { Config, Rack }
-import /src/sim/hardware { Device, Hardware, Rate }
+import /src/sim/cluster { Config }
+import /src/sim/hardware { Hardware, Rate }
 import /src/sim/network { Conditions }
 import ./sections { section_on }
 
@@ -116,23 +116,19 @@ test "another recovery isn't blamed if there's none" (seed: u32) {
 // At each of these speeds, a segment takes a whole number of milliseconds.
 const speeds: List<Rate> = [20_000, 100_000, 1_000_000]
 
-fn any_speed(edit rng: random.Rng) -> Rate { speeds[rng.below(speeds.size)] }
-
 // Any kind of device may be the slow one, and half of the clusters have racks.
 fn uneven_config(edit rng: random.Rng) -> Config {
   var config = random_config(edit rng)
   for edit hardware in config.hardware {
     hardware = Hardware {
-      disk: any_speed(edit rng),
-      processor: any_speed(edit rng),
-      link: any_speed(edit rng),
+      disk: pick(edit rng, speeds),
+      processor: pick(edit rng, speeds),
+      link: pick(edit rng, speeds),
     }
   }
 
   if rng.chance(0.5) {
-    config.racks = random_members(edit rng, config.hardware.size).map(members => {
-      Rack { name: "with-{members[0]}", servers: members, uplink: any_speed(edit rng) }
-    })
+    config.racks = random_racks(edit rng, config.hardware.size, speeds.map(speed => some(speed)))
   }
 
   config

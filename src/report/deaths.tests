@@ -1,4 +1,5 @@
 import random
+import /src/draws { pick }
 import /src/node/backup { Damage }
 import /src/node/protocol { SegmentId }
 import /src/node/rows { RowId }
@@ -168,7 +169,7 @@ test "a failed recovery names every segment that no survivor could read" (seed: 
       1 => cluster.isolate(NodeId(rng.between(2, 5)), 150ms)
       2..=4 => {
         segment = SegmentId { owner: 1, number: rng.below(5) }
-        _ = cluster.damage(segment, Damage.all[rng.below(2)], rng.between(1, 3))
+        _ = cluster.damage(segment, pick(edit rng, Damage.all), rng.between(1, 3))
       }
       else => cluster.run_for(1ms * rng.below(300))
     }

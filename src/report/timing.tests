@@ -2,6 +2,7 @@
 // The limits come from bytes and speeds alone. Only the time in which no device is busy comes from
 // the simulated devices.
 import random
+import /src/draws { pick }
 import /src/node/roster { NodeId }
 import /src/node/rows { RowId }
 import /src/node/scatter { Policy }
@@ -20,8 +21,6 @@ const rounding = 50us
 
 // Server 1 has been recovered from a log of full segments, while nothing else went on.
 data Run { config: Config, rows: List<RowId>, cluster: Cluster, report: Text }
-
-fn pick<T: Copy>(edit rng: random.Rng, choices: [T]) -> T { choices[rng.below(choices.size)] }
 
 fn Run.new(seed: u32) -> Run {
   var rng = random.new(seed)

@@ -1,7 +1,8 @@
 // Random runs of the whole cluster, judged by what a client can see.
 import random
+import /src/draws { pick, random_racks }
 import /src/node/backup { Damage }
-import /src/node/helpers { random_members, some_division_fits }
+import /src/node/helpers { some_division_fits }
 import /src/node/placement { place }
 import /src/node/plan { Share, Tablet }
 import /src/node/protocol { SegmentId }
@@ -9,13 +10,12 @@ import /src/node/recovery { Recovery }
 import /src/node/roster { NodeId }
 import /src/node/rows { Entry, RowId, Value }
 import /src/node/scatter { Policy }
-import ./cluster { Cluster, Config, Rack }
+import ./cluster { Cluster, Config }
 import ./hardware { Hardware, Rate }
 import ./network { Conditions }
 
 const all_rows: List<RowId> = List.filled_by(12, key => RowId { tablet: key % 6, key })
-
-fn pick<T: Copy>(edit rng: random.Rng, choices: [T]) -> T { choices[rng.below(choices.size)] }
+const uplinks: List<Rate?> = [none, 5000, 100_000]
 
 fn random_config(edit rng: random.Rng, memories: [Size], conditions: Conditions) -> Config {
   servers = rng.between(3, 8)
@@ -30,13 +30,6 @@ fn random_config(edit rng: random.Rng, memories: [Size], conditions: Conditions)
   policy = Policy { copies: rng.between(1, 3), segment_bytes: 300, heirs }
   owners = List.filled_by(6, _ => NodeId(rng.between(1, 2)))
   Config { hardware, owners, policy, conditions, seed: rng.below(1000) }
-}
-
-fn random_racks(edit rng: random.Rng, servers: Size) -> List<Rack> {
-  uplinks: List<Rate?> = [none, 5000, 100_000]
-  random_members(edit rng, servers).map(members => {
-    Rack { name: "with-{members[0]}", servers: members, uplink: pick(edit rng, uplinks) }
-  })
 }
 
 // Mostly picks a server that owns something.
@@ -149,7 +142,10 @@ test "whatever fails, an open table has every acknowledged write, and recoveries
 
   var config = random_config(edit rng, [600, 2000, 100_000], conditions)
   (has_racks, has_local) = each((false, false), (true, false), (true, true))
-  if has_racks { config.racks = random_racks(edit rng, config.hardware.size) }
+  if has_racks {
+    config.racks = random_racks(edit rng, config.hardware.size, uplinks)
+  }
+
   if has_local { config.policy.local = rng.between(1, config.policy.copies) }
   var cluster = Cluster(config)
   for step in 0..30 {
@@ -298,7 +294,7 @@ test "losing one rack at any moment leaves no segment missing, and loses no writ
   var rng = random.new(seed), attempted = List<(RowId, Value)>(), seen = List<Entry>()
   var config =
     random_config(edit rng, [1_000_000], Conditions { jitter: 8ms, loss: 5, duplicates: 30 })
-  config.racks = random_racks(edit rng, config.hardware.size)
+  config.racks = random_racks(edit rng, config.hardware.size, uplinks)
   if each(false, true) { config.policy.local = rng.between(1, config.policy.copies) }
   var cluster = Cluster(config)
 
@@ -335,7 +331,7 @@ test "losing one rack at any moment leaves no segment missing, and loses no writ
 test "as servers die, `local` moves copies to the owner's rack and keeps their number" (seed: u32) {
   var rng = random.new(seed)
   var config = random_config(edit rng, [1_000_000], Conditions { jitter: 8ms, duplicates: 30 })
-  config.racks = random_racks(edit rng, config.hardware.size)
+  config.racks = random_racks(edit rng, config.hardware.size, uplinks)
   config.policy.local = rng.between(1, config.policy.copies)
   var cluster = Cluster(config)
   for _ in 1..config.hardware.size {

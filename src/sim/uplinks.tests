@@ -1,27 +1,24 @@
 // Holds the uplinks of random clusters against the bytes that ended up in another rack.
 import random
-import /src/node/helpers { random_members }
+import /src/draws { pick, random_racks }
 import /src/node/roster { NodeId }
 import /src/node/rows { RowId }
 import /src/node/scatter { Policy }
 import ./cluster { Cluster, Config, Rack }
-import ./hardware { Direction, Hardware, Purpose }
+import ./hardware { Direction, Hardware, Purpose, Rate }
 import ./network { Conditions }
 
 // At each of these speeds, a row takes a whole number of microseconds.
 const row_bytes = 100
-const speeds: List<Int> = [2000, 20_000, 1_000_000]
+const speeds: List<Rate> = [2000, 20_000, 1_000_000]
 const tablets = 6
 
 // Server 1 owns every tablet.
 fn random_config(edit rng: random.Rng) -> Config {
   servers = rng.between(2, 8)
-  racks = random_members(edit rng, servers).map(members => {
-    Rack { name: "with-{members[0]}", servers: members, uplink: speeds[rng.below(speeds.size)] }
-  })
-
+  racks = random_racks(edit rng, servers, speeds.map(speed => some(speed)))
   Config {
-    hardware: List.filled(servers, Hardware { link: speeds[rng.between(1, 2)] }),
+    hardware: List.filled(servers, Hardware { link: pick(edit rng, speeds[1..]) }),
     owners: List.filled(tablets, NodeId(1)),
     racks,
     policy: Policy { copies: rng.between(1, 4), segment_bytes: 3 * row_bytes },
