@@ -7,7 +7,7 @@ import /src/node/scatter { Policy }
 import /src/sim/cluster { Config }
 import /src/sim/hardware { Hardware, Rate }
 import /src/sim/network { Conditions }
-import ./sections { section_on }
+import ./helpers { section_on }
 
 const tablets_each = 4
 

@@ -7,7 +7,7 @@ import /src/node/scatter { Policy }
 import /src/sim/cluster { Config, Rack }
 import /src/sim/hardware { Hardware }
 import /src/sim/network { Conditions }
-import ./sections { section_on }
+import ./helpers { printed, section_on }
 
 // Server 1 has tablets 0 to 5, and each other server has one. No figure is rounded below 1,000.
 test "the report says what each heir really had free when its replay began" (seed: u32) {
@@ -76,12 +76,6 @@ test "what's reported of a recovery that opened stands, whoever dies later" (see
   expect section_on(cluster, 1) == reported
 }
 
-// The first line of the report that begins with `label` ends with this time.
-fn shows_time(report: Str, label: Str, time: Duration) -> Bool {
-  line = report.lines().first_where(each => each.trim().starts_with(label)) else return false
-  line.ends_with(" {time_text(time)}")
-}
-
 // Time goes in steps of 5 ms, and `is_cut` says in which of them server 1 is isolated. Isolations
 // begin between heartbeats, so never just as it's taken for dead. They go on after its death.
 test "a death during an isolation is timed from when the table went out of reach" (seed: u32) {
@@ -131,8 +125,8 @@ test "a death during an isolation is timed from when the table went out of reach
   recovery = cluster.coordinator.recoveries[1]
   whole = recovery.changed_at - start
   expect report.starts_with("Server 1: recovered in {time_text(whole)} by")
-  expect shows_time(report, "noticing the crash", declared_at - start)
-  expect shows_time(report, "server {recovery.assignments[0].heir}", whole)
+  expect printed(report, "noticing the crash") == time_text(declared_at - start)
+  expect printed(report, "server {recovery.assignments[0].heir}").ends_with(" {time_text(whole)}")
 }
 
 fn Cluster.good_bytes_of(self, owner: NodeId) -> i128 {

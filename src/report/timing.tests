@@ -9,7 +9,7 @@ import /src/node/scatter { Policy }
 import /src/sim/cluster { Cluster, Config }
 import /src/sim/hardware { Hardware, Part }
 import /src/sim/network { Conditions }
-import ./sections { section_on }
+import ./helpers { find_line, printed, section_on }
 
 // With these sizes and speeds, every time is a whole number of the report's tenths of a
 // millisecond.
@@ -63,15 +63,8 @@ fn Run.new(seed: u32) -> Run {
   Run { config, rows, report: section_on(cluster, 1), cluster }
 }
 
-// What follows `label` on the report's line that begins with it.
-fn Run.printed(self, label: Str) -> Text {
-  line = @report.lines().first_where(each => each.trim().starts_with(label))
-    else panic("the report has no line for {label}")
-  line.trim().trim_prefix(label).trim()
-}
-
 fn Run.printed_times(self, label: Str) -> List<Duration> {
-  @printed(label).words().filter_map(word => {
+  printed(@report, label).words().filter_map(word => {
     (whole, tenths) = word.cut('.')
     100us * try "{whole.replace(",", "")}{try tenths}".to_int()
   })
@@ -80,9 +73,7 @@ fn Run.printed_times(self, label: Str) -> List<Duration> {
 fn Run.printed_time(self, label: Str) -> Duration { @printed_times(label)[0] }
 
 // A kind of device that no server used has no row in the report.
-fn Run.has_row(self, part: Part) -> Bool {
-  @report.lines().any(line => line.trim().starts_with(part.label))
-}
+fn Run.has_row(self, part: Part) -> Bool { find_line(@report, part.label) is not none }
 
 fn Run.survivors(self) -> List<NodeId> { @cluster.coordinator.roster.living }
 
@@ -126,9 +117,7 @@ fn Run.time_to_move(self, bytes: Int, server: NodeId, part: Part) -> Duration {
 
 data Limits { least: Duration, most: Duration }
 
-fn Limits.allow(self, printed: Duration) -> Bool {
-  @least - rounding <= printed <= @most + rounding
-}
+fn Limits.allow(self, shown: Duration) -> Bool { @least - rounding <= shown <= @most + rounding }
 
 // How long the recovery keeps a device busy. That's exact, except for how many new copies come in.
 fn Run.work(self, server: NodeId, part: Part) -> Limits {
@@ -268,7 +257,7 @@ test "each kind of device is busy for as long as its bytes take" (seed: u32) {
 
     [peak, average] = run.printed_times(part.label) else panic("a device has two times")
     expect run.busiest(part).allow(peak)
-    expect run.work(server_in(run.printed(part.label)), part).allow(peak)
+    expect run.work(server_in(printed(run.report, part.label)), part).allow(peak)
     if part == :link_in { continue }
 
     times = run.survivors().map(server => run.work(server, part).least).filter(time => time > 0s)
@@ -297,9 +286,10 @@ test "nothing took longer than what's named as the bottleneck" (seed: u32) {
   coordinator = run.cluster.coordinator
   waiting = run.idle_between(coordinator.declared_at[1], coordinator.recoveries[1].changed_at)
 
-  verdict = run.printed("Bottleneck:")
+  verdict = printed(run.report, "Bottleneck:")
   named = if Part.all.first_where(each => verdict.starts_with(each.label)) is some(part) {
-    expect server_in(verdict.trim_prefix("{part.label} on")) == server_in(run.printed(part.label))
+    expect server_in(verdict.trim_prefix("{part.label} on"))
+      == server_in(printed(run.report, part.label))
     peaks[Int(part)]
   } else if verdict == "noticing the crash" {
     noticing
