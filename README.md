@@ -1,57 +1,93 @@
 # Scattered log recovery
 
-A simulated cluster of in-memory database servers. When a script crashes one, the survivors rebuild
-it in parallel, and a report shows how long that took, what held it up and which segments are missing.
+This program simulates a cluster of database servers that keep their data in memory. You give it a
+script of writes and failures. When a server dies, the survivors rebuild its tables in parallel, and a
+report shows how long that took, what held it up and whether any data is missing. You can use it to see
+how the number of servers, their hardware and their racks change the time that a recovery takes.
+
+## A first run
+
+This script is [examples/first.txt](examples/first.txt). It writes 100,000 rows to a table on server 1,
+waits for those writes to finish, and then crashes that server.
+
+    # Three survivors rebuild a server that held 400 MB.
+    servers 4
+    table users on 1
+    write users 1..100000 4kB
+    settle
+    crash 1
+
+Build the program, and run it on the script.
 
     stet build
-    tmp/main examples/one-crash.txt              # eleven heirs take 1.5 s
-    tmp/main examples/one-crash.txt --heirs 1    # a single replacement takes 6.0 s
-    tmp/main examples/bad-day.txt --seed 2
+    tmp/main examples/first.txt
 
-The first of those reports begins like this, and goes on to each heir's share and each table's state.
+It prints this report.
 
-    Server 1: recovered in 1,523.3 ms by 11 heirs
-      It crashed at 4,050.0 ms.
-      Its log has 126 segments, and none is missing.
+    Server 1: recovered in 1,937.9 ms by 3 heirs
+      It crashed at 1,630.0 ms.
+      Its log has 50 segments, and none is missing.
 
-      Phase                               Time
-      noticing the crash              110.0 ms
-      finding the segments              0.1 ms
-      loading, sorting and replaying  988.5 ms
-      scattering new copies           424.7 ms
+      Phase                                 Time
+      noticing the crash                110.0 ms
+      finding the segments                0.1 ms
+      loading, sorting and replaying  1,394.7 ms
+      scattering new copies             433.1 ms
 
       Bottleneck: disk on server 2
+      Device       Busiest     Busy for     Average
+      disk         server 2  1,360.0 ms  1,333.3 ms
+      processor    server 2    540.7 ms    533.3 ms
+      network out  server 2    359.1 ms    355.6 ms
+      network in   server 4    357.5 ms    355.6 ms
 
-A recovery is timed from when its server crashed or was taken for dead, whichever came first. If the
-server was isolated then, alone or with its rack, the report adds a line like "It was cut off at
-700.0 ms." The recovery time, "noticing the crash" and "Ready after" count from that moment, when the
-isolation began. Isolations that overlap or touch count as one. A server that's taken for dead as its
-isolation ends, or later, or through `loss`, is timed from its death.
+      Heir      Tablets     Given  Had free  Ready after
+      server 2       86  134.4 MB   16.0 GB   1,937.9 ms
+      server 3       85  132.8 MB   16.0 GB   1,931.6 ms
+      server 4       85  132.8 MB   16.0 GB   1,923.5 ms
 
-If a server isn't recovered, "Missing" names the segments that its recovery couldn't get, and every other
-in its log's stated count of which no living server has a good copy when the script ends. If it names
-any, the reason is that the log is incomplete, even if memory is short too. A failure for lack of
-memory shows whether there's too little in all, or a tablet that's too large:
+    Tables
+      users  open  100,000 rows on servers 2..4
 
-      No room was found for 11.0 MB, in 1 tablet.
-      Waiting for room: 12.0 MB. The largest tablet has 11.0 MB, in table big.
-      Free on survivors: 26.0 MB. The most on one is 10.0 MB.
+    Writes: 100,000 acknowledged
 
-"Waiting" is all of that recovery's tablets that have no heir. If several are the largest, the table
-that was declared first is named. "Free" is what living servers have when the script ends.
+The table was out of reach for about two seconds, and the survivors' disks took most of that time. An
+*heir* is a survivor that takes over a part of the dead server's tables, and a *tablet* is one of the
+slices that a table is divided into. A *segment* is a piece of the server's log of writes.
 
-With no file, it reads standard input. The same script and seed always give the same report. It exits
-with 0 if every table ends up open, 1 if any doesn't, 2 for a bad script and 3 if it can't print.
+To compare that with a single replacement server, add `--heirs 1`, and the recovery takes 2,730.7 ms. To
+get other random choices, add `--seed 2`. Both options override the script. The same script and seed
+always give the same report.
+
+If you name no file, the program reads standard input. It exits with 0 if every table ends up open, 1 if
+any doesn't, 2 for a bad script and 3 if it can't print.
+
+## How a recovery works
+
+1. Each server is the *owner* of some tablets, and keeps every write to them in a log of numbered
+   segments. It sends copies of each segment to other servers, its *peers*, which it chooses at random.
+   A peer that has a copy is a *holder* of that segment. A segment is *sealed* once it has its entries.
+2. The log always ends in a *head*, which is an empty segment that marks the end. The head carries the
+   owner's *plan*, which divides its tablets into a *share* for each heir.
+3. Each server sends heartbeats to a *coordinator*, which takes a silent server for dead. Each peer then
+   stops accepting that server's segments, and lists those that it holds. This is the *census*. The log
+   is whole if a head and every segment below it turn up.
+4. The coordinator *places* the shares, which means that it fits them to the survivors' free memory. It
+   then offers each share to its heir as a *job*.
+5. The holders load their segments and sort the entries by heir. Each heir *replays* its pieces in
+   whatever order they come, and the highest version of each row wins. It adds the result to its own
+   log, and sends copies of that to its peers.
+6. When every heir is ready, the tables open together.
 
 ## Scripts
 
 A script has one setting or action on each line, and `#` starts a comment. `servers` comes first, and
-settings come before actions. There are six in [examples/](examples).
+settings come before actions. There are more scripts in [examples/](examples).
 
 | Setting | Default | Meaning |
 |-|-|-|
-| `servers 12` | | From 2 to 1,000 servers, numbered from 1 |
-| `table users on 1` | | A table and its owner. Add `tablets 64` to choose how many slices it has (256, at most 10,000) |
+| `servers 12` | | How many servers there are. They are numbered from 1 |
+| `table users on 1` | | A table and its owner. Add `tablets 64` to choose how many tablets it has (256 by default) |
 | `copies 2` | 3 | How many peers hold each segment |
 | `segment 1MB` | 8MB | The size of a full segment |
 | `heirs 4` | every peer | How many survivors a plan divides the tables among |
@@ -86,22 +122,35 @@ for dead. Those messages still keep their turn.
 What a server sends to itself arrives at once, and just once. It takes no link time, and `latency`,
 `jitter`, `loss`, `duplicates` and `isolate` don't touch it.
 
-Tablets are placed greedily. If that fails, and at most 12 of a recovery's waiting tablets hold any
-bytes, they're placed whenever some division fits in the room that other recoveries leave, even failed
-ones. With more than 12, a recovery can fail for lack of memory though one does.
+## Reading the report
 
-A row or a segment is at most 1TB, a time at most 1h, and a line has at most ten million keys. That
-many rows on 1,000 servers take about 30 s and 6 GB to simulate. Every heartbeat is simulated, so raise
-`timeout` for a script whose hardware is so slow that it lasts many hours. Every segment gets a new
-plan, so a server with both very many segments and very many tablets is slow too: 15,000 segments
-and 10,000 tablets take about 8 s. A recovery with more than 12 waiting tablets that only just fails
-to fit is placed again whenever any job ends, so dozens of those on 1,000 servers can take minutes.
+The report has a section for each dead server. After those come the script's reads, its racks, the state
+of each table and a count of the writes.
+
+**Times.** A recovery is timed from when its server crashed or was taken for dead, whichever came first.
+If the server was isolated then, alone or with its rack, the report adds a line like "It was cut off at
+700.0 ms." The recovery time, "noticing the crash" and "Ready after" count from that moment, when the
+isolation began. Isolations that overlap or touch count as one.
+
+**Missing segments.** If a server isn't recovered, "Missing" names the segments that its recovery
+couldn't get. It also names every other segment, among those that the report counts in the log, of which
+no living server has a good copy when the script ends. If it names any, the reason given is that the log
+is incomplete, even if memory is short too.
+
+**Lack of memory.** These lines show whether there's too little memory in all, or a tablet that's too large.
+
+      No room was found for 11.0 MB, in 1 tablet.
+      Waiting for room: 12.0 MB. The largest tablet has 11.0 MB, in table big.
+      Free on survivors: 26.0 MB. The most on one is 10.0 MB.
+
+"Waiting" is all of that recovery's tablets that have no heir. If several are the largest, the table
+that was declared first is named. "Free" is what living servers have when the script ends.
 
 ## Racks
 
-Servers fail a rack at a time, and a rack shares one uplink. If a script has any racks, every server is
-in exactly one, and the `rack` lines come before any `uplink` line. The coordinator and clients are in
-none. [examples/lost-rack.txt](examples/lost-rack.txt) loses a rack:
+The servers in a rack can fail together, and they share one *uplink* to the other racks. If a script has
+any racks, every server is in exactly one, and the `rack` lines come before any `uplink` line. The
+coordinator and clients are in none. [examples/lost-rack.txt](examples/lost-rack.txt) loses a rack:
 
     servers 12
     rack east on 1..4
@@ -168,34 +217,41 @@ them on peers in the owner's rack. They're part of `copies`, and the owner isn't
 - `local` may stand anywhere among the settings. A script is bad if it has no racks and a `local` line, even
   `local 0`, or if its `local` is more than its `copies`. The message gives the last `local` line.
 
-## How it works
+## Limits
 
-The nodes' rules are in [src/node](src/node). They use no clock or network of their own, and
-[src/sim](src/sim) feeds them events.
+- **Sizes.** A script has from 2 to 1,000 servers, and a table has at most 10,000 tablets. A row or a
+  segment is at most 1TB, a time is at most 1h, and a line has at most ten million keys.
+- **Tight memory.** Tablets are placed greedily. If that fails, and at most 12 of a recovery's waiting
+  tablets hold any bytes, they're placed whenever some division fits in the room that other recoveries
+  leave, even failed ones. With more than 12, a recovery can fail for lack of memory though a division fits.
+- **Long latencies.** A `latency` as long as the `timeout` gets every server taken for dead before the
+  first action. With one above a tenth of the `timeout`, a script can end just before a death that it has
+  caused, and a last `wait` shows it.
+- **Deaths that aren't timed from a cut-off.** A server that's taken for dead as its isolation ends, or
+  later, or through `loss`, is timed from its death. So it seems to recover faster than a crashed one.
+- **Slow scripts.** Some scripts are slow to simulate, above all on 1,000 servers.
+  - Ten million rows on 1,000 servers take about 30 s and 6 GB of real memory.
+  - Every segment gets a new plan, so writing 15,000 segments in 10,000 tablets takes about 8 s.
+    Recovering them on 1,000 servers took about 75 s.
+  - On 1,000 servers, isolating a rack for an hour took about 60 s, and 250 crashes in turn about 10 s.
+  - Every heartbeat is simulated, so raise `timeout` for a script whose hardware is so slow that it
+    lasts many hours.
+  - A recovery with more than 12 waiting tablets that only just fails to fit is placed again whenever
+    any job ends, so dozens of those on 1,000 servers can take minutes.
 
-1. Each server scatters its log's segments over random peers (`scatter`), evenly over any racks but
-   for the local copies (`spread`). The log always ends in a *head*, an empty segment that marks the end
-   and carries the plan for dividing the tables (`plan`).
-2. A coordinator declares a silent server dead (`coordinator`). Each peer stops taking that server's
-   segments and lists those it has. The log is whole if a head and all below it turn up (`census`).
-3. The plan's shares are fitted to the free memory of the survivors, its *heirs* (`placement`).
-   A search for another division is the last resort (`division`).
-4. The peers load their segments and sort the entries by heir (`backup`). Each heir replays its pieces
-   as they come (`replay`, `rows`), and scatters the result as part of its own log (`server`).
-5. When every heir is ready, the tables open together (`recovery`).
+## What's proved, and what's only tested
 
-## What's proved, and what isn't
-
-These are proved, each of one node's own decisions, for whatever messages it gets. In them, a server is
-"living" until that node takes it for dead. A call that panics is outside the proofs.
+The rules in this first list are proved. Each is about the decisions of one *node*, which is a server or
+the coordinator, and holds for whatever messages that node gets. A server counts as "living" until that
+node takes it for dead. A call that panics is outside the proofs.
 
 - **Every segment.** A dead server's log is taken to end at the lowest head that a peer listed, with no
   listed segment beyond it. It counts as whole exactly when there's such a head, and peers listed every
-  segment below it. No share is placed before then. A peer lists just the sealed segments that it has and
-  hasn't lost. Any piece of a segment that it sends an heir has all the entries for that heir's share,
+  segment below it. No share is placed before then. A peer lists just the sealed segments that it has
+  and hasn't lost. Any piece of a segment that it sends an heir has all the entries for that heir's share,
   and no others. An heir is told of holders for every segment, and its replay yields rows only if it took
-  in a piece of each. Tables open only when the log is whole, nothing is missing or unplaced, and every
-  heir is recorded as ready.
+  in a piece of each. Tables open only when the log is whole, no segment has proved impossible to
+  get, every share is placed and every heir is recorded as ready.
 - **The highest version.** After any replay, each row holds its highest-versioned entry, write or
   deletion. The same entries give the same rows in any order, and with any repeats.
 - **Free bytes.** The coordinator places more on a survivor only if all of that survivor's waiting and
@@ -216,11 +272,12 @@ These are proved, each of one node's own decisions, for whatever messages it get
   them, or with every living peer if there are fewer, whatever the racks and `local` are. No peer is its
   holder twice, and its owner never is.
 
-Checked at run time: the rows that a replay keeps fit in what was reserved for them, and a division
-that the search proposes leaves nothing over. Its shares are measured by the same proved code as a
-plan's, so the rules on free bytes and dividing hold whatever it proposes.
+Two more rules are checked on every call. The rows that a replay keeps fit in what was reserved for
+them. And when greedy placing fails and a search proposes a division, that leaves nothing over. Its
+shares are measured by the same proved code as a plan's, so the rules on free bytes and dividing hold
+whatever it proposes.
 
-The rest is only tested:
+Everything else is only tested.
 
 - **How the nodes work together,** and so that an open table has every acknowledged write and that
   recoveries end. Random runs try those with crashes, isolation, damaged copies and lost, doubled and
@@ -253,4 +310,18 @@ The rest is only tested:
   and quiet clients. Others, with racks or a second crash, hold the bottleneck against a look at every
   device in every millisecond, or time a death among isolations. With clients writing, random runs only
   rule out some wrong bottlenecks, such as messages that take no time.
-- The simulated hardware and network, the script reader and the rest of the report.
+- **The rest of the program.** Tests cover the simulated hardware and network, the script reader and the
+  other parts of the report.
+
+## Finding your way in the code
+
+[NOTES.md](NOTES.md) has the rules that must always hold, and the finer rules that aren't given here.
+To check a change, run `stet prove --thorough` and then `stet test --thorough --scripts`.
+
+| Where | What's there |
+|-|-|
+| [src/node](src/node) | The nodes' rules, which use no clock or network of their own. Start with `server` and `coordinator`. A log is copied by `scatter` and `spread`, found by `census`, divided by `plan`, `placement` and `division`, and rebuilt by `backup` and `replay`. `recovery` follows one dead server through all of that, and `retries` skips placements that would fail again |
+| [src/sim](src/sim) | The simulator that feeds the nodes their events. `cluster` has parts for the `agenda`, the `clients`, the `faults`, a packet's `route`, the `charging` of work to recoveries and `settling` |
+| [src/report](src/report) | The report. `verdicts` decides how a recovery ended, and `deaths` words it |
+| [src/scenes](src/scenes) | Tests that run the whole command, with a file for each subject. A module's own tests are beside it |
+| [test](test) | Scripts that run the built program on the examples and on the largest inputs |

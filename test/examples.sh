@@ -17,6 +17,14 @@ shows() {
   grep -qF -- "$1" out || { echo "expected '$1' in:"; cat out; exit 1; }
 }
 
+# README.md shows this script and its whole report, indented.
+play 0 first
+cat "$examples/first.txt" out | sed -n 's/^./    &/p' > shown
+if grep -vxFf "$examples/../README.md" shown; then echo "README.md lacks those lines"; exit 1; fi
+
+play 0 first --heirs 1
+shows 'recovered in 2,730.7 ms by 1 heir'
+
 play 0 one-crash
 shows 'recovered in 1,523.3 ms by 11 heirs'
 shows '95,000 rows'
