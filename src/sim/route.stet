@@ -8,8 +8,9 @@ data Packet {
   message: Message,
   // The bytes that take up each link and uplink on its way.
   payload: Size,
-  // When it last reached the network, after its sender's link and uplink.
-  reached_network_at: Duration? = none,
+  // When it last reached the network, after its sender's link and uplink. It's 0s until then,
+  // since an optional would make every entry of the agenda larger.
+  reached_network_at: Duration = 0s,
 }
 
 // Only log entries take up a link. Other messages pass them, so a busy server doesn't look dead.

@@ -33,9 +33,8 @@ fn Cluster.settle_rule(self, happening: Happening) -> SettleRule {
 // packet after another would be to wait for that sender's link.
 fn Cluster.is_late(self, packet: Packet) -> Bool {
   packet.payload > 0
-    and packet.reached_network_at is some(reached_at)
     and @coordinator.declared_at.get(packet.from) is some(declared_at)
-    and declared_at <= reached_at
+    and declared_at <= packet.reached_network_at
 }
 
 // How many happenings on the agenda come under each rule, so that `settle` needn't search it.
